@@ -1,0 +1,56 @@
+// The promise that a store was created with, and the time that it allows an erasure at each level.
+// Level 0 is the log. A marker ends when it's merged into the bottom level, which so needs no
+// allowance.
+
+// Seconds since 1970. The range holds every time that the clock can give.
+pub type Instant = Int where -1_000_000_000_000 <= it <= 1_000_000_000_000
+
+pub const hour = 3600
+pub const day = 86_400
+
+// A century at most, which keeps every deadline a date that can be printed.
+pub type Days = Int where 1 <= it <= 36_500
+pub type Hours = Int where 0 <= it <= 876_000
+pub type Depth = Int where 2 <= it <= 8
+pub type Fanout = Int where 2 <= it <= 32
+pub type FileSize = Int where 1 <= it <= 1 << 27
+
+pub data Policy {
+  days: Days,
+  margin_hours: Hours,  // how long before the deadline the last allowance ends
+  depth: Depth,         // the number of the bottom level
+  fanout: Fanout,
+  file_size: FileSize,
+}
+
+pub fn Policy.deadline(self, requested: Instant) -> Int {
+  claim result == requested + @days * 24 * 60 * 60
+
+  requested + @days * day
+}
+
+// The seconds that an erasure may spend in all the levels above this one. Each level's allowance is
+// twice the one above, since deeper merges cost more, and so gain more from waiting for company.
+pub fn Policy.allowed_above(self, level: Int) -> Int {
+  require 0 <= level <= @depth
+
+  total = max(@days * day - @margin_hours * hour, 0)
+  total * ((1 << level) - 1) / ((1 << @depth) - 1)
+}
+
+// The time by which an erasure's marker has to leave this level.
+pub fn Policy.leave_by(self, level: Int, requested: Instant) -> Int {
+  require 0 <= level < @depth
+
+  // Wherever a marker is, it's overdue for the whole margin before its deadline, or from the start.
+  claim requested <= result <= max(requested + @days * 86_400 - @margin_hours * 3600, requested)
+
+  requested + @allowed_above(level + 1)
+}
+
+// The bytes that a level above the bottom may hold before it's merged down to make room.
+pub fn Policy.capacity(self, level: Int) -> Int {
+  require 0 <= level < @depth
+
+  @file_size * @fanout.pow(level)
+}
