@@ -1,0 +1,51 @@
+// The framing of a file that's only appended to. A frame has a size, a checksum of its payload, and
+// a checksum of those two and of its place, so that it can't be mistaken for a frame from
+// elsewhere.
+//
+// A seal is an empty frame, which is only written once all before it is durable. So a bad frame
+// with a seal behind it was damaged later, and one without is a write that was never acknowledged.
+import crc
+
+const header_size = 16
+
+// `end` is where the last whole frame ends.
+pub data Contents { payloads: List<u8>, end: Size }
+
+fn header_checksum(file_number: Size, at: Size, fields: [u8]) -> u32 {
+  place = crc.crc32c(crc.crc32c(0, u64(file_number).le_bytes()), u64(at).le_bytes())
+  crc.crc32c(place, fields)
+}
+
+// The frame to write at offset `at` of this file.
+pub fn frame(file_number: Size, at: Size, payload: [u8]) -> List<u8> {
+  var out = List<u8>()
+  out.put_le64(u64(payload.size))
+  out.put_le32(crc.crc32c(0, payload))
+  out.put_le32(header_checksum(file_number, at, out))
+  out.extend(payload)
+  out
+}
+
+pub fn seal(file_number: Size, at: Size) -> List<u8> { frame(file_number, at, []) }
+
+fn payload_at(file_number: Size, file: [u8], at: Size) -> [u8]? {
+  if try file.le32(at + 12) != header_checksum(file_number, at, file[at..at + 12]) { return none }
+  size = try Size.of(try file.le64(at))
+  payload = try file.slice(at + header_size, at + header_size + size)
+  if file.le32(at + 8) == crc.crc32c(0, payload) { payload } else { none }
+}
+
+// Joins the payloads of a file's frames, and ignores a torn end. Returns none if it's damaged.
+pub fn read(file_number: Size, file: [u8]) -> Contents? {
+  var payloads = List<u8>(), end: Size = 0
+  while payload_at(file_number, file, end) is some(payload) {
+    payloads.extend(payload)
+    end += header_size + payload.size
+  }
+
+  for at in end..file.size {
+    if file.le64(at) == 0 and payload_at(file_number, file, at) is not none { return none }
+  }
+
+  Contents { payloads, end }
+}

@@ -1,0 +1,31 @@
+fn sealed(writes: [List<u8>]) -> List<u8> {
+  var file = List<u8>()
+  for payload in writes {
+    file.append(frame(7, file.size, payload))
+    file.append(seal(7, file.size))
+  }
+
+  file
+}
+
+test "a torn end is ignored" (writes: List<List<u8>>, torn: List<u8>, kept: u16) {
+  file = sealed(writes)
+  last = frame(7, file.size, torn)
+  expect read(7, file + last[..Int(kept) % last.size])
+    == Contents { payloads: writes.flat_map(payload => copy payload), end: file.size }
+}
+
+test "a changed byte never loses a sealed write in silence" {
+  var file = sealed(["first", "second"])
+  at = each(0..file.size)
+  file[at] ^= 0x10
+  if at < file.size - header_size {
+    expect read(7, file) is none
+  } else {
+    expect read(7, file)?.payloads == "firstsecond".bytes
+  }
+}
+
+test "the blocks of an earlier log are not replayed" {
+  expect read(8, sealed(["stale"])) == Contents { payloads: [], end: 0 }
+}
