@@ -1,0 +1,108 @@
+// A data file is blocks of sorted entries, and then an index of those blocks. The index has each
+// block's checksum, and the manifest has the index's, so a file can't be damaged or swapped unseen.
+import bytes { Bytes }
+import crc
+import io
+import ./entries { Entry }
+import ./tree { Marker, Run }
+
+const block_size = 16_384
+
+data Block { last: List<u8>, start: Size, end: Size, checksum: u32 }
+data Index { blocks: List<Block> }
+Index is Bytes { is_saved = true }
+
+// A file of the store doesn't hold what was written to it.
+pub data Damaged { name: Text }
+
+pub Damaged is Shown {
+  fn text(self) -> LogLine { "{@name} is damaged" }
+}
+
+pub type Builder {
+  body: List<u8> = [],
+  blocks: List<Block> = [],
+  block_start: Size = 0,
+  first: List<u8> = [],
+  last: List<u8> = [],
+  markers: List<Marker> = [],
+  record_count: Size = 0,
+}
+
+pub fn Builder.new() -> Builder { Builder {} }
+pub fn Builder.size(self) -> Size { @body.size }
+
+pub fn Builder.add(edit self, entry: Entry) {
+  require @size() == 0 or @last[..] < entry.key
+
+  if @body.is_empty() { @first = copy entry.key }
+  @last.clear()
+  @last.extend(entry.key)
+  match entry.body {
+    :value(_) => @record_count += 1
+    :marker(erasure) => @markers.push(Marker { key: copy entry.key, erasure })
+  }
+
+  entry.encode_to(edit @body)
+  if @body.size - @block_start >= block_size { @end_block() }
+}
+
+fn Builder.end_block(edit self) {
+  checksum = crc.crc32c(0, @body[@block_start..])
+  @blocks.push(Block { last: @last, start: @block_start, end: @body.size, checksum })
+  @block_start = @body.size
+}
+
+// Returns the file's description for the manifest, and its contents.
+pub fn Builder.finish(take self, number: Size) -> (Run, List<u8>) {
+  require @size() > 0
+
+  if @block_start < @body.size { @end_block() }
+  index = bytes.encode(Index { blocks: take @blocks })
+  @body.extend(index)
+  run = Run {
+    number,
+    size: @body.size,
+    first: take @first,
+    last: take @last,
+    markers: take @markers,
+    record_count: @record_count,
+    index_size: index.size,
+    index_checksum: crc.crc32c(0, index),
+  }
+
+  (run, take @body)
+}
+
+// Reads the blocks that may hold a key from `low` through `high`, for `entries_in` to decode.
+pub fn read_range(folder: io.Folder, run: Run, low: [u8], high: [u8]) -> List<u8> {
+  name = tree.data_name(run.number)
+  file = folder.open(name)
+  if file.size() != run.size { fail Damaged { name } }
+
+  saved = file.read_exact(run.size - run.index_size, run.index_size) else fail Damaged { name }
+  if crc.crc32c(0, saved) != run.index_checksum { fail Damaged { name } }
+  index = bytes.try_decode<Index>(saved) else fail Damaged { name }
+
+  rest = index.blocks[index.blocks.partition_point(block => block.last[..] < low)..]
+  blocks = rest.first_items(rest.partition_point(block => block.last[..] < high) + 1)
+  if blocks.is_empty() { return [] }
+
+  start = blocks[0].start
+  body = file.read_exact(start, blocks[blocks.size - 1].end - start) else fail Damaged { name }
+  for block in blocks {
+    if crc.crc32c(0, body[block.start - start..block.end - start]) != block.checksum {
+      fail Damaged { name }
+    }
+  }
+
+  body
+}
+
+pub fn read_all(folder: io.Folder, run: Run) -> List<u8> {
+  read_range(folder, run, run.first, run.last)
+}
+
+pub fn entries_in(blocks: [u8]) -> List<Entry> {
+  entries.decode(blocks) else panic("bytes with a good checksum were written as entries")
+}

@@ -1,0 +1,50 @@
+import system { FakeDisk }
+import ./entries { Erasure }
+
+with Fs, Disk, FileInfo, FileControl = FakeDisk.new()
+
+fn key_of(number: Int) -> Text { "key{number.zero_pad(4)}" }
+
+// Saves a file with the even keys below `limit`, in which key 2 is a marker.
+fn saved_run(folder: io.Folder, limit: Int, value: Str) -> Run {
+  var builder = Builder.new()
+  for number in 0..limit by 2 {
+    key = key_of(number)
+    body: entries.Body = if number == 2 {
+      :marker(Erasure { number: 9, requested: 5 })
+    } else {
+      :value(value)
+    }
+
+    builder.add(Entry { key, body })
+  }
+
+  (run, contents) = builder.finish(1)
+  folder.save("000001.data", contents)
+  run
+}
+
+test "a lookup reads one block, and finds just the keys that are there" {
+  folder = io.Folder.open_or_create("db")
+  run = saved_run(folder, 120, "v".repeat(1000))
+  expect run.first == "key0000".bytes and run.last == "key0118".bytes and run.record_count == 59
+  expect run.markers.map(marker => marker.erasure.number) == [9]
+  expect entries_in(read_all(folder, run)).size == 60
+  for number in 0..=120 {
+    key = key_of(number)
+    blocks = read_range(folder, run, key, key)
+    expect blocks.size < block_size + 1100
+    expect entries.between(entries_in(blocks), key, key).size
+      == Int(number % 2 == 0 and number < 120)
+  }
+}
+
+test "every changed byte is noticed, and so is an added one" {
+  folder = io.Folder.open_or_create("db")
+  run = saved_run(folder, 6, "v")
+  var contents = folder.read("000001.data")
+  at = each(0..=contents.size)
+  if at == contents.size { contents.push(0) } else { contents[at] ^= 1 }
+  folder.save("000001.data", contents)
+  expect read_all(folder, run) fails Damaged { name: "000001.data" }
+}
