@@ -16,7 +16,7 @@ Index is Bytes { is_saved = true }
 pub data Damaged { name: Text }
 
 pub Damaged is Shown {
-  fn text(self) -> LogLine { "{@name} is damaged" }
+  fn text(self) -> Text { "{@name} is damaged" }
 }
 
 pub type Builder {

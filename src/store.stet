@@ -1,0 +1,69 @@
+// An open store: its folder, the lock on it, and its manifest and log.
+import file_trees
+import io
+import ./data_file { Damaged }
+import ./frames
+import ./manifest { Manifest }
+import ./policy { Policy }
+
+pub type Store { pub readonly folder: io.Folder, pub readonly manifest: Manifest, lock: io.Lock }
+
+pub table Unsuitable | message: LogLine {
+  no_store           | "there's no store in that folder. Create one with init"
+  not_empty          | "a new store needs an empty folder"
+}
+
+pub Unsuitable is Shown {
+  fn text(self) -> LogLine { @message }
+}
+
+pub fn create(path: Path, policy: Policy) {
+  folder = io.Folder.open_or_create(path)
+  _lock = folder.lock()
+  first = Manifest.new(policy)
+  for entry in folder.list() {
+    is_from_failed_init = file_trees.is_unfinished(entry.name)
+      or (entry.name == first.log_name() and entry.stat.size == 0)
+    if not is_from_failed_init { fail Unsuitable.not_empty }
+  }
+
+  folder.save(first.log_name(), [])
+  folder.save(manifest.name, first.encode())
+}
+
+pub fn open_to_read(path: Path) -> Store {
+  folder = io.Folder.open_to_read(path)
+  lock = folder.lock(shared: true)
+  Store { manifest: read_manifest(folder), folder, lock }
+}
+
+pub fn open_to_change(path: Path) -> Store {
+  folder = io.Folder.open_to_edit(path)
+  lock = folder.lock()
+  Store { manifest: read_manifest(folder), folder, lock }
+}
+
+fn read_manifest(folder: io.Folder) -> Manifest {
+  saved = folder.read(manifest.name) catch io.Error { reason: :missing, .. } {
+    fail Unsuitable.no_store
+  }
+
+  manifest.decode(saved) else fail Damaged { name: manifest.name }
+}
+
+// The payloads are entries, in the order that they were written.
+pub fn Store.read_log(self) -> frames.Contents {
+  name = @manifest.log_name()
+  frames.read(@manifest.log_number, @folder.read(name)) else fail Damaged { name }
+}
+
+// Adds encoded entries to the log, all or none, and makes them durable.
+pub fn Store.append_to_log(self, encoded: [u8]) {
+  end = @read_log().end
+  var log = @folder.open_appender(@manifest.log_name())
+  log.cut_to(end)
+  log.add(frames.frame(@manifest.log_number, end, encoded))
+  log.sync()
+  log.add(frames.seal(@manifest.log_number, log.size))
+  log.sync()
+}
