@@ -33,3 +33,9 @@ pub fn Manifest.is_sound(self) -> Bool {
 }
 
 pub fn Manifest.log_name(self) -> Text { tree.log_name(@log_number) }
+
+pub fn Manifest.live_names(self) -> Set<Text> {
+  var names = Set.of([name, @log_name()])
+  for runs in @tree.levels[1..] { names.extend(runs.map(run => tree.data_name(run.number))) }
+  names
+}

@@ -5,8 +5,21 @@ import ./data_file { Damaged }
 import ./frames
 import ./manifest { Manifest }
 import ./policy { Policy }
+import ./tree
 
-pub type Store { pub readonly folder: io.Folder, pub readonly manifest: Manifest, lock: io.Lock }
+pub type Store {
+  pub readonly folder: io.Folder,
+  pub readonly manifest: Manifest,
+  lock: io.Lock,
+  // After a failed commit the disk may have either manifest, so nothing more may be changed.
+  is_in_doubt: Bool = false,
+}
+
+pub data NotCommitted { cause: io.Error }
+
+pub NotCommitted is Shown {
+  fn text(self) -> Text { "the manifest couldn't be replaced: {@cause}" }
+}
 
 pub table Unsuitable | message: LogLine {
   no_store           | "there's no store in that folder. Create one with init"
@@ -59,6 +72,10 @@ pub fn Store.read_log(self) -> frames.Contents {
 
 // Adds encoded entries to the log, all or none, and makes them durable.
 pub fn Store.append_to_log(self, encoded: [u8]) {
+  require not @is_in_doubt
+
+  // A command that was killed may have left the manifest visible but not yet durable.
+  @folder.sync()
   end = @read_log().end
   var log = @folder.open_appender(@manifest.log_name())
   log.cut_to(end)
@@ -66,4 +83,37 @@ pub fn Store.append_to_log(self, encoded: [u8]) {
   log.sync()
   log.add(frames.seal(@manifest.log_number, log.size))
   log.sync()
+}
+
+pub fn Store.commit(edit self, take next: Manifest) {
+  require not @is_in_doubt and next.is_sound()
+
+  @folder.save(manifest.name, next.encode()) catch cause {
+    @is_in_doubt = true
+    fail NotCommitted { cause }
+  }
+
+  @manifest = next
+}
+
+// Durably removes the files that merges have replaced, and those that a crash or a failure left
+// behind. Returns the names of any that remain and aren't the store's, which it leaves alone.
+pub fn Store.sweep(self) -> List<Text> {
+  require not @is_in_doubt
+
+  // If a power cut could still bring back an earlier manifest, that one's files would be needed.
+  @folder.sync()
+  live = @manifest.live_names()
+  var strangers = List<Text>()
+  for name in @folder.list_names() {
+    if live.has(name) { continue }
+    if tree.is_run_name(name) or file_trees.is_unfinished(name) {
+      @folder.remove(name, durable: false)
+    } else {
+      strangers.push(name)
+    }
+  }
+
+  @folder.sync()
+  strangers
 }

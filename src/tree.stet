@@ -22,6 +22,12 @@ pub data Tree { levels: List<List<Run>> }
 pub fn data_name(number: Size) -> Text { "{number.zero_pad(6)}.data" }
 pub fn log_name(number: Size) -> Text { "{number.zero_pad(6)}.log" }
 
+pub fn is_run_name(name: Str) -> Bool {
+  digits = name.cut('.').0.to_int() else return false
+  number = Size.of(digits) else return false
+  name == data_name(number) or name == log_name(number)
+}
+
 pub fn Run.name(self, level: Int) -> Text {
   if level == 0 { log_name(@number) } else { data_name(@number) }
 }
@@ -91,4 +97,12 @@ pub fn Tree.is_sound(self) -> Bool {
   claim result == every runs in @levels { is_ordered(runs) }
 
   @levels.all(runs => is_in_order(runs))
+}
+
+// Replaces a level's runs from `start` up to `end`.
+pub fn Tree.splice(edit self, level: Size, start: Size, end: Size, take runs: List<Run>) {
+  after = @levels[level].split_off(end)
+  @levels[level].truncate(start)
+  @levels[level].append(runs)
+  @levels[level].append(after)
 }

@@ -1,0 +1,81 @@
+// Merges the log or a data file into the level below it.
+import ./data_file { Builder, entries_in }
+import ./entries { Entry }
+import ./store { Store }
+import ./tree { Run }
+
+// Merges the run at this position of a level, or at level 0 the log. Until the new manifest is
+// committed, a failure changes nothing but for leaving files to sweep.
+pub fn merge_down(edit db: Store, level: Size, at: Size) {
+  require level < db.manifest.policy.depth
+
+  levels = db.manifest.tree.levels
+  source = if level == 0 {
+    db.read_log().payloads
+  } else {
+    data_file.read_all(db.folder, levels[level][at])
+  }
+
+  newer = if level == 0 { entries.latest(entries_in(source)) } else { entries_in(source) }
+  (start, end) = tree.overlap(levels[level + 1], newer[0].key, newer[newer.size - 1].key)
+  var output = Output { level: level + 1, next_file: db.manifest.next_file }
+  var rest = newer[..]
+  for target in levels[level + 1][start..end] {
+    count = rest.partition_point(entry => entry.key <= target.last[..])
+    older = data_file.read_all(db.folder, target)
+    output.add(db, entries.merge(rest[..count], entries_in(older)))
+    rest = rest[count..]
+  }
+
+  output.add(db, rest)
+  output.end_file(db)
+
+  var next = copy db.manifest
+  next.next_file = output.next_file
+  next.tree.splice(level + 1, start, end, take output.runs)
+  if level == 0 {
+    next.tree.levels[0].clear()
+    next.log_number = next.next_file
+    next.next_file += 1
+    db.folder.save(next.log_name(), [])
+  } else {
+    next.tree.splice(level, at, at + 1, [])
+  }
+
+  db.commit(next)
+}
+
+// The files that a merge writes. The positions are in the level below theirs.
+type Output {
+  level: Size,
+  next_file: Size,
+  runs: List<Run> = [],
+  builder: Builder = Builder.new(),
+  first_position: Size = 0,
+  last_position: Size = 0,
+}
+
+fn Output.add(edit self, db: Store, merged: [Entry]) {
+  policy = db.manifest.policy
+  below: [Run] = if @level < policy.depth { db.manifest.tree.levels[@level + 1] } else { [] }
+  for entry in merged {
+    var position = @last_position
+    while position < below.size and below[position].last[..] < entry.key { position += 1 }
+
+    // Merging a file down rewrites all that it spans. So it ends before it would span a whole file
+    // that it has no key for, or too many files, and a few markers never cost a whole level.
+    is_too_wide = position - @last_position > 1 or position - @first_position >= 2 * policy.fanout
+    if is_too_wide or @builder.size() >= policy.file_size { @end_file(db) }
+    if @builder.size() == 0 { @first_position = position }
+    @last_position = position
+    @builder.add(entry)
+  }
+}
+
+fn Output.end_file(edit self, db: Store) {
+  if @builder.size() == 0 { return }
+  (run, contents) = replace(edit @builder, Builder.new()).finish(@next_file)
+  db.folder.save(run.name(@level), contents)
+  @runs.push(run)
+  @next_file += 1
+}
