@@ -5,7 +5,7 @@ import io
 import system
 import ./policy { Policy }
 import ./reads
-import ./store
+import ./store { Store }
 import ./writes { Record }
 
 // A key-value store that erases records from its files by a deadline, and issues receipts.
@@ -42,7 +42,7 @@ fn main() -> u8 {
 fn run(path: Path, command: Command) -> Exit {
   match command {
     :init(options) => init(path, options)
-    :put(key, value) => put(path, Record { key: bytes_of(key), value: bytes_of(value) })
+    :put(key, value) => put(path, [Record { key: bytes_of(key), value: bytes_of(value) }])
     :get(key) => get(path, bytes_of(key))
   }
 }
@@ -61,8 +61,15 @@ fn init(path: Path, options: Init) -> Exit {
   :success
 }
 
-fn put(path: Path, record: Record) -> Exit {
-  writes.put(store.open_to_change(path), [record])
+// Opens the store for just as long as a change takes.
+fn change<T: Owned, E>(path: Path, work: fn(edit Store) -> T fails E) -> T {
+  var db = store.open_to_change(path)
+  work(edit db)
+}
+
+fn put(path: Path, records: [Record]) -> Exit {
+  faults = change(path, (edit db) => writes.put(edit db, records))
+  for fault in faults { io.print_error("erasure: warning: {fault}") }
   :success
 }
 

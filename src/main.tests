@@ -1,6 +1,8 @@
 // Storing and reading records, through the real main on a simulated machine.
-import server/scenarios { check_all_or_nothing, read_file_bytes, run_command, write_file }
-import ./scenes { damage, ok, refused }
+import server/scenarios {
+  CommandResult, check_all_or_nothing, read_file_bytes, run_command, write_file,
+}
+import ./scenes { any_layout, damage, file_names, ok, refused, tiny }
 
 fn with_store(options: Str, scene: fn()) {
   scenarios.run(main, autostart: false, () => {
@@ -51,5 +53,39 @@ test "whatever fails, a put is made or not" with scenarios {
   with_store("", () => {
     _ = ok("put ann 1") + ok("put bob 2")
     check_all_or_nothing("db put ann 3", reads: ["db get ann", "db get bob"])
+  })
+}
+
+test "records survive being merged down through the levels" with scenarios {
+  with_store(tiny, () => {
+    for round in 0..2 {
+      for number in 0..25 { _ = ok("put key{number * 7 % 25} value{round}") }
+    }
+
+    expect file_names().count(name => name.ends_with(".log")) == 1 and file_names().size > 6
+    for number in 0..25 { expect ok("get key{number}") == "value1\n" }
+  })
+}
+
+test "whatever fails, a put that has to merge first loses nothing" with scenarios {
+  with_store(tiny, () => {
+    _ = ok("put ann 1") + ok("put bob 2") + ok("put ann 3") + ok("put cy 4")
+    check_all_or_nothing(
+      "db put bob 5",
+      reads: ["db get ann", "db get bob", "db get cy"],
+      ignored_files: any_layout(),
+    )
+  })
+}
+
+test "a damaged data file stops neither writes nor reads of other files" with scenarios {
+  with_store(tiny, () => {
+    _ = ok("put ann 1") + ok("put bob 2") + ok("put ann 3") + ok("put cy 4")
+    name = file_names().first_where(each => each.ends_with(".data")) else panic("no merge")
+    damage(name)
+    expect run_command("db put dee 5")
+      == CommandResult { stderr: "erasure: warning: {name} is damaged\n" }
+    expect ok("get dee") == "5\n"
+    expect run_command("db get bob") == refused(3, "{name} is damaged")
   })
 }

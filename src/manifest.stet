@@ -39,3 +39,14 @@ pub fn Manifest.live_names(self) -> Set<Text> {
   for runs in @tree.levels[1..] { names.extend(runs.map(run => tree.data_name(run.number))) }
   names
 }
+
+// Makes level 0's run cover this key.
+pub fn Manifest.widen_log(edit self, key: [u8]) {
+  edit log = @tree.levels[0]
+  if log.is_empty() {
+    log.push(Run { number: @log_number, size: 0, first: key, last: key })
+  }
+
+  if key < log[0].first[..] { log[0].first = copy key }
+  if log[0].last[..] < key { log[0].last = copy key }
+}

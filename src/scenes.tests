@@ -1,5 +1,6 @@
 // Helpers for tests that run the real main on a simulated machine, with a store in the folder db.
-import server/scenarios { CommandResult, read_file_bytes, run_command, write_file }
+import server/scenarios { CommandResult, main_host, read_file_bytes, run_command, write_file }
+import ./tree
 
 // Runs a command that has to succeed in silence, and returns its output.
 pub fn ok(command: Str, input: [u8] = []) -> Text {
@@ -17,4 +18,22 @@ pub fn damage(name: Str, at: Int = 0) {
   var contents = read_file_bytes("db/{name}") else panic("there's no {name}")
   contents[at] ^= 1
   write_file("db/{name}", contents)
+}
+
+// Options for init with which a dozen records reach the bottom level.
+pub const tiny = "--levels 3 --fanout 2 --file-size 40"
+
+pub fn file_names() -> List<Text> {
+  paths = main_host().edit_disk((edit disk) => disk.files.keys())
+  paths.filter_map(path => path.strip_prefix("db/").map(name => Text(name))).sorted()
+}
+
+// A merge that fails is left for later, so the same records may be laid out in different files.
+pub fn any_layout() -> List<Text> {
+  var names: List<Text> = ["db/manifest"]
+  for number in 1..40 {
+    names += ["db/{tree.data_name(number)}", "db/{tree.log_name(number)}"]
+  }
+
+  names
 }

@@ -12,7 +12,7 @@ pub type Store {
   pub readonly manifest: Manifest,
   lock: io.Lock,
   // After a failed commit the disk may have either manifest, so nothing more may be changed.
-  is_in_doubt: Bool = false,
+  pub readonly is_in_doubt: Bool = false,
 }
 
 pub data NotCommitted { cause: io.Error }
@@ -68,6 +68,21 @@ fn read_manifest(folder: io.Folder) -> Manifest {
 pub fn Store.read_log(self) -> frames.Contents {
   name = @manifest.log_name()
   frames.read(@manifest.log_number, @folder.read(name)) else fail Damaged { name }
+}
+
+pub fn Store.is_log_full(self) -> Bool {
+  @folder.open(@manifest.log_name()).size() > @manifest.policy.capacity(0)
+}
+
+// Brings the size and range of level 0 up to date for the planner, since a put doesn't.
+pub fn Store.measure_log(edit self) {
+  log = @read_log()
+  written = data_file.entries_in(log.payloads)
+  first = written.min_by(entry => entry.key) else return
+  last = written.max_by(entry => entry.key) else return
+  for key in [first.key, last.key] { @manifest.widen_log(key) }
+  @manifest.tree.levels[0][0].size = log.end
+  @manifest.tree.levels[0][0].record_count = written.size
 }
 
 // Adds encoded entries to the log, all or none, and makes them durable.
