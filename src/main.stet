@@ -3,10 +3,11 @@
 import cli
 import io
 import system
+import ./lines { Record }
 import ./policy { Policy }
 import ./reads
 import ./store { Store }
-import ./writes { Record }
+import ./writes
 
 // A key-value store that erases records from its files by a deadline, and issues receipts.
 data Options { folder: cli.File, command: Command }
@@ -15,6 +16,8 @@ type Command =
   | init(Init)                   // create a store in an empty folder
   | put(key: Text, value: Text)  // store a record
   | get(key: Text)               // print a record's value
+  | load                         // store the lines of standard input, each a key, a tab and a value
+  | scan(Scan)                   // print the records in order of their keys, in the form for load
 
 data Init {
   days: policy.Days,  // the days within which an erasure is promised
@@ -24,11 +27,17 @@ data Init {
   file_size: policy.FileSize = 2_097_152,  // the bytes at which a log or a data file is full
 }
 
+data Scan {
+  from: Text = "",  // start at this key
+  through: Text?,   // end with this key
+}
+
 Options is cli.Cli { folder as "STORE", command as "COMMAND" }
 
 table Exit  | code: u8 {
   success   | 0
   no_record | 1
+  bad_input | 2
   failure   | 3
 }
 
@@ -44,6 +53,8 @@ fn run(path: Path, command: Command) -> Exit {
     :init(options) => init(path, options)
     :put(key, value) => put(path, [Record { key: bytes_of(key), value: bytes_of(value) }])
     :get(key) => get(path, bytes_of(key))
+    :load => load(path)
+    :scan(range) => scan(path, range)
   }
 }
 
@@ -77,5 +88,60 @@ fn get(path: Path, key: [u8]) -> Exit {
   found = reads.get(store.open_to_read(path), key)
   value = found else return complain(:no_record, "no such record")
   io.with_stdout(add => add(concat([value, "\n"])))
+  :success
+}
+
+const batch_bytes = 1 << 21
+
+// Stores the input a batch at a time, so that it needn't fit in memory.
+fn load(path: Path) -> Exit {
+  var input = io.stdin(), stored = 0
+  {
+    loop {
+      (batch, stop) = read_batch(edit input)
+      _ = put(path, batch)
+      stored += batch.size
+      match stop {
+        :batch_full => {}
+        :end_of_input => break
+        :bad_line => return complain(
+          :bad_input,
+          "line {stored + 1} isn't a key, a tab and a value. Those before it were stored",
+        )
+      }
+    }
+  } catch e {
+    return complain(:failure, "{e} (after {stored.with_noun("line", "lines")} stored)")
+  }
+
+  Console.print("stored {stored.with_noun("record", "records")}")
+  :success
+}
+
+type Stop = batch_full | end_of_input | bad_line
+
+fn read_batch(edit input: io.Reader) -> (List<Record>, Stop) {
+  var batch = List<Record>(), size = 0
+  while size < batch_bytes {
+    line = input.read_line() else return (batch, :end_of_input)
+    batch.push(lines.parse_record(line) else return (batch, :bad_line))
+    size += line.size
+  }
+
+  (batch, :batch_full)
+}
+
+fn scan(path: Path, range: Scan) -> Exit {
+  high = range.through.map(key => bytes_of(key))
+  var next = some(bytes_of(range.from))
+  while next.take() is some(low) {
+    var out = List<u8>()
+    next = reads.page(store.open_to_read(path), low, high, (key, value) => {
+      lines.add_line(edit out, key, value)
+    })
+
+    io.with_stdout(add => add(out))
+  }
+
   :success
 }

@@ -89,3 +89,25 @@ test "a damaged data file stops neither writes nor reads of other files" with sc
     expect run_command("db get bob") == refused(3, "{name} is damaged")
   })
 }
+
+test "scan prints what load stored, in order and within its range" with scenarios {
+  with_store(tiny, () => {
+    rows = List.filled_by(30, number => "k{number.zero_pad(2)}\tline\\n{number}\n")
+    expect ok("scan") == ""
+    expect ok("load", rows.reversed().join("").replace("line", "old")) == "stored 30 records\n"
+    for part in rows.chunks(7) { _ = ok("load", part.join("")) }
+    expect ok("scan") == rows.join("")
+    expect ok("scan --from k07 --through k29") == rows[7..].join("")
+    expect ok("scan --from k071 --through k12x") == rows[8..13].join("")
+    expect ok("scan --from k9") + ok("scan --from k2 --through k1") == ""
+    expect ok("get k03") == "line\n3\n"
+  })
+}
+
+test "load stops at a bad line, and keeps those before it" with scenarios {
+  with_store("", () => {
+    expect run_command("db load", input: "a\t1\nno tab\nb\t2\n")
+      == refused(2, "line 2 isn't a key, a tab and a value. Those before it were stored")
+    expect ok("scan") == "a\t1\n"
+  })
+}

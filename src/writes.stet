@@ -1,9 +1,8 @@
 // Storing records.
 import ./entries { Entry }
+import ./lines { Record }
 import ./maintenance
 import ./store { Store }
-
-pub data Record { key: List<u8>, value: List<u8> }
 
 // The records weren't stored, because the merges that had to come first failed.
 pub data Blocked { why: Text }
