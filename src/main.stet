@@ -6,6 +6,7 @@ import system
 import ./lines { Record }
 import ./policy { Policy }
 import ./reads
+import ./reports
 import ./store { Store }
 import ./writes
 
@@ -18,6 +19,7 @@ type Command =
   | get(key: Text)               // print a record's value
   | load                         // store the lines of standard input, each a key, a tab and a value
   | scan(Scan)                   // print the records in order of their keys, in the form for load
+  | erase(keys: List<Text>)      // erase these records, or with no KEYS, those on standard input
 
 data Init {
   days: policy.Days,  // the days within which an erasure is promised
@@ -41,7 +43,7 @@ table Exit  | code: u8 {
   failure   | 3
 }
 
-fn main() -> u8 {
+pub fn main() -> u8 {
   system.private_file_modes()
   options = cli.read<Options>("erasure") catch e { return cli.report(e) }
   exit = run(options.folder.path(), options.command) catch e { complain(:failure, "{e}") }
@@ -55,6 +57,7 @@ fn run(path: Path, command: Command) -> Exit {
     :get(key) => get(path, bytes_of(key))
     :load => load(path)
     :scan(range) => scan(path, range)
+    :erase(keys) => erase(path, keys)
   }
 }
 
@@ -144,4 +147,21 @@ fn scan(path: Path, range: Scan) -> Exit {
   }
 
   :success
+}
+
+fn erase(path: Path, arguments: [Text]) -> Exit {
+  var keys = arguments.map(key => bytes_of(key))
+  if arguments.is_empty() {
+    var input = io.stdin()
+    while input.read_line() is some(line) {
+      keys.push(
+        lines.parse_field(line)
+          else return complain(:bad_input, "line {keys.size + 1} isn't a key. Nothing was erased")
+      )
+    }
+  }
+
+  (erasures, promise) = change(path, (edit db) => (writes.erase(edit db, keys), db.manifest.policy))
+  for erasure in erasures { Console.print(reports.acknowledgment(promise, erasure)) }
+  if erasures.has(none) { :no_record } else { :success }
 }

@@ -2,14 +2,7 @@
 import server/scenarios {
   CommandResult, check_all_or_nothing, read_file_bytes, run_command, write_file,
 }
-import ./scenes { any_layout, damage, file_names, ok, refused, tiny }
-
-fn with_store(options: Str, scene: fn()) {
-  scenarios.run(main, autostart: false, () => {
-    _ = ok("init --days 30 {options}")
-    scene()
-  })
-}
+import ./scenes { any_layout, damage, file_names, ok, refused, tiny, with_store }
 
 test "the last value that was stored is read back" with scenarios {
   with_store("", () => {

@@ -1,12 +1,22 @@
 // The manifest says which files are part of the store. Replacing it is what commits a change.
 import bytes { Bytes }
 import crc
-import ./policy { Policy }
-import ./tree { Run, Tree }
+import ./entries { Erasure }
+import ./policy { Instant, Policy }
+import ./tree { Marker, Run, Tree }
 
 pub const name = "manifest"
 
-pub data Manifest { policy: Policy, tree: Tree, log_number: Size = 1, next_file: Size = 2 }
+// The markers of level 0 are kept here and not in the log, so the manifest knows every erasure.
+pub data Manifest {
+  policy: Policy,
+  tree: Tree,
+  log_number: Size = 1,
+  next_file: Size = 2,
+  erasure_count: Size = 0,
+  // Erasures whose markers have been merged away, but that have no receipt yet.
+  cleared: List<Marker> = [],
+}
 
 Manifest is Bytes { is_saved = true }
 
@@ -28,8 +38,12 @@ pub fn decode(saved: [u8]) -> Manifest? {
   if found.is_sound() { found } else { none }
 }
 
+// Whether the levels are in order, and the erasures add up.
 pub fn Manifest.is_sound(self) -> Bool {
-  @tree.levels.size == @policy.depth + 1 and @tree.is_sound()
+  marker_count = @tree.levels.sum(runs => runs.sum(run => run.markers.size))
+  @tree.levels.size == @policy.depth + 1
+    and @tree.is_sound()
+    and marker_count + @cleared.size == @erasure_count
 }
 
 pub fn Manifest.log_name(self) -> Text { tree.log_name(@log_number) }
@@ -49,4 +63,29 @@ pub fn Manifest.widen_log(edit self, key: [u8]) {
 
   if key < log[0].first[..] { log[0].first = copy key }
   if log[0].last[..] < key { log[0].last = copy key }
+}
+
+// The erasures that have no receipt yet, by key. A key never has two.
+pub fn Manifest.open_erasures(self) -> Map<List<u8>, Erasure> {
+  var open = Map.of(@cleared, marker => (copy marker.key, marker.erasure))
+  for runs in @tree.levels {
+    for run in runs {
+      for marker in run.markers { open[marker.key] = marker.erasure }
+    }
+  }
+
+  open
+}
+
+// The markers of level 0, which are newer than anything in the log.
+pub fn Manifest.log_markers(self) -> [Marker] {
+  if @tree.levels[0].first() is some(log) { log.markers } else { [] }
+}
+
+pub fn Manifest.begin_erasure(edit self, key: [u8], now: Instant) -> Erasure {
+  @erasure_count += 1
+  erasure = Erasure { number: @erasure_count, requested: now }
+  @widen_log(key)
+  @tree.levels[0][0].markers.push(Marker { key, erasure })
+  erasure
 }

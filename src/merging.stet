@@ -2,7 +2,7 @@
 import ./data_file { Builder, entries_in }
 import ./entries { Entry }
 import ./store { Store }
-import ./tree { Run }
+import ./tree { Marker, Run }
 
 // Merges the run at this position of a level, or at level 0 the log. Until the new manifest is
 // committed, a failure changes nothing but for leaving files to sweep.
@@ -16,7 +16,12 @@ pub fn merge_down(edit db: Store, level: Size, at: Size) {
     data_file.read_all(db.folder, levels[level][at])
   }
 
-  newer = if level == 0 { entries.latest(entries_in(source)) } else { entries_in(source) }
+  newer = if level == 0 {
+    entries.latest(entries_in(source) + db.manifest.log_markers().map(marker => marker.entry()))
+  } else {
+    entries_in(source)
+  }
+
   (start, end) = tree.overlap(levels[level + 1], newer[0].key, newer[newer.size - 1].key)
   var output = Output { level: level + 1, next_file: db.manifest.next_file }
   var rest = newer[..]
@@ -32,6 +37,7 @@ pub fn merge_down(edit db: Store, level: Size, at: Size) {
 
   var next = copy db.manifest
   next.next_file = output.next_file
+  next.cleared.append(take output.cleared)
   next.tree.splice(level + 1, start, end, take output.runs)
   if level == 0 {
     next.tree.levels[0].clear()
@@ -50,6 +56,7 @@ type Output {
   level: Size,
   next_file: Size,
   runs: List<Run> = [],
+  cleared: List<Marker> = [],
   builder: Builder = Builder.new(),
   first_position: Size = 0,
   last_position: Size = 0,
@@ -59,6 +66,11 @@ fn Output.add(edit self, db: Store, merged: [Entry]) {
   policy = db.manifest.policy
   below: [Run] = if @level < policy.depth { db.manifest.tree.levels[@level + 1] } else { [] }
   for entry in merged {
+    if entry.body is :marker(erasure) and db.manifest.tree.is_clear_below(@level, entry.key) {
+      @cleared.push(Marker { key: entry.key, erasure })
+      continue
+    }
+
     var position = @last_position
     while position < below.size and below[position].last[..] < entry.key { position += 1 }
 

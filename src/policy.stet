@@ -5,6 +5,8 @@
 // Seconds since 1970. The range holds every time that the clock can give.
 pub type Instant = Int where -1_000_000_000_000 <= it <= 1_000_000_000_000
 
+pub fn now() -> Instant { Clock.now().seconds() }
+
 pub const hour = 3600
 pub const day = 86_400
 

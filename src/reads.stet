@@ -1,10 +1,12 @@
 // Looking records up.
-import ./data_file
+import io
+import ./data_file { Damaged }
 import ./entries { Entry }
 import ./store { Store }
 import ./tree
 
 pub fn get(db: Store, key: [u8]) -> List<u8>? {
+  if db.manifest.log_markers().any(marker => marker.key[..] == key) { return none }
   log = db.read_log()
   if data_file.entries_in(log.payloads).last_where(entry => entry.key == key) is some(entry) {
     return value_of(entry)
@@ -35,7 +37,8 @@ pub fn page(db: Store, low: [u8], high: List<u8>?, emit: fn([u8], [u8])) -> List
     level => level.get(tree.position(level, low)).map(run => copy run)
   )
   log = db.read_log()
-  written = data_file.entries_in(log.payloads)
+  markers = db.manifest.log_markers().map(marker => marker.entry())
+  written = data_file.entries_in(log.payloads) + markers
 
   // Past the end of one of these files, its level may have entries that weren't read.
   var ends = runs.map(run => copy run.last)
@@ -55,4 +58,41 @@ pub fn page(db: Store, low: [u8], high: List<u8>?, emit: fn([u8], [u8])) -> List
   }
 
   if is_last { none } else { end + [0] }
+}
+
+// Looks in the log and every data file for any entry with one of these keys, however old. For each
+// key that's found or can't be ruled out, it says where.
+pub fn search(db: Store, keys: [List<u8>]) -> Map<List<u8>, Text> {
+  sought = keys.sorted()
+  var found = Map<List<u8>, Text>()
+  look_in(db.manifest.log_name(), sought, edit found, () => db.read_log().payloads)
+  for runs in db.manifest.tree.levels[1..] {
+    for run in runs {
+      rest = sought[sought.partition_point(key => key < run.first)..]
+      covered = rest[..rest.partition_point(key => key <= run.last)]
+      look_in(tree.data_name(run.number), covered, edit found, () => {
+        data_file.read_range(db.folder, run, covered[0], covered[covered.size - 1])
+      })
+    }
+  }
+
+  found
+}
+
+fn look_in(
+  name: Str,
+  keys: [List<u8>],
+  edit found: Map<List<u8>, Text>,
+  read_entries: fn() -> List<u8> fails io.Error | Damaged,
+) {
+  if keys.is_empty() { return }
+  encoded = read_entries() catch e {
+    for key in keys { found[key] = "{e}" }
+    return
+  }
+
+  held = entries.latest(data_file.entries_in(encoded))
+  for key in keys {
+    if not entries.between(held, key, key).is_empty() { found[key] = "{name} holds its key" }
+  }
 }

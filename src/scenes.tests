@@ -1,5 +1,6 @@
 // Helpers for tests that run the real main on a simulated machine, with a store in the folder db.
 import server/scenarios { CommandResult, main_host, read_file_bytes, run_command, write_file }
+import ./main
 import ./tree
 
 // Runs a command that has to succeed in silence, and returns its output.
@@ -36,4 +37,12 @@ pub fn any_layout() -> List<Text> {
   }
 
   names
+}
+
+// Runs a scene with a new store that promises 30 days. The clock starts at a known time.
+pub fn with_store(options: Str, scene: fn()) {
+  scenarios.run(main.main, autostart: false, () => {
+    _ = ok("init --days 30 {options}")
+    scene()
+  })
 }

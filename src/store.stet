@@ -100,6 +100,15 @@ pub fn Store.append_to_log(self, encoded: [u8]) {
   log.sync()
 }
 
+// Removes what a crash left of a write, since no search would find the records in it.
+pub fn Store.cut_torn_write(self) {
+  end = @read_log().end
+  var log = @folder.open_appender(@manifest.log_name())
+  if log.size == end { return }
+  log.cut_to(end)
+  log.sync()
+}
+
 pub fn Store.commit(edit self, take next: Manifest) {
   require not @is_in_doubt and next.is_sound()
 

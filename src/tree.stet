@@ -1,8 +1,10 @@
 // Which files make up each level, and the keys and markers that each one holds. This is all that
 // planning needs, so an erasure can be named and scheduled even when its file can't be read.
-import ./entries { Erasure }
+import ./entries { Entry, Erasure }
 
 pub data Marker { key: List<u8>, erasure: Erasure }
+
+pub fn Marker.entry(self) -> Entry { Entry { key: @key, body: :marker(@erasure) } }
 
 // A data file, or at level 0 the log. A number is never used for two files.
 pub data Run {

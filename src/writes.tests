@@ -1,0 +1,60 @@
+// Asking for erasures, through the real main on a simulated machine.
+import server/scenarios {
+  CommandResult, check_all_or_nothing, count_files_containing, move_clock, read_file_bytes,
+  run_command, write_file,
+}
+import ./scenes { damage, ok, refused, tiny, with_store }
+
+test "an erased record is hidden at once, and asking again changes nothing" with scenarios {
+  with_store("", () => {
+    _ = ok("load", "ann\t1\nbob\t2\ncy\t3\n")
+    first = "erasure 1 is due by 2027-03-31T09:00:00Z\n"
+    expect ok("erase bob bob") == first + first
+    expect run_command("db get bob") == refused(1, "no such record")
+    move_clock(24h)
+    expect run_command("db erase", input: "cy\nzed\nbob\n") == CommandResult {
+      exit_code: 1,
+      stdout: "erasure 2 is due by 2027-04-01T09:00:00Z\nno such record\n{first}",
+    }
+
+    expect run_command("db erase", input: "ann\nann\t1\n")
+      == refused(2, "line 2 isn't a key. Nothing was erased")
+    expect ok("scan") == "ann\t1\n"
+  })
+}
+
+test "an erased record stays hidden as its marker is merged down" with scenarios {
+  with_store(tiny, () => {
+    for number in 0..20 { _ = ok("put k{number} value") }
+    _ = ok("erase k1")
+    for number in 0..40 {
+      _ = ok("put k{number % 10 + 10} again")
+      expect run_command("db get k1").exit_code == 1 and not ok("scan").contains("k1\t")
+    }
+  })
+}
+
+test "an erasure is accepted when damage hides whether the record is there" with scenarios {
+  with_store("", () => {
+    _ = ok("put ann 1")
+    damage("000001.log")
+    expect ok("erase ann").starts_with("erasure 1 ")
+  })
+}
+
+test "a record that only a torn write holds is removed on the spot" with scenarios {
+  with_store("", () => {
+    _ = ok("put annabel 'Elm Street'")
+    log = read_file_bytes("db/000001.log") else panic("there's a log")
+    write_file("db/000001.log", log[..log.size - 20])
+    expect run_command("db erase annabel").stdout == "no such record\n"
+    expect count_files_containing("annabel") == 0
+  })
+}
+
+test "whatever fails, all of the erasures are begun or none" with scenarios {
+  with_store("", () => {
+    _ = ok("load", "ann\t1\nbob\t2\ncy\t3\n")
+    check_all_or_nothing("db erase ann cy", reads: ["db scan"])
+  })
+}
