@@ -1,6 +1,7 @@
 // Makes the merges that the planner asks for. One that fails doesn't hold up the others.
 import ./merging
-import ./planner { Merge }
+import ./planner { Goal, Merge }
+import ./policy
 import ./store { Store }
 
 pub data Report {
@@ -14,7 +15,7 @@ pub fn run(edit db: Store) -> Report {
   db.measure_log() catch e { report.note("{e}") }
   sweep(db, edit report)
   loop {
-    needed = planner.plan(db.manifest.policy, db.manifest.tree)
+    needed = planner.plan(db.manifest.policy, db.manifest.tree, Goal { now: policy.now() })
     merge = needed.first_where(each => not failed.has(each.number)) else {
       if not is_worth_retrying { break }
       failed.clear()

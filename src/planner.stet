@@ -1,33 +1,130 @@
 // Decides which merges are needed, and in what order. It looks only at the manifest.
-import ./policy { Policy }
+import ./entries { Erasure }
+import ./policy { Instant, Policy, day }
 import ./tree { Run, Tree }
+
+pub type DaysAhead = Int where 0 <= it <= 36_500
+
+pub data Goal {
+  now: Instant,
+  ahead: DaysAhead = 0,      // also do the work that comes due in this many days
+  wanted: Set<Int> = Set(),  // erasures to finish now, whatever their deadlines
+}
+
+pub fn Goal.horizon(self) -> Int { @now + @ahead * day }
+
+// Why a merge is needed: an erasure has to be finished, a marker has used up its allowance, or the
+// level is over its capacity.
+pub table Urgency | rank: Int {
+  due             | 0
+  overdue         | 1
+  crowded         | 2
+}
 
 pub data Merge {
   level: Size,
   at: Size,
   number: Size,
+  urgency: Urgency,
+  markers: Size,
   cost: Int,   // the bytes to rewrite
-  price: Int,  // the bytes to rewrite for each KiB that's moved
+  price: Int,  // those bytes for each marker, or if it's only crowded, for each KiB that's moved
+}
+
+fn is_due(promise: Policy, erasure: Erasure, goal: Goal) -> Bool {
+  promise.deadline(erasure.requested) <= goal.horizon() or goal.wanted.has(erasure.number)
+}
+
+// A request that seems to come from the future was dated by a wrong clock, or is being judged by
+// one. Its true age is unknown, so it doesn't wait.
+fn is_overdue(promise: Policy, level: Size, erasure: Erasure, goal: Goal) -> Bool {
+  require level < promise.depth
+
+  promise.leave_by(level, erasure.requested) <= goal.horizon() or erasure.requested > goal.now
+}
+
+fn urgency_of(promise: Policy, level: Size, run: Run, goal: Goal) -> Urgency? {
+  require level < promise.depth
+
+  if run.markers.any(marker => is_due(promise, marker.erasure, goal)) { return :due }
+  if run.markers.any(marker => is_overdue(promise, level, marker.erasure, goal)) { return :overdue }
+  none
+}
+
+fn merge_of(layout: Tree, level: Size, at: Size, urgency: Urgency) -> Merge {
+  run = layout.levels[level][at]
+  below = layout.levels[level + 1]
+  (start, end) = tree.overlap(below, run.first, run.last)
+  cost = run.size + below[start..end].sum(target => target.size)
+  price = if urgency is :crowded { cost * 1024 / max(run.size, 1) } else { cost / run.markers.size }
+  Merge { level, at, number: run.number, urgency, markers: run.markers.size, cost, price }
+}
+
+// Whether an erasure in this run is within the margin of its deadline, or past it.
+spec fn is_running_out(promise: Policy, run: Run, now: Int) -> Bool {
+  any marker in run.markers {
+    marker.erasure.requested + promise.days * 86_400 - promise.margin_hours * 3600 <= now
+  }
+}
+
+spec fn is_planned(merges: [Merge], level: Int, at: Int) -> Bool {
+  any merge in merges {
+    merge.level == level and merge.at == at and merge.urgency is not :crowded
+  }
 }
 
 // Every merge that's needed now, the best first. After one is made, the rest are out of date.
-pub fn plan(policy: Policy, layout: Tree) -> List<Merge> {
-  var merges = List<Merge>()
-  for level in 0..policy.depth {
-    runs = layout.levels[level]
-    if runs.sum(run => run.size) <= policy.capacity(level) { continue }
-    for at, run in runs {
-      cost = cost_of(run, layout.levels[level + 1])
-      price = cost * 1024 / max(run.size, 1)
-      merges.push(Merge { level, at, number: run.number, cost, price })
+pub fn plan(promise: Policy, layout: Tree, goal: Goal) -> List<Merge> {
+  require layout.levels.size == promise.depth + 1
+
+  // No erasure that's running out of time is overlooked, wherever its marker is.
+  claim every level in 0..promise.depth {
+    every at, run in layout.levels[level] {
+      if is_running_out(promise, run, goal.now) { is_planned(result, level, at) }
     }
   }
 
-  merges.sort_by(merge => merge.price)
+  // Overdue markers go first, and among equals the merge that rewrites least for each of them.
+  claim every i, first in result {
+    every later in result[i..] {
+      first.urgency.rank < later.urgency.rank
+        or (first.urgency == later.urgency and first.price <= later.price)
+    }
+  }
+
+  claim every merge in result {
+    if merge.urgency is not :crowded { merge.price == merge.cost / merge.markers }
+  }
+
+  var merges = List<Merge>()
+  for level in 0..promise.depth { merges.append(needed_in(promise, layout, level, goal)) }
+
+  merges.sort_by(merge => (merge.urgency.rank, merge.price))
   merges
 }
 
-fn cost_of(run: Run, below: [Run]) -> Int {
-  (start, end) = tree.overlap(below, run.first, run.last)
-  run.size + below[start..end].sum(target => target.size)
+fn needed_in(promise: Policy, layout: Tree, level: Size, goal: Goal) -> List<Merge> {
+  require level < promise.depth and layout.levels.size == promise.depth + 1
+  claim every at, run in layout.levels[level] {
+    if is_running_out(promise, run, goal.now) { is_planned(result, level, at) }
+  }
+
+  claim every merge in result {
+    if merge.urgency is not :crowded {
+      merge.markers > 0 and merge.price == merge.cost / merge.markers
+    }
+  }
+
+  runs = layout.levels[level]
+  is_crowded = runs.sum(run => run.size) > promise.capacity(level)
+  var merges = List<Merge>()
+  for at, run in runs {
+    if urgency_of(promise, level, run, goal) is some(urgency) {
+      merges.push(merge_of(layout, level, at, urgency))
+    } else if is_crowded {
+      merges.push(merge_of(layout, level, at, :crowded))
+    }
+  }
+
+  merges
 }
