@@ -1,11 +1,12 @@
 // The manifest says which files are part of the store. Replacing it is what commits a change.
 import bytes { Bytes }
 import crc
-import ./entries { Erasure }
+import ./entries { Entry, Erasure }
 import ./policy { Instant, Policy }
 import ./tree { Marker, Run, Tree }
 
 pub const name = "manifest"
+pub const receipts_name = "receipts"
 
 // The markers of level 0 are kept here and not in the log, so the manifest knows every erasure.
 pub data Manifest {
@@ -16,6 +17,8 @@ pub data Manifest {
   erasure_count: Size = 0,
   // Erasures whose markers have been merged away, but that have no receipt yet.
   cleared: List<Marker> = [],
+  receipt_count: Size = 0,
+  receipts_size: Size = 0,
 }
 
 Manifest is Bytes { is_saved = true }
@@ -43,19 +46,30 @@ pub fn Manifest.is_sound(self) -> Bool {
   marker_count = @tree.levels.sum(runs => runs.sum(run => run.markers.size))
   @tree.levels.size == @policy.depth + 1
     and @tree.is_sound()
-    and marker_count + @cleared.size == @erasure_count
+    and marker_count + @cleared.size + @receipt_count == @erasure_count
 }
 
 pub fn Manifest.log_name(self) -> Text { tree.log_name(@log_number) }
 
 pub fn Manifest.live_names(self) -> Set<Text> {
-  var names = Set.of([name, @log_name()])
+  var names = Set.of([name, receipts_name, @log_name()])
   for runs in @tree.levels[1..] { names.extend(runs.map(run => tree.data_name(run.number))) }
   names
 }
 
+// Describes level 0 afresh, from its markers and from what's been written to the log.
+pub fn Manifest.describe_log(edit self, written: [Entry], size: Size) {
+  markers = copy @log_markers()
+  @tree.levels[0].clear()
+  for entry in written { @widen_log(entry.key) }
+  for marker in markers { @widen_log(marker.key) }
+  if edit @tree.levels[0].first() is some(log) {
+    (log.size, log.record_count, log.markers) = (size, written.size, markers)
+  }
+}
+
 // Makes level 0's run cover this key.
-pub fn Manifest.widen_log(edit self, key: [u8]) {
+fn Manifest.widen_log(edit self, key: [u8]) {
   edit log = @tree.levels[0]
   if log.is_empty() {
     log.push(Run { number: @log_number, size: 0, first: key, last: key })

@@ -22,7 +22,12 @@ pub fn merge_down(edit db: Store, level: Size, at: Size) {
     entries_in(source)
   }
 
-  (start, end) = tree.overlap(levels[level + 1], newer[0].key, newer[newer.size - 1].key)
+  (start, end) = if newer.is_empty() {
+    (Size(0), Size(0))
+  } else {
+    tree.overlap(levels[level + 1], newer[0].key, newer[newer.size - 1].key)
+  }
+
   var output = Output { level: level + 1, next_file: db.manifest.next_file }
   var rest = newer[..]
   for target in levels[level + 1][start..end] {

@@ -60,11 +60,17 @@ pub fn page(db: Store, low: [u8], high: List<u8>?, emit: fn([u8], [u8])) -> List
   if is_last { none } else { end + [0] }
 }
 
-// Looks in the log and every data file for any entry with one of these keys, however old. For each
-// key that's found or can't be ruled out, it says where.
+// Looks in the log, the manifest's range for it and every data file for these keys, in entries of
+// any age. For each key that's found or can't be ruled out, it says where.
 pub fn search(db: Store, keys: [List<u8>]) -> Map<List<u8>, Text> {
   sought = keys.sorted()
   var found = Map<List<u8>, Text>()
+  for log in db.manifest.tree.levels[0] {
+    for key in sought {
+      if key == log.first or key == log.last { found[key] = "the manifest holds its key" }
+    }
+  }
+
   look_in(db.manifest.log_name(), sought, edit found, () => db.read_log().payloads)
   for runs in db.manifest.tree.levels[1..] {
     for run in runs {

@@ -77,12 +77,7 @@ pub fn Store.is_log_full(self) -> Bool {
 // Brings the size and range of level 0 up to date for the planner, since a put doesn't.
 pub fn Store.measure_log(edit self) {
   log = @read_log()
-  written = data_file.entries_in(log.payloads)
-  first = written.min_by(entry => entry.key) else return
-  last = written.max_by(entry => entry.key) else return
-  for key in [first.key, last.key] { @manifest.widen_log(key) }
-  @manifest.tree.levels[0][0].size = log.end
-  @manifest.tree.levels[0][0].record_count = written.size
+  @manifest.describe_log(data_file.entries_in(log.payloads), log.end)
 }
 
 // Adds encoded entries to the log, all or none, and makes them durable.
@@ -110,7 +105,11 @@ pub fn Store.cut_torn_write(self) {
 }
 
 pub fn Store.commit(edit self, take next: Manifest) {
-  require not @is_in_doubt and next.is_sound()
+  require not @is_in_doubt
+
+  if not next.is_sound() {
+    panic("a change would have lost an erasure or disordered a level")
+  }
 
   @folder.save(manifest.name, next.encode()) catch cause {
     @is_in_doubt = true

@@ -1,0 +1,61 @@
+import io
+import system { FakeDisk }
+import ./lines { Record }
+import ./merging
+import ./policy { Policy }
+import ./writes
+
+with Fs, Disk, FileInfo, FileControl = FakeDisk.new()
+
+// A store in which annabel's erasure has been merged away, and bob's record is in 000004.data.
+fn cleared_store() -> Store {
+  store.create("db", Policy { days: 30, margin_hours: 48, depth: 2, fanout: 8, file_size: 1000 })
+  var db = store.open_to_change("db")
+  _ = writes.put(edit db, [
+    Record { key: "annabel", value: "Elm" },
+    Record { key: "bob", value: "" },
+  ])
+  merging.merge_down(edit db, 0, 0)
+  _ = writes.erase(edit db, ["annabel"])
+  merging.merge_down(edit db, 0, 0)
+  db
+}
+
+fn copies() -> Int {
+  Fs.files.count((_, contents) => contents.contains("annabel"))
+}
+
+test "a receipt comes once, when the old files and the manifest have lost the key" {
+  var db = cleared_store()
+  expect copies() == 3 and read_all(db).is_empty()
+  receipts = issue(edit db).receipts
+  expect copies() == 0 and receipts.map(receipt => receipt.erasure.number) == [1]
+  expect issue(edit db) == Issued {} and read_all(db) == receipts
+}
+
+test "a copy of an old manifest holds up the receipt until it's taken away" {
+  var db = cleared_store()
+  io.copy_file("db/manifest", "db/manifest.bak")
+  expect issue(edit db).withheld.get(1)
+    == "the folder has files that aren't the store's, and may hold a copy: manifest.bak"
+  io.remove("db/manifest.bak")
+  expect issue(edit db).receipts.size == 1
+}
+
+test "a record that a faulty merge left behind gets no receipt" {
+  var db = cleared_store()
+  var next = copy db.manifest
+  next.cleared[0].key = "bob"
+  db.commit(next)
+  expect issue(edit db) == Issued { withheld: Map.of_pairs([(1, "000004.data holds its key")]) }
+}
+
+test "damaged receipts are an error" {
+  var db = cleared_store()
+  _ = issue(edit db)
+  var saved = io.read("db/receipts")
+  at = each(0..saved.size)
+  if each(false, true) { saved.truncate(at) } else { saved[at] ^= 1 }
+  io.save("db/receipts", saved)
+  expect read_all(db) fails Damaged { name: "receipts" }
+}
