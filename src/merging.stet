@@ -92,7 +92,7 @@ fn Output.add(edit self, db: Store, merged: [Entry]) {
 fn Output.end_file(edit self, db: Store) {
   if @builder.size() == 0 { return }
   (run, contents) = replace(edit @builder, Builder.new()).finish(@next_file)
-  db.folder.save(run.name(@level), contents)
+  db.folder.save(tree.data_name(run.number), contents)
   @runs.push(run)
   @next_file += 1
 }

@@ -30,8 +30,8 @@ pub fn is_run_name(name: Str) -> Bool {
   name == data_name(number) or name == log_name(number)
 }
 
-pub fn Run.name(self, level: Int) -> Text {
-  if level == 0 { log_name(@number) } else { data_name(@number) }
+pub fn run_name(level: Size, number: Size) -> Text {
+  if level == 0 { log_name(number) } else { data_name(number) }
 }
 
 pub spec fn is_ordered(runs: [Run]) -> Bool {
