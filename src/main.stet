@@ -4,6 +4,8 @@ import cli
 import io
 import system
 import ./lines { Record }
+import ./maintenance { Request }
+import ./planner
 import ./policy { Policy }
 import ./reads
 import ./reports
@@ -20,6 +22,7 @@ type Command =
   | load                         // store the lines of standard input, each a key, a tab and a value
   | scan(Scan)                   // print the records in order of their keys, in the form for load
   | erase(keys: List<Text>)      // erase these records, or with no KEYS, those on standard input
+  | maintain(Maintain)           // make the merges that are due, and issue receipts
 
 data Init {
   days: policy.Days,  // the days within which an erasure is promised
@@ -34,6 +37,11 @@ data Scan {
   through: Text?,   // end with this key
 }
 
+data Maintain {
+  ahead: planner.DaysAhead = 0,  // also do the work that comes due in this many days
+  budget: Size?,                 // rewrite at most this many bytes
+}
+
 Options is cli.Cli { folder as "STORE", command as "COMMAND" }
 
 table Exit  | code: u8 {
@@ -41,6 +49,7 @@ table Exit  | code: u8 {
   no_record | 1
   bad_input | 2
   failure   | 3
+  late      | 4
 }
 
 pub fn main() -> u8 {
@@ -58,6 +67,7 @@ fn run(path: Path, command: Command) -> Exit {
     :load => load(path)
     :scan(range) => scan(path, range)
     :erase(keys) => erase(path, keys)
+    :maintain(options) => maintain(path, Request { ahead: options.ahead, budget: options.budget })
   }
 }
 
@@ -164,4 +174,17 @@ fn erase(path: Path, arguments: [Text]) -> Exit {
   (erasures, promise) = change(path, (edit db) => (writes.erase(edit db, keys), db.manifest.policy))
   for erasure in erasures { Console.print(reports.acknowledgment(promise, erasure)) }
   if erasures.has(none) { :no_record } else { :success }
+}
+
+fn maintain(path: Path, request: Request) -> Exit {
+  (report, state) = change(path, (edit db) => (maintenance.run(edit db, request), db.manifest))
+  for line in reports.maintenance_lines(state, report) { Console.print(line) }
+  for fault in report.faults { _ = complain(:failure, fault) }
+  if not report.late.is_empty() {
+    :late
+  } else if report.faults.is_empty() {
+    :success
+  } else {
+    :failure
+  }
 }

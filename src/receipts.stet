@@ -37,9 +37,11 @@ pub fn issue(edit db: Store) -> Issued {
 
   strangers = db.sweep()
   if not strangers.is_empty() {
-    why =
-      "the folder has files that aren't the store's, and may hold a copy: {strangers.join(", ")}"
-    return Issued { withheld: Map.of(cleared, marker => (Int(marker.erasure.number), copy why)) }
+    names = strangers.join(", ")
+    return withhold_all(
+      db,
+      "the folder has files that aren't the store's, and may hold a copy: {names}",
+    )
   }
 
   found = reads.search(db, cleared.map(marker => copy marker.key))
@@ -51,6 +53,12 @@ pub fn issue(edit db: Store) -> Issued {
   gone = cleared.filter(marker => not found.has(marker.key))
   if not gone.is_empty() { issued.receipts = record(edit db, gone) }
   issued
+}
+
+pub fn withhold_all(db: Store, why: Str) -> Issued {
+  Issued {
+    withheld: Map.of(db.manifest.cleared, marker => (Int(marker.erasure.number), Text(why))),
+  }
 }
 
 fn record(edit db: Store, gone: [Marker]) -> List<Receipt> {

@@ -1,11 +1,67 @@
 // What the commands print about erasures. None of it has a key or a value in it.
+import printf
 import time
 import ./entries { Erasure }
+import ./maintenance { Report }
+import ./manifest { Manifest }
+import ./planner { Merge }
 import ./policy { Policy }
+import ./receipts { Receipt }
+import ./tree
 
 fn time_text(seconds: Int) -> Text { time.Timestamp.of(Moment.from_seconds(seconds)).text() }
 
 pub fn acknowledgment(promise: Policy, erasure: Erasure?) -> Text {
   begun = erasure else return "no such record"
   "erasure {begun.number} is due by {time_text(promise.deadline(begun.requested))}"
+}
+
+fn dates(promise: Policy, erasure: Erasure) -> Text {
+  "requested {time_text(erasure.requested)}, due by {time_text(promise.deadline(erasure.requested))}"
+}
+
+fn receipt_line(promise: Policy, receipt: Receipt) -> Text {
+  Receipt { erasure, issued } = receipt
+  verdict = if issued > promise.deadline(erasure.requested) {
+    "after its deadline"
+  } else {
+    "on time"
+  }
+
+  "receipt {erasure.number}: {dates(promise, erasure)}, gone {time_text(issued)}, {verdict}"
+}
+
+fn merge_text(name: Str, merge: Merge) -> Text {
+  markers = merge.markers.with_noun("marker", "markers")
+  "{name} into level {merge.level + 1} ({merge.urgency.name}): {markers}, {merge.cost} bytes"
+}
+
+pub fn maintenance_lines(state: Manifest, report: Report) -> List<Text> {
+  var out = List<Text>()
+  for merge in report.merges {
+    out.push("merged {merge_text(tree.run_name(merge.level, merge.number), merge)}")
+  }
+
+  for receipt in report.receipts { out.push(receipt_line(state.policy, receipt)) }
+  for late in report.late {
+    erasure = late.waiting.erasure
+
+    // The reason may have the name of a file that someone else made.
+    why = printf.replace_control_chars(late.why)
+    out.push(
+      "late {erasure.number}: {dates(state.policy, erasure)}, delayed by {late.waiting.files.join(" ")}: {why}"
+    )
+  }
+
+  if report.postponed > 0 {
+    out.push("the budget put off {report.postponed.with_noun("merge", "merges")}")
+  }
+
+  merges = report.merges.size.with_noun("merge", "merges")
+  issued = report.receipts.size.with_noun("receipt", "receipts")
+  open = state.erasure_count - state.receipt_count
+  out.push(
+    "{time_text(report.as_of)}: {merges}, {issued}, {open} still open, {report.late.size} late"
+  )
+  out
 }

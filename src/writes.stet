@@ -2,7 +2,7 @@
 // always the newest entry for its key.
 import ./entries { Entry, Erasure }
 import ./lines { Record }
-import ./maintenance
+import ./maintenance { Request }
 import ./policy
 import ./reads
 import ./store { Store }
@@ -24,8 +24,8 @@ pub fn put(edit db: Store, records: [Record]) -> List<Text> {
     }
   }
 
-  report = if db.is_log_full() { maintenance.run(edit db) } else { maintenance.Report {} }
-  if db.is_in_doubt { fail Blocked { why: report.faults.join("; ") } }
+  faults = if db.is_log_full() { maintenance.run(edit db, Request {}).faults } else { [] }
+  if db.is_in_doubt { fail Blocked { why: faults.join("; ") } }
 
   var encoded = List<u8>()
   for record in records {
@@ -33,7 +33,7 @@ pub fn put(edit db: Store, records: [Record]) -> List<Text> {
   }
 
   db.append_to_log(encoded)
-  report.faults
+  faults
 }
 
 // Begins all of the erasures or none, and returns each key's. A key that's already being erased

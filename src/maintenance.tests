@@ -1,0 +1,109 @@
+// Maintenance runs, through the real main on a simulated machine.
+import server/scenarios {
+  CommandResult, count_files_containing, move_clock, remove_file, run_command, set_disk_fault,
+  write_file,
+}
+import ./scenes { damage, ok, with_buried_records }
+
+const dates = "requested 2027-03-01T09:00:00Z, due by 2027-03-31T09:00:00Z"
+
+fn lines_of(ran: CommandResult, word: Str) -> List<Text> {
+  ran.stdout.lines().filter(line => line.starts_with(word)).map(line => Text(line))
+}
+
+test "with daily runs, markers move as their allowances end, and receipts come early"
+    with scenarios {
+  with_buried_records(() => {
+    _ = ok("erase person-00 person-03")
+    var diary = ""
+    for day in 1..=30 {
+      expect (count_files_containing("secret-0") > 0) == (day <= 28)
+      move_clock(24h)
+      printed = ok("maintain")
+      if not printed.contains(" 0 merges") { diary += printed }
+    }
+
+    expect diary == """
+      merged 000006.log into level 1 (overdue): 2 markers, 0 bytes
+      2027-03-05T09:00:00Z: 1 merge, 0 receipts, 2 still open, 0 late
+      merged 000015.data into level 2 (overdue): 2 markers, 65 bytes
+      2027-03-13T09:00:00Z: 1 merge, 0 receipts, 2 still open, 0 late
+      merged 000017.data into level 3 (overdue): 1 marker, 299 bytes
+      merged 000018.data into level 3 (overdue): 1 marker, 299 bytes
+      receipt 1: {dates}, gone 2027-03-29T09:00:00Z, on time
+      receipt 2: {dates}, gone 2027-03-29T09:00:00Z, on time
+      2027-03-29T09:00:00Z: 2 merges, 2 receipts, 0 still open, 0 late
+
+      """
+    expect count_files_containing(each("person-00", "person-03", "secret-3")) == 0
+    expect ok("scan").lines().size == 2
+  })
+}
+
+test "one run after the deadline finishes the erasure, and the receipt owns up" with scenarios {
+  with_buried_records(() => {
+    _ = ok("erase person-01")
+    move_clock(31 * 24h)
+    expect lines_of(run_command("db maintain"), "receipt")
+      == ["receipt 1: {dates}, gone 2027-04-01T09:00:00Z, after its deadline"]
+  })
+}
+
+test "a damaged file makes just its own erasures late, until it's restored" with scenarios {
+  with_buried_records(() => {
+    _ = ok("erase person-00 person-03")
+    damage("000011.data")
+    early = run_command("db maintain --ahead 30")
+    expect early.exit_code == 3 and early.stderr == "erasure: 000011.data is damaged\n"
+    expect lines_of(early, "late").is_empty()
+    expect lines_of(early, "receipt") == ["receipt 2: {dates}, gone 2027-03-01T09:00:00Z, on time"]
+
+    move_clock(30 * 24h)
+    ran = run_command("db maintain")
+    expect ran.exit_code == 4
+    expect lines_of(ran, "late")
+      == ["late 1: {dates}, delayed by 000017.data 000011.data: 000011.data is damaged"]
+    damage("000011.data")
+    expect ok("maintain").contains("receipt 1:")
+  })
+}
+
+test "a budget names what it left late" with scenarios {
+  with_buried_records(() => {
+    _ = ok("erase person-00 person-03")
+    move_clock(30 * 24h)
+    ran = run_command("db maintain --budget 400")
+    expect ran.exit_code == 4 and ran.stderr == "" and lines_of(ran, "receipt").size == 1
+    expect lines_of(ran, "late") == [
+      "late 2: {dates}, delayed by 000018.data 000014.data: merging 000018.data takes 299 bytes, and the budget has 36 left",
+    ]
+  })
+}
+
+test "a full disk makes erasures late, and says so" with scenarios {
+  with_buried_records(() => {
+    _ = ok("erase person-00")
+    move_clock(30 * 24h)
+    set_disk_fault(:full)
+    ran = run_command("db maintain")
+    expect ran.exit_code == 4
+    why = `"db/000015.data": the disk is full`
+    expect lines_of(ran, "late") == ["late 1: {dates}, delayed by 000006.log 000011.data: {why}"]
+    set_disk_fault(:ok)
+    expect ok("maintain").contains("receipt 1:")
+  })
+}
+
+test "a stranger's file makes an erasure late, and is left alone" with scenarios {
+  with_buried_records(() => {
+    _ = ok("erase person-00")
+    write_file("db/export.csv", "person-00")
+    move_clock(30 * 24h)
+    expect lines_of(run_command("db maintain"), "late") == [
+      "late 1: {dates}, delayed by manifest: the folder has files that aren't the store's, and may hold a copy: export.csv",
+    ]
+
+    remove_file("db/export.csv")
+    expect ok("maintain").contains("receipt 1:") and count_files_containing("person-00") == 0
+  })
+}
