@@ -14,18 +14,19 @@ pub Blocked is Shown {
   fn text(self) -> Text { "the write was refused: {@why}" }
 }
 
-// Stores all of the records or none. If the log is full it's merged first, and what goes wrong
-// there without stopping the write is returned.
+// Stores all of the records or none. A receipt says that a key is gone, so any open erasure of
+// these keys is finished first. A full log is merged first too, but the write goes ahead if that
+// fails, and returns what went wrong.
 pub fn put(edit db: Store, records: [Record]) -> List<Text> {
-  open = db.manifest.open_erasures()
-  for record in records {
-    if open.get(record.key) is some(erasure) {
-      fail Blocked { why: "erasure {erasure.number} has to finish first" }
+  wanted = erasures_of(db, records)
+  var faults = List<Text>()
+  if not wanted.is_empty() or db.is_log_full() {
+    faults = maintenance.run(edit db, Request { wanted }).faults
+    if db.is_in_doubt { fail Blocked { why: faults.join("; ") } }
+    if erasures_of(db, records).keys().min() is some(number) {
+      fail Blocked { why: "erasure {number} has to finish first: {faults.join("; ")}" }
     }
   }
-
-  faults = if db.is_log_full() { maintenance.run(edit db, Request {}).faults } else { [] }
-  if db.is_in_doubt { fail Blocked { why: faults.join("; ") } }
 
   var encoded = List<u8>()
   for record in records {
@@ -34,6 +35,11 @@ pub fn put(edit db: Store, records: [Record]) -> List<Text> {
 
   db.append_to_log(encoded)
   faults
+}
+
+fn erasures_of(db: Store, records: [Record]) -> Set<Int> {
+  open = db.manifest.open_erasures()
+  Set.of(records.filter_map(record => open.get(record.key).map(erasure => Int(erasure.number))))
 }
 
 // Begins all of the erasures or none, and returns each key's. A key that's already being erased

@@ -3,7 +3,7 @@ import server/scenarios {
   CommandResult, check_all_or_nothing, count_files_containing, move_clock, read_file_bytes,
   run_command, write_file,
 }
-import ./scenes { damage, ok, refused, tiny, with_store }
+import ./scenes { damage, ok, refused, tiny, with_buried_records, with_store }
 
 test "an erased record is hidden at once, and asking again changes nothing" with scenarios {
   with_store("", () => {
@@ -56,5 +56,25 @@ test "whatever fails, all of the erasures are begun or none" with scenarios {
   with_store("", () => {
     _ = ok("load", "ann\t1\nbob\t2\ncy\t3\n")
     check_all_or_nothing("db erase ann cy", reads: ["db scan"])
+  })
+}
+
+test "storing a key again first finishes its erasure, and no other" with scenarios {
+  with_buried_records(() => {
+    _ = ok("erase person-00 person-03") + ok("put person-00 newcomer")
+    expect count_files_containing("secret-0") == 0 and count_files_containing("secret-3") == 1
+    expect ok("maintain --ahead 30").contains("1 receipt, 0 still open")
+    expect ok("get person-00") == "newcomer\n"
+    expect ok("erase person-00").starts_with("erasure 3 ")
+  })
+}
+
+test "a key can't be stored again while its erasure is stuck" with scenarios {
+  with_buried_records(() => {
+    _ = ok("erase person-00")
+    damage("000011.data")
+    expect run_command("db put person-00 newcomer")
+      == refused(3, "the write was refused: erasure 1 has to finish first: 000011.data is damaged")
+    expect count_files_containing("newcomer") == 0
   })
 }
