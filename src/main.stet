@@ -3,11 +3,13 @@
 import cli
 import io
 import system
+import ./delays
 import ./lines { Record }
 import ./maintenance { Request }
 import ./planner
 import ./policy { Policy }
 import ./reads
+import ./receipts
 import ./reports
 import ./store { Store }
 import ./writes
@@ -16,13 +18,14 @@ import ./writes
 data Options { folder: cli.File, command: Command }
 
 type Command =
-  | init(Init)                   // create a store in an empty folder
+  | init(Init)  // create a store in an empty folder
   | put(key: Text, value: Text)  // store a record
-  | get(key: Text)               // print a record's value
-  | load                         // store the lines of standard input, each a key, a tab and a value
-  | scan(Scan)                   // print the records in order of their keys, in the form for load
-  | erase(keys: List<Text>)      // erase these records, or with no KEYS, those on standard input
-  | maintain(Maintain)           // make the merges that are due, and issue receipts
+  | get(key: Text)  // print a record's value
+  | load  // store the lines of standard input, each a key, a tab and a value
+  | scan(Scan)  // print the records in order of their keys, in the form for load
+  | erase(keys: List<Text>)  // erase these records, or with no KEYS, those on standard input
+  | maintain(Maintain)  // make the merges that are due, and issue receipts
+  | receipts(numbers: List<Int>, Listing)  // list receipts, and the files that delay the rest
 
 data Init {
   days: policy.Days,  // the days within which an erasure is promised
@@ -40,6 +43,10 @@ data Scan {
 data Maintain {
   ahead: planner.DaysAhead = 0,  // also do the work that comes due in this many days
   budget: Size?,                 // rewrite at most this many bytes
+}
+
+data Listing {
+  open: Bool,  // only the erasures that have no receipt yet
 }
 
 Options is cli.Cli { folder as "STORE", command as "COMMAND" }
@@ -68,6 +75,7 @@ fn run(path: Path, command: Command) -> Exit {
     :scan(range) => scan(path, range)
     :erase(keys) => erase(path, keys)
     :maintain(options) => maintain(path, Request { ahead: options.ahead, budget: options.budget })
+    :receipts(numbers, listing) => list_receipts(path, numbers, listing.open)
   }
 }
 
@@ -85,7 +93,11 @@ fn init(path: Path, options: Init) -> Exit {
   :success
 }
 
-// Opens the store for just as long as a change takes.
+// These two keep the store open for just as long as the work takes.
+fn inspect<T: Owned, E>(path: Path, work: fn(Store) -> T fails E) -> T {
+  work(store.open_to_read(path))
+}
+
 fn change<T: Owned, E>(path: Path, work: fn(edit Store) -> T fails E) -> T {
   var db = store.open_to_change(path)
   work(edit db)
@@ -187,4 +199,29 @@ fn maintain(path: Path, request: Request) -> Exit {
   } else {
     :failure
   }
+}
+
+fn list_receipts(path: Path, numbers: [Int], only_open: Bool) -> Exit {
+  (state, issued, leftovers) = inspect(path, db => {
+    (db.manifest, if only_open { [] } else { receipts.read_all(db) }, db.leftovers())
+  })
+
+  if numbers.first_where(number => not (1 <= number <= state.erasure_count)) is some(unknown) {
+    return complain(:no_record, "there's no erasure {unknown}")
+  }
+
+  now = policy.now()
+  var rows =
+    issued.map(receipt => (receipt.erasure.number, reports.receipt_line(state.policy, receipt)))
+  for waiting in delays.due_by(state, Int.max_value()) {
+    rows.push((waiting.erasure.number, reports.waiting_line(state.policy, waiting, leftovers, now)))
+  }
+
+  rows.sort_by(row => row.0)
+  chosen = Set.of(numbers)
+  for (number, line) in rows {
+    if chosen.is_empty() or chosen.has(number) { Console.print(line) }
+  }
+
+  :success
 }

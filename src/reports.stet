@@ -1,6 +1,7 @@
 // What the commands print about erasures. None of it has a key or a value in it.
 import printf
 import time
+import ./delays { Waiting }
 import ./entries { Erasure }
 import ./maintenance { Report }
 import ./manifest { Manifest }
@@ -20,7 +21,7 @@ fn dates(promise: Policy, erasure: Erasure) -> Text {
   "requested {time_text(erasure.requested)}, due by {time_text(promise.deadline(erasure.requested))}"
 }
 
-fn receipt_line(promise: Policy, receipt: Receipt) -> Text {
+pub fn receipt_line(promise: Policy, receipt: Receipt) -> Text {
   Receipt { erasure, issued } = receipt
   verdict = if issued > promise.deadline(erasure.requested) {
     "after its deadline"
@@ -29,6 +30,20 @@ fn receipt_line(promise: Policy, receipt: Receipt) -> Text {
   }
 
   "receipt {erasure.number}: {dates(promise, erasure)}, gone {time_text(issued)}, {verdict}"
+}
+
+// Any leftover file in the folder delays an erasure whose marker has been merged away.
+pub fn waiting_line(promise: Policy, waiting: Waiting, leftovers: [Text], now: Int) -> Text {
+  erasure = waiting.erasure
+  word = if promise.deadline(erasure.requested) <= now { "late" } else { "open" }
+  head = "{word} {erasure.number}: {dates(promise, erasure)}, delayed by {waiting.files.join(" ")}"
+  if waiting.holder is some(holder) {
+    leave_by = time_text(promise.leave_by(holder.level, erasure.requested))
+    "{head}: its marker is to leave level {holder.level} by {leave_by}"
+  } else {
+    others = leftovers.map(name => " {printf.replace_control_chars(name)}").join("")
+    "{head}{others}: it's merged away, and waits for maintain to check the folder"
+  }
 }
 
 fn merge_text(name: Str, merge: Merge) -> Text {

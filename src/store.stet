@@ -119,6 +119,12 @@ pub fn Store.commit(edit self, take next: Manifest) {
   @manifest = next
 }
 
+// What's in the folder that the manifest doesn't name.
+pub fn Store.leftovers(self) -> List<Text> {
+  live = @manifest.live_names()
+  @folder.list_names().filter(name => not live.has(name))
+}
+
 // Durably removes the files that merges have replaced, and those that a crash or a failure left
 // behind. Returns the names of any that remain and aren't the store's, which it leaves alone.
 pub fn Store.sweep(self) -> List<Text> {
@@ -126,10 +132,8 @@ pub fn Store.sweep(self) -> List<Text> {
 
   // If a power cut could still bring back an earlier manifest, that one's files would be needed.
   @folder.sync()
-  live = @manifest.live_names()
   var strangers = List<Text>()
-  for name in @folder.list_names() {
-    if live.has(name) { continue }
+  for name in @leftovers() {
     if tree.is_run_name(name) or file_trees.is_unfinished(name) {
       @folder.remove(name, durable: false)
     } else {

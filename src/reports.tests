@@ -1,0 +1,31 @@
+// The commands that only report, through the real main on a simulated machine.
+import server/scenarios { move_clock, run_command, write_file }
+import ./scenes { ok, refused, with_buried_records }
+
+const march_1 = "requested 2027-03-01T09:00:00Z, due by 2027-03-31T09:00:00Z"
+const march_29 = "requested 2027-03-29T09:00:00Z, due by 2027-04-28T09:00:00Z"
+
+test "receipts lists what's gone, and the files that delay the rest" with scenarios {
+  with_buried_records(() => {
+    expect ok("receipts") == ""
+    _ = ok("erase person-00")
+    move_clock(28 * 24h)
+    _ = ok("maintain") + ok("erase person-02")
+    first = "receipt 1: {march_1}, gone 2027-03-29T09:00:00Z, on time\n"
+    second = "2: {march_29}, delayed by 000016.log 000013.data: its marker is to leave level 0 by 2027-04-02T09:00:00Z\n"
+    expect ok("receipts") == "{first}open {second}"
+    expect ok("receipts 1") == first
+    expect run_command("db receipts 1 3") == refused(1, "there's no erasure 3")
+    move_clock(30 * 24h)
+    expect ok("receipts --open") == "late {second}"
+  })
+}
+
+test "receipts names a leftover file that's in the way" with scenarios {
+  with_buried_records(() => {
+    _ = ok("erase person-00")
+    write_file("db/manifest.bak", "")
+    expect run_command("db maintain --ahead 30").exit_code == 3
+    expect ok("receipts").starts_with("open 1: {march_1}, delayed by manifest manifest.bak: ")
+  })
+}
