@@ -4,8 +4,10 @@ import cli
 import io
 import system
 import ./delays
+import ./forecast
 import ./lines { Record }
 import ./maintenance { Request }
+import ./manifest { Manifest }
 import ./planner
 import ./policy { Policy }
 import ./reads
@@ -26,6 +28,7 @@ type Command =
   | erase(keys: List<Text>)  // erase these records, or with no KEYS, those on standard input
   | maintain(Maintain)  // make the merges that are due, and issue receipts
   | receipts(numbers: List<Int>, Listing)  // list receipts, and the files that delay the rest
+  | forecast(Forecast)  // estimate the merges that daily maintenance will make
 
 data Init {
   days: policy.Days,  // the days within which an erasure is promised
@@ -47,6 +50,10 @@ data Maintain {
 
 data Listing {
   open: Bool,  // only the erasures that have no receipt yet
+}
+
+data Forecast {
+  days: planner.DaysAhead?,  // look this far ahead, and not as far as the store's promise
 }
 
 Options is cli.Cli { folder as "STORE", command as "COMMAND" }
@@ -76,6 +83,7 @@ fn run(path: Path, command: Command) -> Exit {
     :erase(keys) => erase(path, keys)
     :maintain(options) => maintain(path, Request { ahead: options.ahead, budget: options.budget })
     :receipts(numbers, listing) => list_receipts(path, numbers, listing.open)
+    :forecast(options) => print_forecast(path, options.days)
   }
 }
 
@@ -223,5 +231,19 @@ fn list_receipts(path: Path, numbers: [Int], only_open: Bool) -> Exit {
     if chosen.is_empty() or chosen.has(number) { Console.print(line) }
   }
 
+  :success
+}
+
+fn measured_manifest(path: Path) -> Manifest {
+  var db = store.open_to_read(path)
+  db.measure_log()
+  db.manifest
+}
+
+fn print_forecast(path: Path, days_ahead: planner.DaysAhead?) -> Exit {
+  state = measured_manifest(path)
+  days = days_ahead else state.policy.days
+  steps = forecast.steps(state, policy.now(), days)
+  for line in reports.forecast_lines(state, steps, days) { Console.print(line) }
   :success
 }

@@ -3,6 +3,7 @@ import printf
 import time
 import ./delays { Waiting }
 import ./entries { Erasure }
+import ./forecast { Step }
 import ./maintenance { Report }
 import ./manifest { Manifest }
 import ./planner { Merge }
@@ -77,6 +78,28 @@ pub fn maintenance_lines(state: Manifest, report: Report) -> List<Text> {
   open = state.erasure_count - state.receipt_count
   out.push(
     "{time_text(report.as_of)}: {merges}, {issued}, {open} still open, {report.late.size} late"
+  )
+  out
+}
+
+pub fn forecast_lines(state: Manifest, steps: [Step], days: Int) -> List<Text> {
+  var out = steps.map(step => {
+    Step { time: run_time, merge, finished } = step
+    name = if merge.number < state.next_file {
+      tree.run_name(merge.level, merge.number)
+    } else {
+      "a new file"
+    }
+
+    "{time_text(run_time)}: merge {merge_text(name, merge)}, {finished.with_noun("receipt", "receipts")}"
+  })
+
+  merges = steps.size.with_noun("merge", "merges")
+  cost = steps.sum(step => step.merge.cost)
+  finished = state.cleared.size + steps.sum(step => step.finished)
+  open = (state.erasure_count - state.receipt_count).with_noun("open erasure", "open erasures")
+  out.push(
+    "the next {days.with_noun("day", "days")}: {merges}, about {cost} bytes, finishing {finished} of {open}"
   )
   out
 }

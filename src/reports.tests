@@ -29,3 +29,21 @@ test "receipts names a leftover file that's in the way" with scenarios {
     expect ok("receipts").starts_with("open 1: {march_1}, delayed by manifest manifest.bak: ")
   })
 }
+
+test "forecast shows the merges that daily runs go on to make" with scenarios {
+  with_buried_records(() => {
+    expect ok("forecast")
+      == "the next 30 days: 0 merges, about 0 bytes, finishing 0 of 0 open erasures\n"
+    _ = ok("erase person-00 person-03")
+    expect ok("forecast") == """
+      2027-03-05T09:00:00Z: merge 000006.log into level 1 (overdue): 2 markers, 0 bytes, 0 receipts
+      2027-03-13T09:00:00Z: merge a new file into level 2 (overdue): 2 markers, 0 bytes, 0 receipts
+      2027-03-29T09:00:00Z: merge a new file into level 3 (overdue): 1 marker, 252 bytes, 1 receipt
+      2027-03-29T09:00:00Z: merge a new file into level 3 (overdue): 1 marker, 252 bytes, 1 receipt
+      the next 30 days: 4 merges, about 504 bytes, finishing 2 of 2 open erasures
+
+      """
+    expect ok("forecast --days 4")
+      .ends_with("1 merge, about 0 bytes, finishing 0 of 2 open erasures\n")
+  })
+}
