@@ -3,6 +3,7 @@
 import cli
 import io
 import system
+import ./data_file
 import ./delays
 import ./forecast
 import ./lines { Record }
@@ -29,6 +30,8 @@ type Command =
   | maintain(Maintain)  // make the merges that are due, and issue receipts
   | receipts(numbers: List<Int>, Listing)  // list receipts, and the files that delay the rest
   | forecast(Forecast)  // estimate the merges that daily maintenance will make
+  | files  // list the levels, with their allowances and their files
+  | verify  // read every file, to find damage before it makes an erasure late
 
 data Init {
   days: policy.Days,  // the days within which an erasure is promised
@@ -84,6 +87,8 @@ fn run(path: Path, command: Command) -> Exit {
     :maintain(options) => maintain(path, Request { ahead: options.ahead, budget: options.budget })
     :receipts(numbers, listing) => list_receipts(path, numbers, listing.open)
     :forecast(options) => print_forecast(path, options.days)
+    :files => list_files(path)
+    :verify => verify(path)
   }
 }
 
@@ -246,4 +251,30 @@ fn print_forecast(path: Path, days_ahead: planner.DaysAhead?) -> Exit {
   steps = forecast.steps(state, policy.now(), days)
   for line in reports.forecast_lines(state, steps, days) { Console.print(line) }
   :success
+}
+
+fn list_files(path: Path) -> Exit {
+  for line in reports.level_lines(measured_manifest(path)) { Console.print(line) }
+  :success
+}
+
+fn verify(path: Path) -> Exit {
+  faults = inspect(path, db => faults_in(db))
+  for fault in faults { _ = complain(:failure, fault) }
+  if not faults.is_empty() { return :failure }
+  Console.print("every file is intact")
+  :success
+}
+
+fn faults_in(db: Store) -> List<Text> {
+  var faults = List<Text>()
+  _ = db.read_log() catch e { faults.push("{e}") }
+  for runs in db.manifest.tree.levels[1..] {
+    for run in runs {
+      _ = data_file.read_all(db.folder, run) catch e { faults.push("{e}") }
+    }
+  }
+
+  _ = receipts.read_all(db) catch e { faults.push("{e}") }
+  faults
 }

@@ -103,3 +103,30 @@ pub fn forecast_lines(state: Manifest, steps: [Step], days: Int) -> List<Text> {
   )
   out
 }
+
+pub fn level_lines(state: Manifest) -> List<Text> {
+  promise = state.policy
+  var out: List<Text> = [
+    "erasures are promised within {promise.days.with_noun("day", "days")}, with a margin of {promise.margin_hours} hours",
+  ]
+
+  for level, runs in state.tree.levels {
+    size = runs.sum(run => run.size)
+    out.push(
+      if level == promise.depth {
+        "level {level}: {size} bytes, and markers end here"
+      } else {
+        hours = (promise.allowed_above(level + 1) - promise.allowed_above(level)) / policy.hour
+        "level {level}: {size} of {promise.capacity(level)} bytes, with an allowance of {hours} hours"
+      }
+    )
+
+    for run in runs {
+      records = run.record_count.with_noun("record", "records")
+      markers = run.markers.size.with_noun("marker", "markers")
+      out.push("  {tree.run_name(level, run.number)}: {run.size} bytes, {records}, {markers}")
+    }
+  }
+
+  out
+}

@@ -1,6 +1,6 @@
 // The commands that only report, through the real main on a simulated machine.
 import server/scenarios { move_clock, run_command, write_file }
-import ./scenes { ok, refused, with_buried_records }
+import ./scenes { damage, ok, refused, with_buried_records }
 
 const march_1 = "requested 2027-03-01T09:00:00Z, due by 2027-03-31T09:00:00Z"
 const march_29 = "requested 2027-03-29T09:00:00Z, due by 2027-04-28T09:00:00Z"
@@ -45,5 +45,34 @@ test "forecast shows the merges that daily runs go on to make" with scenarios {
       """
     expect ok("forecast --days 4")
       .ends_with("1 merge, about 0 bytes, finishing 0 of 2 open erasures\n")
+  })
+}
+
+test "files shows each level's allowance and files" with scenarios {
+  with_buried_records(() => {
+    _ = ok("erase person-00") + ok("put ann 1")
+    expect ok("files") == """
+      erasures are promised within 30 days, with a margin of 48 hours
+      level 0: 39 of 40 bytes, with an allowance of 96 hours
+        000006.log: 39 bytes, 1 record, 1 marker
+      level 1: 0 of 80 bytes, with an allowance of 192 hours
+      level 2: 0 of 160 bytes, with an allowance of 384 hours
+      level 3: 1008 bytes, and markers end here
+        000011.data: 252 bytes, 1 record, 0 markers
+        000012.data: 252 bytes, 1 record, 0 markers
+        000013.data: 252 bytes, 1 record, 0 markers
+        000014.data: 252 bytes, 1 record, 0 markers
+
+      """
+  })
+}
+
+test "verify names a damaged file of any kind" with scenarios {
+  with_buried_records(() => {
+    _ = ok("erase person-00") + ok("maintain --ahead 30") + ok("put ann 1")
+    expect ok("verify") == "every file is intact\n"
+    name = each("000013.data", "000016.log", "receipts", "manifest")
+    damage(name)
+    expect run_command("db verify") == refused(3, "{name} is damaged")
   })
 }
