@@ -104,3 +104,9 @@ test "load stops at a bad line, and keeps those before it" with scenarios {
     expect ok("scan") == "a\t1\n"
   })
 }
+
+test "an empty load leaves the log alone" with scenarios {
+  with_store("", () => {
+    expect ok("load") == "stored 0 records\n" and read_file_bytes("db/000001.log")?.size == 0
+  })
+}

@@ -84,6 +84,9 @@ pub fn Store.measure_log(edit self) {
 pub fn Store.append_to_log(self, encoded: [u8]) {
   require not @is_in_doubt
 
+  // An empty frame would pass for a seal.
+  if encoded.is_empty() { return }
+
   // A command that was killed may have left the manifest visible but not yet durable.
   @folder.sync()
   end = @read_log().end
