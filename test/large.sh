@@ -1,0 +1,45 @@
+#!/bin/sh
+# Erases 20,000 of 400,000 records with the built program, $PROGRAM, while runs are killed and a
+# reader is stalled. Then it searches the store's raw bytes for them.
+set -eu
+export LC_ALL=C
+
+# Each of these records is stored twice, in a scattered order, so old versions get buried.
+records() {
+  awk -v version="$1" 'BEGIN {
+    for (i = 0; i < 400000; i++) {
+      n = i * 7919 % 400000
+      printf "resident-%06d\tsecret-%06d-%s-%040d\n", n, n, version, i
+    }
+  }'
+}
+
+"$PROGRAM" db init --days 30 --file-size 262144 --fanout 4
+records old | "$PROGRAM" db load
+records new | "$PROGRAM" db load
+awk 'BEGIN { for (n = 0; n < 400000; n += 20) printf "resident-%06d\n", n }' > keys
+"$PROGRAM" db erase < keys > numbers
+test "$(wc -l < numbers)" -eq 20000
+"$PROGRAM" db forecast | tail -1 | grep -q 'finishing 20000 of 20,000 '
+
+for delay in 0.02 0.05 0.1; do
+  timeout -s KILL "$delay" "$PROGRAM" db maintain --ahead 30 > /dev/null || true
+done
+
+# This reader takes one line, and then nothing until maintenance has finished.
+"$PROGRAM" db scan | {
+  read -r _
+  timeout 300 "$PROGRAM" db maintain --ahead 30 > report
+}
+tail -1 report | grep -q ' 0 still open, 0 late$'
+test "$("$PROGRAM" db receipts | grep -c '^receipt .* on time$')" -eq 20000
+
+sed 's/resident/secret/' keys | cat - keys > erased
+if grep -rlaF -f erased db; then
+  echo "those files still hold an erased record"
+  exit 1
+fi
+
+records new | awk -F '[-\t]' '$2 % 20 != 0' | sort > expected
+"$PROGRAM" db scan | cmp - expected
+"$PROGRAM" db verify
