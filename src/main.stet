@@ -17,6 +17,10 @@ import ./reports
 import ./store { Store }
 import ./writes
 
+// There's one way to remove a file and one to write a receipt, and each has its own claim.
+claim never uses io.Folder.remove except [Store.sweep]
+claim never uses receipts.record except [receipts.issue]
+
 // A key-value store that erases records from its files by a deadline, and issues receipts.
 data Options { folder: cli.File, command: Command }
 

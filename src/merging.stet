@@ -85,6 +85,8 @@ fn Output.add(edit self, db: Store, merged: [Entry]) {
     if is_too_wide or @builder.size() >= policy.file_size { @end_file(db) }
     if @builder.size() == 0 { @first_position = position }
     @last_position = position
+
+    // allow(slow-guard): comparing two keys is cheap, and keeps a disordered file off the disk.
     @builder.add(entry)
   }
 }

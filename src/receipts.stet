@@ -26,6 +26,7 @@ pub data Issued { receipts: List<Receipt> = [], withheld: Map<Int, Text> = Map()
 // Issues a receipt for each cleared erasure whose key is in no file. It doesn't take the merges'
 // word for that, but searches again.
 pub fn issue(edit db: Store) -> Issued {
+  // No receipt is written unless the folder was swept clean, and the search didn't find its key.
   claim before record(_, gone) {
     (last Store.sweep returned strangers and strangers.is_empty())
       and (last reads.search(_, keys) returned found

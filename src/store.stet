@@ -133,6 +133,12 @@ pub fn Store.leftovers(self) -> List<Text> {
 pub fn Store.sweep(self) -> List<Text> {
   require not @is_in_doubt
 
+  // It never removes a file that's in use, or one that isn't the store's.
+  claim before io.Folder.remove(_, removed, _) {
+    not @manifest.live_names().has(removed)
+      and (tree.is_run_name(removed) or file_trees.is_unfinished(removed))
+  }
+
   // If a power cut could still bring back an earlier manifest, that one's files would be needed.
   @folder.sync()
   var strangers = List<Text>()
