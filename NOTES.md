@@ -9,6 +9,8 @@
 - **What does a merge "clear"?** Here, every marker in the file that's merged down, since each one
   leaves that level. Files with an erasure that has reached its final deadline go before those that
   have only used up a level's allowance, so that a limited run spends its budget on them first.
+- **May a damaged data file be given up, to meet a deadline?** That loses other people's records, so
+  the store never does it. Erasures that need the file stay late until a good copy is put back.
 
 ## Rules that must always hold
 1. **A receipt is true.** When I get one, no file of the store holds that record's key or contents.
@@ -20,3 +22,33 @@
 5. **Nothing else is lost.** I read back the last value that I stored, whatever was merged, erased
    beside it or cut short by a crash. A damaged file gives an error, and never a wrong answer.
 6. **Overdue markers move first,** and among them the merge that clears most per byte rewritten.
+
+## Other rules
+- A store's settings are fixed by `init`. A day is 24 hours, times are in UTC, and `--days` is at most
+  36,500. Its files can only be read by their owner.
+- The log is level 0. Each level's allowance is twice the one above, and the bottom level has none.
+- An erasure is due from its deadline on. A receipt that's issued later says "after its deadline".
+- A marker is dropped as soon as no deeper file covers its key, so a receipt may come early.
+- An erasure that's dated in the future counts as overdue, since some clock was wrong.
+- Receipts and messages never have a key, or a hash of one. `erase` prints a line for each key, in
+  order, and that's the only link between a key and its erasure's number.
+- Erasing a key again while its erasure is open gives the same number and deadline.
+- Erasing a key that no file holds begins nothing, and exits with 1, so that a typing mistake can't
+  earn a receipt. The other keys of that command are still erased. If damage hides whether the key is
+  there, the erasure is begun.
+- Anything in the folder that isn't the store's withholds all receipts until it's taken away. So does
+  an unreadable log, and an unreadable data file withholds those whose keys it may hold.
+- A merge is made whole or not at all, so one that's blocked delays every marker in its file.
+- A budget counts the bytes of the files that are merged. A merge that doesn't fit is skipped.
+- A write that finds the log full runs maintenance first, and may issue receipts without printing
+  them. If a merge fails, the write still goes ahead with a warning, unless the manifest couldn't be
+  replaced. `erase` never waits for a merge.
+- A command that fails with 3 or is killed may still have made its change. It's safe to run it again.
+- Keys and values are any bytes. In `load`, `scan` and the input of `erase`, a tab, a line feed, a
+  carriage return and a backslash are written `\t`, `\n`, `\r` and `\\`.
+- `load` commits about 2 MiB at a time, and `scan` reads about a file at a time. Other commands can
+  run in between, so a scan isn't a snapshot. Otherwise commands take turns, and wait without limit.
+- A forecast supposes a run now and every 24 hours, and no more writes. Its figures are estimates.
+- A data file never changes, so it can be restored alone. The manifest can't: the next sweep would
+  remove the files that an older one doesn't name. Emptying a damaged log gives up the writes in it,
+  which may uncover their older values, but loses no erasure.

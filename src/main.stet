@@ -219,8 +219,9 @@ fn maintain(path: Path, request: Request) -> Exit {
 }
 
 fn list_receipts(path: Path, numbers: [Int], only_open: Bool) -> Exit {
-  (state, issued, leftovers) = inspect(path, db => {
-    (db.manifest, if only_open { [] } else { receipts.read_all(db) }, db.leftovers())
+  (state, issued, folder) = inspect(path, db => {
+    found = reports.Findings { leftovers: db.leftovers(), objections: receipts.objections(db) }
+    (db.manifest, if only_open { [] } else { receipts.read_all(db) }, found)
   })
 
   if numbers.first_where(number => not (1 <= number <= state.erasure_count)) is some(unknown) {
@@ -231,7 +232,7 @@ fn list_receipts(path: Path, numbers: [Int], only_open: Bool) -> Exit {
   var rows =
     issued.map(receipt => (receipt.erasure.number, reports.receipt_line(state.policy, receipt)))
   for waiting in delays.due_by(state, Int.max_value()) {
-    rows.push((waiting.erasure.number, reports.waiting_line(state.policy, waiting, leftovers, now)))
+    rows.push((waiting.erasure.number, reports.waiting_line(state.policy, waiting, folder, now)))
   }
 
   rows.sort_by(row => row.0)

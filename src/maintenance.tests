@@ -107,3 +107,15 @@ test "a stranger's file makes an erasure late, and is left alone" with scenarios
     expect ok("maintain").contains("receipt 1:") and count_files_containing("person-00") == 0
   })
 }
+
+test "emptying a damaged log gives up its writes, but none of the erasures" with scenarios {
+  with_buried_records(() => {
+    _ = ok("put ann 1") + ok("erase person-00")
+    damage("000006.log")
+    move_clock(30 * 24h)
+    expect lines_of(run_command("db maintain"), "late")
+      == ["late 1: {dates}, delayed by 000006.log 000011.data: 000006.log is damaged"]
+    write_file("db/000006.log", "")
+    expect ok("maintain").contains("receipt 1:") and ok("scan").lines().size == 3
+  })
+}

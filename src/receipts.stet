@@ -46,14 +46,25 @@ pub fn issue(edit db: Store) -> Issued {
   }
 
   found = reads.search(db, cleared.map(marker => copy marker.key))
-  var issued = Issued {}
-  for marker in cleared {
-    if found.get(marker.key) is some(why) { issued.withheld[marker.erasure.number] = why }
-  }
-
+  var issued = Issued { withheld: by_number(cleared, found) }
   gone = cleared.filter(marker => not found.has(marker.key))
   if not gone.is_empty() { issued.receipts = record(edit db, gone) }
   issued
+}
+
+// What a search has against each cleared erasure, by its number. This changes nothing.
+pub fn objections(db: Store) -> Map<Int, Text> {
+  cleared = db.manifest.cleared
+  by_number(cleared, reads.search(db, cleared.map(marker => copy marker.key)))
+}
+
+fn by_number(markers: [Marker], found: Map<List<u8>, Text>) -> Map<Int, Text> {
+  var reasons = Map<Int, Text>()
+  for marker in markers {
+    if found.get(marker.key) is some(why) { reasons[marker.erasure.number] = why }
+  }
+
+  reasons
 }
 
 pub fn withhold_all(db: Store, why: Str) -> Issued {

@@ -33,8 +33,10 @@ pub fn receipt_line(promise: Policy, receipt: Receipt) -> Text {
   "receipt {erasure.number}: {dates(promise, erasure)}, gone {time_text(issued)}, {verdict}"
 }
 
-// Any leftover file in the folder delays an erasure whose marker has been merged away.
-pub fn waiting_line(promise: Policy, waiting: Waiting, leftovers: [Text], now: Int) -> Text {
+// What still delays the erasures whose markers have been merged away.
+pub data Findings { leftovers: List<Text>, objections: Map<Int, Text> }
+
+pub fn waiting_line(promise: Policy, waiting: Waiting, folder: Findings, now: Int) -> Text {
   erasure = waiting.erasure
   word = if promise.deadline(erasure.requested) <= now { "late" } else { "open" }
   head = "{word} {erasure.number}: {dates(promise, erasure)}, delayed by {waiting.files.join(" ")}"
@@ -42,8 +44,10 @@ pub fn waiting_line(promise: Policy, waiting: Waiting, leftovers: [Text], now: I
     leave_by = time_text(promise.leave_by(holder.level, erasure.requested))
     "{head}: its marker is to leave level {holder.level} by {leave_by}"
   } else {
-    others = leftovers.map(name => " {printf.replace_control_chars(name)}").join("")
-    "{head}{others}: it's merged away, and waits for maintain to check the folder"
+    others = folder.leftovers.map(name => " {printf.replace_control_chars(name)}").join("")
+    why = folder.objections.get(erasure.number)
+      else "it's merged away, and waits for maintain to check the folder"
+    "{head}{others}: {why}"
   }
 }
 

@@ -1,5 +1,5 @@
 // The commands that only report, through the real main on a simulated machine.
-import server/scenarios { move_clock, run_command, write_file }
+import server/scenarios { move_clock, remove_file, run_command, write_file }
 import ./scenes { damage, ok, refused, with_buried_records }
 
 const march_1 = "requested 2027-03-01T09:00:00Z, due by 2027-03-31T09:00:00Z"
@@ -21,12 +21,17 @@ test "receipts lists what's gone, and the files that delay the rest" with scenar
   })
 }
 
-test "receipts names a leftover file that's in the way" with scenarios {
+test "receipts names a leftover or unreadable file that's in the way" with scenarios {
   with_buried_records(() => {
     _ = ok("erase person-00")
     write_file("db/manifest.bak", "")
     expect run_command("db maintain --ahead 30").exit_code == 3
     expect ok("receipts").starts_with("open 1: {march_1}, delayed by manifest manifest.bak: ")
+
+    remove_file("db/manifest.bak")
+    _ = ok("put ann 1")
+    damage("000016.log")
+    expect ok("receipts") == "open 1: {march_1}, delayed by manifest: 000016.log is damaged\n"
   })
 }
 
