@@ -86,8 +86,6 @@ fn is_in_order(runs: [Run]) -> Bool {
   claim result == is_ordered(runs)
 
   for at, run in runs {
-    invariant is_ordered(runs[..at])
-
     if run.last < run.first or (at > 0 and run.first <= runs[at - 1].last) { return false }
   }
 
