@@ -42,13 +42,14 @@ On a small test machine, 5 million records (580 MB) loaded in 29 s and 18 MB of 
 
 ## What's proved
 - Wherever its marker is, an erasure that's within the margin of its deadline gets a merge planned
-  for it. The plan has files with due erasures first, then overdue ones, then crowded ones, and
-  within the first two groups is in order of bytes per marker.
+  for it. The plan is in order of urgency (due, overdue, crowded), and within the first two, of bytes
+  per marker. Which of those a file is labeled, and its counts, are only tested.
 - The erasures that a run reports as late include every open one that's due, and none that isn't due.
 - Merging two sorted runs keeps every newer entry, keeps an older one unless its key was replaced,
   invents nothing, and has each key once.
-- The test for dropping a marker fails while any deeper file's range of keys covers it.
-- Only the sweep removes files, and never one that the manifest names or that has a stranger's name.
+- In levels that are in order, the rule for dropping a marker says no while any deeper file's range
+  covers its key.
+- The sweep never removes a file that's on the list of those in use. Making that list is only tested.
 
 ## What's checked on every call
 - Before a receipt is written, the folder is swept clean and the files that could hold the key are
