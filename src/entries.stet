@@ -99,16 +99,44 @@ pub fn merge(newer: [Entry], older: [Entry]) -> List<Entry> {
   merged
 }
 
+pub spec fn has_key(some_entries: [Entry], key: [u8]) -> Bool {
+  any entry in some_entries { entry.key == key }
+}
+
+pub spec fn first_for(some_entries: [Entry], key: [u8]) -> Entry? {
+  some_entries.first_where(entry => entry.key == key)
+}
+
+pub spec fn last_for(some_entries: [Entry], key: [u8]) -> Entry? {
+  some_entries.last_where(entry => entry.key == key)
+}
+
 // Sorts entries that are in the order they were written, and keeps the last for each key.
 pub fn latest(take written: List<Entry>) -> List<Entry> {
+  claim is_run(result)
+  claim every key: List<u8> { first_for(result, key) == last_for(old written, key) }
+  claim every entry in old written { has_key(result, entry.key) }
+  claim every entry in result { (old written).has(entry) }
+
   written.reverse()
+  prove every key: List<u8> { first_for(written, key) == last_for(old written, key) }
+  spec newest_first = written
   written.sort_by(entry => entry.key)
+  prove every key: List<u8> { first_for(written, key) == first_for(newest_first, key) }
+  spec in_order = written
   written.dedup_by(entry => entry.key)
+  prove every key: List<u8> { first_for(written, key) == first_for(in_order, key) }
   written
 }
 
 // The part of a run from `low` through `high`.
 pub fn between(run: [Entry], low: [u8], high: [u8]) -> [Entry] {
+  claim if is_run(run) {
+    is_run(result) and every entry in run { result.has(entry) == (low <= entry.key <= high) }
+  }
+
+  claim every entry in result { run.has(entry) }
+
   rest = run[run.partition_point(entry => entry.key < low)..]
   rest[..rest.partition_point(entry => entry.key <= high)]
 }

@@ -45,6 +45,15 @@ pub fn position(runs: [Run], key: [u8]) -> Size { runs.partition_point(run => ru
 
 // The positions of the runs that may hold a key from `low` through `high`, as a half-open range.
 pub fn overlap(runs: [Run], low: [u8], high: [u8]) -> (Size, Size) {
+  claim result.0 <= result.1 <= runs.size
+
+  // Those before the range end too soon, those after it begin too late, and no others do.
+  claim if is_ordered(runs) and low <= high {
+    every at, run in runs {
+      (at < result.0) == (run.last[..] < low) and (at >= result.1) == (high < run.first[..])
+    }
+  }
+
   start = position(runs, low)
   (start, start + runs[start..].partition_point(run => run.first[..] <= high))
 }
@@ -101,6 +110,11 @@ pub fn Tree.is_sound(self) -> Bool {
 
 // Replaces a level's runs from `start` up to `end`.
 pub fn Tree.splice(edit self, level: Size, start: Size, end: Size, take runs: List<Run>) {
+  require level < @levels.size and start <= end <= @levels[level].size
+  claim @levels.size == old @levels.size
+  claim @levels[level] == (old @levels)[level][..start] + old runs + (old @levels)[level][end..]
+  claim every other in 0..@levels.size { other == level or @levels[other] == (old @levels)[other] }
+
   after = @levels[level].split_off(end)
   @levels[level].truncate(start)
   @levels[level].append(runs)
