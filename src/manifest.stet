@@ -52,6 +52,17 @@ pub fn Manifest.is_sound(self) -> Bool {
 pub fn Manifest.log_name(self) -> Text { tree.log_name(@log_number) }
 
 pub fn Manifest.live_names(self) -> Set<Text> {
+  // A name that's left out would be swept away, and one too many would never be searched.
+  claim every file: Text {
+    result.has(file)
+      == (file == name
+        or file == receipts_name
+        or file == @log_name()
+        or any level in 1..@tree.levels.size {
+          any run in @tree.levels[level] { file == tree.data_name(run.number) }
+        })
+  }
+
   var names = Set.of([name, receipts_name, @log_name()])
   for runs in @tree.levels[1..] { names.extend(runs.map(run => tree.data_name(run.number))) }
   names

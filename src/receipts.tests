@@ -59,3 +59,29 @@ test "damaged receipts are an error" {
   io.save("db/receipts", saved)
   expect read_all(db) fails Damaged { name: "receipts" }
 }
+
+test "no power cut brings back a file that was swept" {
+  db = cleared_store()
+  expect db.leftovers().size == 3 and db.sweep().is_empty()
+  Disk.restart(each(0..10))
+  expect io.list_names("db") == ["000004.data", "000005.log", "manifest"]
+}
+
+test "wherever the power is cut, no receipt is left beside a copy of its key" {
+  {
+    var db = cleared_store()
+    Disk.power_loss_after = each(0..20)
+    _ = issue(edit db) catch _ { Issued {} }
+  }
+
+  Disk.restart(each(0..10))
+  expect read_all(store.open_to_read("db")).is_empty() != (copies() == 0)
+}
+
+test "a leftover that can't be removed holds up the receipt" {
+  var db = cleared_store()
+  io.make_folders("db/000099.data")
+  io.save("db/000099.data/copy", "annabel")
+  expect issue(edit db) fails io.Error { .. }
+  expect read_all(db).is_empty()
+}

@@ -124,9 +124,17 @@ pub fn Store.commit(edit self, take next: Manifest) {
 
 // What's in the folder that the manifest doesn't name.
 pub fn Store.leftovers(self) -> List<Text> {
+  claim if succeeds {
+    any io.Folder.list_names(_, below) returned names {
+      below == "" and every name in names { result.has(name) != @manifest.live_names().has(name) }
+    }
+  }
+
   live = @manifest.live_names()
   @folder.list_names().filter(name => not live.has(name))
 }
+
+spec fn has_synced_folder() -> Bool { io.Folder.sync(path: "") returned _ }
 
 // Durably removes the files that merges have replaced, and those that a crash or a failure left
 // behind. Returns the names of any that remain and aren't the store's, which it leaves alone.
@@ -140,9 +148,27 @@ pub fn Store.sweep(self) -> List<Text> {
   }
 
   // If a power cut could still bring back an earlier manifest, that one's files would be needed.
+  claim before io.Folder.remove(_, _, _) { has_synced_folder() }
+
+  // It misses nothing: each leftover is removed or reported.
+  claim if succeeds {
+    last Store.leftovers returned names
+      and every name in names { result.has(name) or io.Folder.remove(path: name) returned _ }
+  }
+
+  // No power cut can bring back a file that it removed, or that an earlier command did.
+  claim if succeeds {
+    has_synced_folder() and after io.Folder.remove returned _ { has_synced_folder() }
+  }
+
   @folder.sync()
   var strangers = List<Text>()
-  for name in @leftovers() {
+  leftovers = @leftovers()
+  for at, name in leftovers {
+    invariant every done in leftovers[..at] {
+      strangers.has(done) or io.Folder.remove(path: done) returned _
+    }
+
     if tree.is_run_name(name) or file_trees.is_unfinished(name) {
       @folder.remove(name, durable: false)
     } else {
