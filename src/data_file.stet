@@ -74,6 +74,24 @@ pub fn Builder.finish(take self, number: Size) -> (Run, List<u8>) {
   (run, take @body)
 }
 
+spec fn is_ascending(blocks: [Block]) -> Bool {
+  every i in 0..blocks.size {
+    every j in i + 1..blocks.size { blocks[i].last < blocks[j].last }
+  }
+}
+
+fn blocks_for(blocks: [Block], low: [u8], high: [u8]) -> [Block] {
+  // A block is only left out if it ends before the range, or the one before it reaches the end.
+  claim if is_ascending(blocks) and low <= high {
+    every at, block in blocks {
+      result.has(block) or block.last[..] < low or (at > 0 and high <= blocks[at - 1].last[..])
+    }
+  }
+
+  rest = blocks[blocks.partition_point(block => block.last[..] < low)..]
+  rest.first_items(rest.partition_point(block => block.last[..] < high) + 1)
+}
+
 // Reads the blocks that may hold a key from `low` through `high`, for `entries_in` to decode.
 pub fn read_range(folder: io.Folder, run: Run, low: [u8], high: [u8]) -> List<u8> {
   name = tree.data_name(run.number)
@@ -84,8 +102,7 @@ pub fn read_range(folder: io.Folder, run: Run, low: [u8], high: [u8]) -> List<u8
   if crc.crc32c(0, saved) != run.index_checksum { fail Damaged { name } }
   index = bytes.try_decode<Index>(saved) else fail Damaged { name }
 
-  rest = index.blocks[index.blocks.partition_point(block => block.last[..] < low)..]
-  blocks = rest.first_items(rest.partition_point(block => block.last[..] < high) + 1)
+  blocks = blocks_for(index.blocks, low, high)
   if blocks.is_empty() { return [] }
 
   start = blocks[0].start
@@ -104,5 +121,7 @@ pub fn read_all(folder: io.Folder, run: Run) -> List<u8> {
 }
 
 pub fn entries_in(blocks: [u8]) -> List<Entry> {
+  claim entries.decode(blocks) == result
+
   entries.decode(blocks) else panic("bytes with a good checksum were written as entries")
 }

@@ -39,6 +39,20 @@ test "a lookup reads one block, and finds just the keys that are there" {
   }
 }
 
+test "a range's blocks have every entry in it, wherever its ends fall" {
+  folder = io.Folder.open_or_create("db")
+  run = saved_run(folder, 14, "v".repeat(block_size / 2))
+  for low in 0..=14 {
+    for high in low..=14 {
+      blocks = read_range(folder, run, key_of(low), key_of(high))
+      held = entries_in(blocks).map(entry => entry.key.utf8_lossy())
+      expect (every number in low..=high {
+        held.has(key_of(number)) or number % 2 == 1 or number == 14
+      })
+    }
+  }
+}
+
 test "every changed byte is noticed, and so is an added one" {
   folder = io.Folder.open_or_create("db")
   run = saved_run(folder, 6, "v")

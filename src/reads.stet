@@ -1,9 +1,8 @@
 // Looking records up.
-import io
-import ./data_file { Damaged }
+import ./data_file
 import ./entries { Entry }
 import ./store { Store }
-import ./tree
+import ./tree { Run }
 
 pub fn get(db: Store, key: [u8]) -> List<u8>? {
   if db.manifest.log_markers().any(marker => marker.key[..] == key) { return none }
@@ -60,42 +59,107 @@ pub fn page(db: Store, low: [u8], high: List<u8>?, emit: fn([u8], [u8])) -> List
   if is_last { none } else { end + [0] }
 }
 
+// Whether these bytes are entries, and none of them has this key.
+spec fn lacks(encoded: [u8], key: [u8]) -> Bool {
+  entries.decode(encoded) is some(held) and not entries.has_key(held, key)
+}
+
+spec fn is_an_end(runs: [Run], key: List<u8>) -> Bool {
+  any run in runs { [run.first, run.last].has(key) }
+}
+
+spec fn log_was_read_without(key: [u8]) -> Bool {
+  any Store.read_log returned log { lacks(log.payloads, key) }
+}
+
+// Whether this file's range rules the key out, or else a good read of that part of it did.
+spec fn was_ruled_out(run: Run, key: [u8]) -> Bool {
+  key < run.first[..]
+    or run.last[..] < key
+    or any data_file.read_range(_, file, low, high) returned blocks {
+      file == run and low <= key <= high and lacks(blocks, key)
+    }
+}
+
 // Looks in the log, the manifest's range for it and every data file for these keys, in entries of
 // any age. For each key that's found or can't be ruled out, it says where.
 pub fn search(db: Store, keys: [List<u8>]) -> Map<List<u8>, Text> {
-  sought = keys.sorted()
-  var found = Map<List<u8>, Text>()
-  for log in db.manifest.tree.levels[0] {
-    for key in sought {
-      if key == log.first or key == log.last { found[key] = "the manifest holds its key" }
+  // A key only passes if every place that could hold it was read, and didn't have it.
+  claim every key in keys {
+    result.has(key) or not is_an_end(db.manifest.tree.levels[0], key)
+  }
+
+  claim every key in keys { result.has(key) or log_was_read_without(key) }
+  claim every key in keys {
+    result.has(key) or every runs in db.manifest.tree.levels[1..] {
+      every run in runs { was_ruled_out(run, key) }
     }
   }
 
-  look_in(db.manifest.log_name(), sought, edit found, () => db.read_log().payloads)
+  sought = keys.sorted()
+  var found = Map<List<u8>, Text>()
+  search_ranges(db.manifest.tree.levels[0], sought, edit found)
+  search_log(db, sought, edit found)
   for runs in db.manifest.tree.levels[1..] {
-    for run in runs {
-      rest = sought[sought.partition_point(key => key < run.first)..]
-      covered = rest[..rest.partition_point(key => key <= run.last)]
-      look_in(tree.data_name(run.number), covered, edit found, () => {
-        data_file.read_range(db.folder, run, covered[0], covered[covered.size - 1])
-      })
-    }
+    for run in runs { search_file(db, run, sought, edit found) }
   }
 
   found
 }
 
-fn look_in(
-  name: Str,
-  keys: [List<u8>],
-  edit found: Map<List<u8>, Text>,
-  read_entries: fn() -> List<u8> fails io.Error | Damaged,
-) {
-  if keys.is_empty() { return }
-  encoded = read_entries() catch e {
-    for key in keys { found[key] = "{e}" }
-    return
+fn search_ranges(runs: [Run], keys: [List<u8>], edit found: Map<List<u8>, Text>) {
+  claim every key in keys { found.has(key) or not is_an_end(runs, key) }
+
+  for key in keys {
+    if runs.any(run => key == run.first or key == run.last) {
+      found[key] = "the manifest holds its key"
+    }
   }
+}
+
+fn search_log(db: Store, keys: [List<u8>], edit found: Map<List<u8>, Text>) {
+  claim every key, _ in old found { found.has(key) }
+  claim every key in keys { found.has(key) or log_was_read_without(key) }
+
+  if keys.is_empty() { return }
+  log = db.read_log() catch e { return suspect_all(keys, "{e}", edit found) }
+  look_in(db.manifest.log_name(), log.payloads, keys, edit found)
+}
+
+fn search_file(db: Store, run: Run, sought: [List<u8>], edit found: Map<List<u8>, Text>) {
+  proved require sought.is_sorted()
+  claim every key, _ in old found { found.has(key) }
+  claim every key in sought { found.has(key) or was_ruled_out(run, key) }
+
+  keys = covered_by(run, sought)
+  if keys.is_empty() { return }
+  blocks = data_file.read_range(db.folder, run, keys[0], keys[keys.size - 1]) catch e {
+    return suspect_all(keys, "{e}", edit found)
+  }
+
+  look_in(tree.data_name(run.number), blocks, keys, edit found)
+}
+
+fn covered_by(run: Run, sought: [List<u8>]) -> [List<u8>] {
+  proved require sought.is_sorted()
+  claim every key in sought { key < run.first or run.last < key or result.has(key) }
+  claim every key in result { result[0] <= key <= result[result.size - 1] }
+
+  rest = sought[sought.partition_point(key => key < run.first)..]
+  rest[..rest.partition_point(key => key <= run.last)]
+}
+
+// A file that can't be read may hold any of them.
+fn suspect_all(keys: [List<u8>], why: Str, edit found: Map<List<u8>, Text>) {
+  claim every key, _ in old found { found.has(key) }
+  claim every key in keys { found.has(key) }
+
+  for key in keys { found[key] = Text(why) }
+}
+
+fn look_in(name: Str, encoded: [u8], keys: [List<u8>], edit found: Map<List<u8>, Text>) {
+  claim every key, _ in old found { found.has(key) }
+  claim every key in keys { found.has(key) or lacks(encoded, key) }
 
   held = entries.latest(data_file.entries_in(encoded))
   for key in keys {

@@ -1,5 +1,6 @@
 import io
 import system { FakeDisk }
+import ./entries { Entry }
 import ./lines { Record }
 import ./merging
 import ./policy { Policy }
@@ -7,11 +8,12 @@ import ./writes
 
 with Fs, Disk, FileInfo, FileControl = FakeDisk.new()
 
-// A store in which annabel's erasure has been merged away, and bob's record is in 000004.data.
+// A store in which annabel's erasure has been merged away, and 000004.data has adam and bob.
 fn cleared_store() -> Store {
   store.create("db", Policy { days: 30, margin_hours: 48, depth: 2, fanout: 8, file_size: 1000 })
   var db = store.open_to_change("db")
   _ = writes.put(edit db, [
+    Record { key: "adam", value: "" },
     Record { key: "annabel", value: "Elm" },
     Record { key: "bob", value: "" },
   ])
@@ -48,6 +50,41 @@ test "a record that a faulty merge left behind gets no receipt" {
   next.cleared[0].key = "bob"
   db.commit(next)
   expect issue(edit db) == Issued { withheld: Map.of_pairs([(1, "000004.data holds its key")]) }
+}
+
+type Trouble = damaged | missing | denied
+
+test "a file that can't be read holds up the receipt for a key that it may have" {
+  var db = cleared_store()
+  path = "db/000004.data"
+  good = io.read("db/000004.data")
+  match each(Trouble.all) {
+    :damaged => Fs.files[path] = good[1..] + [0]
+    :missing => io.remove("db/000004.data")
+    :denied => Fs.denied = [path]
+  }
+
+  issued = issue(edit db)
+  expect issued.receipts.is_empty() and issued.withheld.get(1)?.contains("000004.data") == true
+  expect reads.search(db, ["a", "adam", "bob", "cy"]).keys() == [copy "adam".bytes, "bob"]
+
+  Fs.denied = []
+  io.save("db/000004.data", good)
+  expect issue(edit db).receipts.size == 1
+}
+
+test "a key that's left at either end of the log's range, or in the log, gets no receipt" {
+  var db = cleared_store()
+  annabel = Entry { key: "annabel", body: :value("Elm") }
+  var next = copy db.manifest
+  next.describe_log([annabel, Entry { ..annabel, key: each("adam", "annabel", "bob") }], 0)
+  db.commit(next)
+  expect issue(edit db) == Issued { withheld: Map.of_pairs([(1, "the manifest holds its key")]) }
+
+  var encoded = List<u8>()
+  annabel.encode_to(edit encoded)
+  db.append_to_log(encoded)
+  expect issue(edit db) == Issued { withheld: Map.of_pairs([(1, "000005.log holds its key")]) }
 }
 
 test "damaged receipts are an error" {
