@@ -5,6 +5,7 @@
 // new size. That manifest is also the first without the erasure's key, so one rename both removes
 // the last copy and issues the receipt.
 import bytes { Bytes }
+import io
 import ./data_file { Damaged }
 import ./entries { Erasure }
 import ./frames
@@ -23,6 +24,10 @@ const file_number = 0
 // `withheld` has the reason for each cleared erasure that got no receipt, by its number.
 pub data Issued { receipts: List<Receipt> = [], withheld: Map<Int, Text> = Map() }
 
+spec fn has_receipt(receipts: [Receipt], number: Int) -> Bool {
+  any receipt in receipts { receipt.erasure.number == number }
+}
+
 // Issues a receipt for each cleared erasure whose key is in no file. It doesn't take the merges'
 // word for that, but searches again.
 pub fn issue(edit db: Store) -> Issued {
@@ -32,6 +37,20 @@ pub fn issue(edit db: Store) -> Issued {
       and (last reads.search(_, keys) returned found
         and every marker in gone { keys.has(marker.key) and not found.has(marker.key) })
   }
+
+  // Each erasure that was cleared gets a receipt, or else stays open and is given a reason.
+  claim if succeeds {
+    every marker in old db.manifest.cleared {
+      has_receipt(result.receipts, marker.erasure.number) != db.manifest.cleared.has(marker)
+    }
+  }
+
+  claim if succeeds {
+    every marker in db.manifest.cleared { result.withheld.has(marker.erasure.number) }
+  }
+
+  claim if fails { db.manifest.cleared == old db.manifest.cleared }
+  claim db.manifest.tree == old db.manifest.tree and db.manifest.policy == old db.manifest.policy
 
   cleared = copy db.manifest.cleared
   if cleared.is_empty() { return Issued {} }
@@ -59,6 +78,10 @@ pub fn objections(db: Store) -> Map<Int, Text> {
 }
 
 fn by_number(markers: [Marker], found: Map<List<u8>, Text>) -> Map<Int, Text> {
+  claim every marker in markers {
+    if found.has(marker.key) { result.has(marker.erasure.number) }
+  }
+
   var reasons = Map<Int, Text>()
   for marker in markers {
     if found.get(marker.key) is some(why) { reasons[marker.erasure.number] = why }
@@ -68,12 +91,37 @@ fn by_number(markers: [Marker], found: Map<List<u8>, Text>) -> Map<Int, Text> {
 }
 
 pub fn withhold_all(db: Store, why: Str) -> Issued {
+  claim every marker in db.manifest.cleared { result.withheld.has(marker.erasure.number) }
+  claim result.receipts.is_empty()
+
   Issued {
     withheld: Map.of(db.manifest.cleared, marker => (Int(marker.erasure.number), Text(why))),
   }
 }
 
 fn record(edit db: Store, gone: [Marker]) -> List<Receipt> {
+  // A receipt isn't backdated: its time is read here, after the sweep and the search.
+  claim if succeeds {
+    last policy.now returned time and every receipt in result { receipt.issued == time }
+  }
+
+  // The manifest never counts a receipt that a power cut could lose.
+  claim before Store.commit(_, _) {
+    io.Appender.add returned _ and after io.Appender.add returned _ { io.Appender.sync returned _ }
+  }
+
+  claim if succeeds {
+    is_permutation(result.map(receipt => receipt.erasure), gone.map(marker => marker.erasure))
+  }
+
+  claim if succeeds {
+    db.manifest.cleared
+      == (old db.manifest.cleared).filter(marker => not has_receipt(result, marker.erasure.number))
+  }
+
+  claim if fails { db.manifest.cleared == old db.manifest.cleared }
+  claim db.manifest.tree == old db.manifest.tree and db.manifest.policy == old db.manifest.policy
+
   now = policy.now()
   receipts = gone
     .map(marker => Receipt { erasure: marker.erasure, issued: now })
@@ -88,6 +136,10 @@ fn record(edit db: Store, gone: [Marker]) -> List<Receipt> {
   file.sync()
 
   numbers = Set.of(gone.map(marker => marker.erasure.number))
+  prove every marker in next.cleared {
+    numbers.has(marker.erasure.number) == has_receipt(receipts, marker.erasure.number)
+  }
+
   next.cleared.retain(marker => not numbers.has(marker.erasure.number))
   next.receipt_count += receipts.size
   next.receipts_size = file.size

@@ -23,6 +23,13 @@ fn dates(promise: Policy, erasure: Erasure) -> Text {
 }
 
 pub fn receipt_line(promise: Policy, receipt: Receipt) -> Text {
+  // Not even one second past the promised days is called on time.
+  claim if receipt.issued - receipt.erasure.requested <= promise.days * 24 * 60 * 60 {
+    result.ends_with(", on time")
+  } else {
+    result.ends_with(", after its deadline")
+  }
+
   Receipt { erasure, issued } = receipt
   verdict = if issued > promise.deadline(erasure.requested) {
     "after its deadline"
@@ -37,6 +44,10 @@ pub fn receipt_line(promise: Policy, receipt: Receipt) -> Text {
 pub data Findings { leftovers: List<Text>, objections: Map<Int, Text> }
 
 pub fn waiting_line(promise: Policy, waiting: Waiting, folder: Findings, now: Int) -> Text {
+  claim result.starts_with(
+    if now - waiting.erasure.requested < promise.days * 24 * 60 * 60 { "open " } else { "late " }
+  )
+
   erasure = waiting.erasure
   word = if promise.deadline(erasure.requested) <= now { "late" } else { "open" }
   head = "{word} {erasure.number}: {dates(promise, erasure)}, delayed by {waiting.files.join(" ")}"

@@ -21,6 +21,22 @@ test "receipts lists what's gone, and the files that delay the rest" with scenar
   })
 }
 
+test "a receipt is on time up to its deadline, and not a second later" with scenarios {
+  with_buried_records(() => {
+    _ = ok("erase person-00")
+    (delay, word, ending) = each(
+      (-1s, "open", "2027-03-31T08:59:59Z, on time"),
+      (0s, "late", "2027-03-31T09:00:00Z, on time"),
+      (1s, "late", "2027-03-31T09:00:01Z, after its deadline"),
+    )
+
+    move_clock(30 * 24h + delay)
+    expect ok("receipts").starts_with("{word} 1: ")
+    line = "receipt 1: {march_1}, gone {ending}\n"
+    expect ok("maintain").contains(line) and ok("receipts") == line
+  })
+}
+
 test "receipts names a leftover or unreadable file that's in the way" with scenarios {
   with_buried_records(() => {
     _ = ok("erase person-00")

@@ -109,6 +109,8 @@ pub fn Store.cut_torn_write(self) {
 
 pub fn Store.commit(edit self, take next: Manifest) {
   require not @is_in_doubt
+  claim if succeeds { @manifest == old next } else { @manifest == old @manifest }
+  claim @is_in_doubt == fails
 
   if not next.is_sound() {
     panic("a change would have lost an erasure or disordered a level")
