@@ -34,6 +34,8 @@ pub fn Manifest.encode(self) -> List<u8> {
 }
 
 pub fn decode(saved: [u8]) -> Manifest? {
+  claim if result is some(found) { found.is_well_formed() }
+
   checksum = try saved.le32(saved.size - 4)
   body = saved[..saved.size - 4]
   if crc.crc32c(0, body) != checksum { return none }
@@ -41,11 +43,22 @@ pub fn decode(saved: [u8]) -> Manifest? {
   if found.is_sound() { found } else { none }
 }
 
-// Whether the levels are in order, and the erasures add up.
+// What the planner, the merges and the reads rely on. Nothing merges the bottom level, so a marker
+// there would never get a receipt.
+pub spec fn Manifest.is_well_formed(self) -> Bool {
+  @tree.levels.size == @policy.depth + 1
+    and (every runs in @tree.levels { tree.is_ordered(runs) })
+    and every run in @tree.levels[@policy.depth] { run.markers.is_empty() }
+}
+
+// Whether the levels are in order, no marker is stranded at the bottom, and the erasures add up.
 pub fn Manifest.is_sound(self) -> Bool {
+  claim if result { @is_well_formed() }
+
   marker_count = @tree.levels.sum(runs => runs.sum(run => run.markers.size))
   @tree.levels.size == @policy.depth + 1
     and @tree.is_sound()
+    and @tree.levels[@policy.depth].all(run => run.markers.is_empty())
     and marker_count + @cleared.size + @receipt_count == @erasure_count
 }
 
@@ -70,17 +83,35 @@ pub fn Manifest.live_names(self) -> Set<Text> {
 
 // Describes level 0 afresh, from its markers and from what's been written to the log.
 pub fn Manifest.describe_log(edit self, written: [Entry], size: Size) {
+  proved require @is_well_formed()
+  claim @is_well_formed() and @policy == old @policy
+
   markers = copy @log_markers()
   @tree.levels[0].clear()
-  for entry in written { @widen_log(entry.key) }
-  for marker in markers { @widen_log(marker.key) }
+  for entry in written {
+    invariant @has_one_log()
+
+    @widen_log(entry.key)
+  }
+
+  for marker in markers {
+    invariant @has_one_log()
+
+    @widen_log(marker.key)
+  }
+
   if edit @tree.levels[0].first() is some(log) {
     (log.size, log.record_count, log.markers) = (size, written.size, markers)
   }
 }
 
+spec fn Manifest.has_one_log(self) -> Bool { @is_well_formed() and @tree.levels[0].size <= 1 }
+
 // Makes level 0's run cover this key.
 fn Manifest.widen_log(edit self, key: [u8]) {
+  claim if (old self).has_one_log() { @has_one_log() }
+  claim @policy == old @policy
+
   edit log = @tree.levels[0]
   if log.is_empty() {
     log.push(Run { number: @log_number, size: 0, first: key, last: key })

@@ -14,6 +14,7 @@ pub type Store {
   // After a failed commit the disk may have either manifest, so nothing more may be changed.
   pub readonly is_in_doubt: Bool = false,
 }
+  claim @manifest.is_well_formed()
 
 pub data NotCommitted { cause: io.Error }
 
@@ -113,7 +114,7 @@ pub fn Store.commit(edit self, take next: Manifest) {
   claim @is_in_doubt == fails
 
   if not next.is_sound() {
-    panic("a change would have lost an erasure or disordered a level")
+    panic("a change would have lost or stranded an erasure, or disordered a level")
   }
 
   @folder.save(manifest.name, next.encode()) catch cause {
