@@ -47,7 +47,7 @@ pub fn decode(saved: [u8]) -> Manifest? {
 // there would never get a receipt.
 pub spec fn Manifest.is_well_formed(self) -> Bool {
   @tree.levels.size == @policy.depth + 1
-    and (every runs in @tree.levels { tree.is_ordered(runs) })
+    and @tree.is_ordered()
     and every run in @tree.levels[@policy.depth] { run.markers.is_empty() }
 }
 

@@ -43,8 +43,45 @@ fn is_overdue(promise: Policy, level: Size, erasure: Erasure, goal: Goal) -> Boo
   promise.leave_by(level, erasure.requested) <= goal.horizon() or erasure.requested > goal.now
 }
 
+// What a merge of this run has to be called, if there is one.
+spec fn label_for(promise: Policy, level: Int, run: Run, goal: Goal) -> Urgency {
+  horizon = goal.now + goal.ahead * 86_400
+  if any marker in run.markers {
+    marker.erasure.requested + promise.days * 86_400 <= horizon
+      or goal.wanted.has(marker.erasure.number)
+  } {
+    :due
+  } else if any marker in run.markers {
+    marker.erasure.requested + promise.allowances_through(level) <= horizon
+      or goal.now < marker.erasure.requested
+  } {
+    :overdue
+  } else {
+    :crowded
+  }
+}
+
+// The size of a run, and of each one below it that shares some of its range.
+spec fn bytes_rewritten(run: Run, below: [Run]) -> Int {
+  run.size
+    + below.sum(other => if tree.intersects(other, run.first, run.last) { other.size } else { 0 })
+}
+
+// Whether a merge names a run above the bottom, and has that run's true label and figures.
+pub spec fn is_accurate(merge: Merge, promise: Policy, layout: Tree, goal: Goal) -> Bool {
+  merge.level < promise.depth
+    and layout.levels.size == promise.depth + 1
+    and layout.levels[merge.level].get(merge.at) is some(run)
+    and merge.number == run.number
+    and merge.urgency == label_for(promise, merge.level, run, goal)
+    and merge.markers == run.markers.size
+    and (not layout.is_ordered()
+      or merge.cost == bytes_rewritten(run, layout.levels[merge.level + 1]))
+}
+
 fn urgency_of(promise: Policy, level: Size, run: Run, goal: Goal) -> Urgency? {
   require level < promise.depth
+  claim (result else :crowded) == label_for(promise, level, run, goal) and result != :crowded
 
   if run.markers.any(marker => is_due(promise, marker.erasure, goal)) { return :due }
   if run.markers.any(marker => is_overdue(promise, level, marker.erasure, goal)) { return :overdue }
@@ -52,6 +89,11 @@ fn urgency_of(promise: Policy, level: Size, run: Run, goal: Goal) -> Urgency? {
 }
 
 fn merge_of(layout: Tree, level: Size, at: Size, urgency: Urgency) -> Merge {
+  proved require level + 1 < layout.levels.size and at < layout.levels[level].size
+  claim if layout.is_ordered() {
+    result.cost == bytes_rewritten(layout.levels[level][at], layout.levels[level + 1])
+  }
+
   run = layout.levels[level][at]
   below = layout.levels[level + 1]
   (start, end) = tree.overlap(below, run.first, run.last)
@@ -61,13 +103,13 @@ fn merge_of(layout: Tree, level: Size, at: Size, urgency: Urgency) -> Merge {
 }
 
 // Whether an erasure in this run is within the margin of its deadline, or past it.
-spec fn is_running_out(promise: Policy, run: Run, now: Int) -> Bool {
+pub spec fn is_running_out(promise: Policy, run: Run, now: Int) -> Bool {
   any marker in run.markers {
     marker.erasure.requested + promise.days * 86_400 - promise.margin_hours * 3600 <= now
   }
 }
 
-spec fn is_planned(merges: [Merge], level: Int, at: Int) -> Bool {
+pub spec fn is_planned(merges: [Merge], level: Int, at: Int) -> Bool {
   any merge in merges {
     merge.level == level and merge.at == at and merge.urgency is not :crowded
   }
@@ -83,6 +125,15 @@ pub fn plan(promise: Policy, layout: Tree, goal: Goal) -> List<Merge> {
       if is_running_out(promise, run, goal.now) { is_planned(result, level, at) }
     }
   }
+
+  // Nor is any other marker that's due or overdue, and each merge's label and figures are true.
+  claim every level in 0..promise.depth {
+    every at, run in layout.levels[level] {
+      label_for(promise, level, run, goal) is :crowded or is_planned(result, level, at)
+    }
+  }
+
+  claim every merge in result { is_accurate(merge, promise, layout, goal) }
 
   // Overdue markers go first, and among equals the merge that rewrites least for each of them.
   claim every i, first in result {
@@ -106,9 +157,10 @@ pub fn plan(promise: Policy, layout: Tree, goal: Goal) -> List<Merge> {
 fn needed_in(promise: Policy, layout: Tree, level: Size, goal: Goal) -> List<Merge> {
   require level < promise.depth and layout.levels.size == promise.depth + 1
   claim every at, run in layout.levels[level] {
-    if is_running_out(promise, run, goal.now) { is_planned(result, level, at) }
+    label_for(promise, level, run, goal) is :crowded or is_planned(result, level, at)
   }
 
+  claim every merge in result { is_accurate(merge, promise, layout, goal) }
   claim every merge in result {
     if merge.urgency is not :crowded {
       merge.markers > 0 and merge.price == merge.cost / merge.markers

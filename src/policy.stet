@@ -40,12 +40,22 @@ pub fn Policy.allowed_above(self, level: Int) -> Int {
   total * ((1 << level) - 1) / ((1 << @depth) - 1)
 }
 
+// The allowances of this level and those above it. The first gets one share of the time before the
+// margin, and each next one twice as many.
+pub spec fn Policy.allowances_through(self, level: Int) -> Int {
+  claim if 0 <= level < @depth { 0 <= result <= max(@days * 86_400 - @margin_hours * 3600, 0) }
+
+  if not (0 <= level < @depth) { return 0 }
+  max(@days * 86_400 - @margin_hours * 3600, 0) * ((2 << level) - 1) / ((1 << @depth) - 1)
+}
+
 // The time by which an erasure's marker has to leave this level.
 pub fn Policy.leave_by(self, level: Int, requested: Instant) -> Int {
   require 0 <= level < @depth
 
   // Wherever a marker is, it's overdue for the whole margin before its deadline, or from the start.
   claim requested <= result <= max(requested + @days * 86_400 - @margin_hours * 3600, requested)
+  claim result == requested + @allowances_through(level)
 
   requested + @allowed_above(level + 1)
 }

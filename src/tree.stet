@@ -40,6 +40,14 @@ pub spec fn is_ordered(runs: [Run]) -> Bool {
   }
 }
 
+pub spec fn Tree.is_ordered(self) -> Bool {
+  every runs in @levels { is_ordered(runs) }
+}
+
+pub spec fn intersects(run: Run, low: [u8], high: [u8]) -> Bool {
+  low <= run.last[..] and run.first[..] <= high
+}
+
 // How many runs of a level end before this key.
 pub fn position(runs: [Run], key: [u8]) -> Size { runs.partition_point(run => run.last[..] < key) }
 
