@@ -28,7 +28,15 @@ pub data Merge {
   urgency: Urgency,
   markers: Size,
   cost: Int,   // the bytes to rewrite
-  price: Int,  // those bytes for each marker, or if it's only crowded, for each KiB that's moved
+  gain: Gain,  // the markers that it moves, or if it's only crowded, the bytes
+}
+
+type Gain = Int where it >= 1
+
+// Dividing each cost by its gain would round, and so let a worse merge tie with a better one.
+fn Merge.goes_before(self, other: Merge) -> Bool {
+  if @urgency != other.urgency { return @urgency.rank < other.urgency.rank }
+  i128(@cost) * other.gain < i128(other.cost) * @gain
 }
 
 fn is_due(promise: Policy, erasure: Erasure, goal: Goal) -> Bool {
@@ -98,8 +106,8 @@ fn merge_of(layout: Tree, level: Size, at: Size, urgency: Urgency) -> Merge {
   below = layout.levels[level + 1]
   (start, end) = tree.overlap(below, run.first, run.last)
   cost = run.size + below[start..end].sum(target => target.size)
-  price = if urgency is :crowded { cost * 1024 / max(run.size, 1) } else { cost / run.markers.size }
-  Merge { level, at, number: run.number, urgency, markers: run.markers.size, cost, price }
+  gain = if urgency is :crowded { max(run.size, 1) } else { run.markers.size }
+  Merge { level, at, number: run.number, urgency, markers: run.markers.size, cost, gain }
 }
 
 // Whether an erasure in this run is within the margin of its deadline, or past it.
@@ -139,18 +147,18 @@ pub fn plan(promise: Policy, layout: Tree, goal: Goal) -> List<Merge> {
   claim every i, first in result {
     every later in result[i..] {
       first.urgency.rank < later.urgency.rank
-        or (first.urgency == later.urgency and first.price <= later.price)
+        or (first.urgency == later.urgency and first.cost * later.gain <= later.cost * first.gain)
     }
   }
 
   claim every merge in result {
-    if merge.urgency is not :crowded { merge.price == merge.cost / merge.markers }
+    if merge.urgency is not :crowded { merge.gain == merge.markers }
   }
 
   var merges = List<Merge>()
   for level in 0..promise.depth { merges.append(needed_in(promise, layout, level, goal)) }
 
-  merges.sort_by(merge => (merge.urgency.rank, merge.price))
+  merges.sort_with((first, second) => first.goes_before(second))
   merges
 }
 
@@ -162,9 +170,7 @@ fn needed_in(promise: Policy, layout: Tree, level: Size, goal: Goal) -> List<Mer
 
   claim every merge in result { is_accurate(merge, promise, layout, goal) }
   claim every merge in result {
-    if merge.urgency is not :crowded {
-      merge.markers > 0 and merge.price == merge.cost / merge.markers
-    }
+    if merge.urgency is not :crowded { merge.gain == merge.markers }
   }
 
   runs = layout.levels[level]

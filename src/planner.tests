@@ -39,3 +39,9 @@ test "overdue files go first, by erasures per byte, unless one has reached its d
   expect order(layout, Goal { now: 4 * day }) == "3 overdue, 2 overdue, 4 overdue, 1 crowded"
   expect order(layout, Goal { now: 9 * day }) == "4 due, 3 overdue, 2 overdue, 1 crowded"
 }
+
+test "the better of two merges goes first, even by less than a byte for each marker" {
+  upper = [marked(run_of(1, "a", "b", 21), [0, 0]), marked(run_of(2, "c", "d", 10), [0])]
+  expect order(Tree { levels: [[], upper, [], []] }, Goal { now: 3 * day })
+    == "2 overdue, 1 overdue"
+}
