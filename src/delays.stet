@@ -21,6 +21,17 @@ spec fn lists(found: [Waiting], erasure: Erasure) -> Bool {
   any waiting in found { waiting.erasure == erasure }
 }
 
+spec fn has_marker(markers: [Marker], erasure: Erasure) -> Bool {
+  any marker in markers { marker.erasure == erasure }
+}
+
+spec fn is_open(state: Manifest, waiting: Waiting) -> Bool {
+  holder = waiting.holder else return has_marker(state.cleared, waiting.erasure)
+  state.tree.levels.get(holder.level) is some(runs) and any run in runs {
+    run.number == holder.number and has_marker(run.markers, waiting.erasure)
+  }
+}
+
 // The open erasures whose deadlines are at or before this time, in order of their numbers.
 pub fn due_by(state: Manifest, time: Int) -> List<Waiting> {
   // None is left out, wherever it has got to, and none is called late before its deadline.
@@ -37,6 +48,9 @@ pub fn due_by(state: Manifest, time: Int) -> List<Waiting> {
   }
 
   claim every waiting in result { is_due(state, waiting.erasure, time) }
+
+  // Each is open, and is where it's said to be.
+  claim every waiting in result { is_open(state, waiting) }
 
   var found = List<Waiting>()
   for level, runs in state.tree.levels {
@@ -63,7 +77,10 @@ fn add_due(
   }
 
   claim every waiting in found {
-    (old found).has(waiting) or is_due(state, waiting.erasure, time)
+    (old found).has(waiting)
+      or (is_due(state, waiting.erasure, time)
+        and waiting.holder == holder
+        and has_marker(markers, waiting.erasure))
   }
 
   for marker in markers {

@@ -1,6 +1,7 @@
 // Makes the merges that the planner asks for, issues the receipts that they earn, and explains each
 // erasure that's late. A merge that can't be made doesn't hold up the others.
 import ./delays { Waiting }
+import ./manifest { Manifest }
 import ./merging
 import ./planner { DaysAhead, Goal, Merge }
 import ./policy { Instant }
@@ -25,9 +26,40 @@ pub data Report {
   faults: List<Text> = [],
 }
 
+// Whether something got in the run's way: a failure, or an objection to a receipt.
+spec fn met_a_fault() -> Bool {
+  Store.measure_log failed _
+    or Store.sweep failed _
+    or make failed _
+    or receipts.issue failed _
+    or any receipts.issue(_) returned issued { not issued.withheld.is_empty() }
+}
+
+// Whether every marker has more than the margin left before its deadline.
+spec fn is_caught_up(state: Manifest, time: Int) -> Bool {
+  every runs in state.tree.levels {
+    every run in runs { not planner.is_running_out(state.policy, run, time) }
+  }
+}
+
 pub fn run(edit db: Store, request: Request) -> Report {
+  require not db.is_in_doubt
+
   // The erasures that it calls late are just those that are due and still have no receipt.
   claim result.late.map(late => late.waiting) == delays.due_by(db.manifest, result.as_of)
+
+  // With no budget and no fault, it leaves no erasure that's due or within the margin of it.
+  claim if request.budget is none and result.faults.is_empty() {
+    is_caught_up(db.manifest, result.as_of)
+      and db.manifest.cleared.is_empty()
+      and result.late.is_empty()
+  }
+
+  claim result.faults.is_empty() or met_a_fault()
+  claim db.manifest.policy == old db.manifest.policy
+
+  // However long the merges took, it reports as of a time that it read after the last of them.
+  claim last merge_all(_, _, report) returned _ and report.as_of == result.as_of
 
   var report = Report { as_of: policy.now() }
   db.measure_log() catch e { report.note("{e}") }
@@ -42,24 +74,74 @@ pub fn run(edit db: Store, request: Request) -> Report {
       withheld.get(waiting.erasure.number)
     }
 
+    // Every late erasure has a reason, so the panic below can't cut the report short.
+    prove why is not none
     Late { waiting, why: why else panic("whatever is due was either done or given a reason") }
   })
 
   report
 }
 
+// Whether each run with an erasure that's running out of time has one of these reasons.
+spec fn is_explained(state: Manifest, time: Int, reasons: Map<Size, Text>) -> Bool {
+  every runs in state.tree.levels {
+    every run in runs {
+      reasons.has(run.number) or not planner.is_running_out(state.policy, run, time)
+    }
+  }
+}
+
+spec fn has_failed(number: Size) -> Bool {
+  any make(_, merge) failed _ { merge.number == number }
+}
+
 // Returns the reason for each merge that's still needed, by the number of its run.
 fn merge_all(edit db: Store, request: Request, edit report: Report) -> Map<Size, Text> {
+  proved require not db.is_in_doubt
+  claim is_explained(db.manifest, report.as_of, result)
+  claim if request.budget is none and report.faults.is_empty() { result.is_empty() }
+  claim db.manifest.policy == old db.manifest.policy
+  claim report.faults == old report.faults or met_a_fault()
+  claim if db.is_in_doubt { met_a_fault() }
+
+  // However long the merges took, it reads the clock after the last one, and reports as of then.
+  claim last policy.now returned time and report.as_of == time
+  claim db.is_in_doubt or after make returned _ { policy.now returned _ }
+  claim db.is_in_doubt or after make failed _ { policy.now returned _ }
+
+  // It only gives up on a merge that has failed since the last one that worked.
+  claim if request.budget is none and not db.is_in_doubt {
+    every number, _ in result {
+      has_failed(number) and after make returned _ { has_failed(number) }
+    }
+  }
+
+  // Each merge is the best in a fresh plan, of those that haven't failed and that fit the budget.
+  claim before make(_, merge) {
+    last planner.plan returned needed and any at, planned in needed {
+      planned == merge and every better in needed[..at] {
+        has_failed(better.number) or (request.budget is not none and better.cost > merge.cost)
+      }
+    }
+  }
+
   var failed = Map<Size, Text>()
   var is_worth_retrying = false
-  var left = request.budget else Int.max_value()
+  var left: Int? = request.budget
   var goal = Goal { now: report.as_of, ahead: request.ahead, wanted: request.wanted }
   loop {
+    invariant not db.is_in_doubt and db.manifest.policy == old db.manifest.policy
+    invariant (left is none) == (request.budget is none)
+    invariant every number, _ in failed { has_failed(number) }
+    invariant is_worth_retrying or every number, _ in failed {
+      after make returned _ { has_failed(number) }
+    }
+
     // A long run has to see what comes due meanwhile.
     goal.now = policy.now()
     report.as_of = goal.now
     needed = planner.plan(db.manifest.policy, db.manifest.tree, goal)
-    merge = needed.first_where(each => not failed.has(each.number) and each.cost <= left) else {
+    merge = needed.first_where(each => not failed.has(each.number) and fits(each, left)) else {
       if not is_worth_retrying { return explain(needed, failed, left, edit report) }
       failed.clear()
       is_worth_retrying = false
@@ -67,9 +149,9 @@ fn merge_all(edit db: Store, request: Request, edit report: Report) -> Map<Size,
     }
 
     {
-      merging.merge_down(edit db, merge.level, merge.at)
+      make(edit db, merge)
       report.merges.push(merge)
-      left -= merge.cost
+      left = left.map(bytes => bytes - merge.cost)
 
       // This may have freed the space that an earlier merge lacked.
       is_worth_retrying = not failed.is_empty()
@@ -86,22 +168,41 @@ fn merge_all(edit db: Store, request: Request, edit report: Report) -> Map<Size,
   }
 }
 
+fn make(edit db: Store, merge: Merge) {
+  claim merging.merge_down(level: merge.level, at: merge.at) called
+  claim db.manifest.policy == old db.manifest.policy
+  claim if fails { db.manifest == old db.manifest } else { not db.is_in_doubt }
+
+  merging.merge_down(edit db, merge.level, merge.at)
+}
+
+fn fits(merge: Merge, left: Int?) -> Bool { left is not some(bytes) or merge.cost <= bytes }
+
 fn explain(
   needed: [Merge],
   failed: Map<Size, Text>,
-  left: Int,
+  left: Int?,
   edit report: Report,
 ) -> Map<Size, Text> {
+  proved require every merge in needed { failed.has(merge.number) or left is not none }
+  claim every merge in needed { result.has(merge.number) }
+  claim if left is none {
+    every number, _ in result { failed.has(number) }
+  }
+
+  claim if left is none and report.faults.is_empty() { result.is_empty() }
+  claim if failed.is_empty() { report.faults == old report.faults }
+
   var reasons = Map<Size, Text>()
   for merge in needed {
     if failed.get(merge.number) is some(fault) {
       report.note(fault)
       reasons[merge.number] = fault
-    } else {
+    } else if left is some(bytes) {
       report.postponed += 1
       name = tree.run_name(merge.level, merge.number)
       reasons[merge.number] =
-        "merging {name} takes {merge.cost} bytes, and the budget has {left} left"
+        "merging {name} takes {merge.cost} bytes, and the budget has {bytes} left"
     }
   }
 
@@ -110,6 +211,11 @@ fn explain(
 
 // Returns the reason for each cleared erasure that's left without a receipt, by its number.
 fn issue_receipts(edit db: Store, edit report: Report) -> Map<Int, Text> {
+  claim every marker in db.manifest.cleared { result.has(marker.erasure.number) }
+  claim if report.faults.is_empty() { result.is_empty() and (old report.faults).is_empty() }
+  claim report.faults == old report.faults or old db.is_in_doubt or met_a_fault()
+  claim db.manifest.tree == old db.manifest.tree and db.manifest.policy == old db.manifest.policy
+
   issued = if db.is_in_doubt {
     receipts.withhold_all(db, "the run stopped when the manifest couldn't be replaced")
   } else {

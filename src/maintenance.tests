@@ -1,9 +1,9 @@
 // Maintenance runs, through the real main on a simulated machine.
 import server/scenarios {
-  CommandResult, count_files_containing, move_clock, remove_file, run_command, set_disk_fault,
-  write_file,
+  CommandResult, count_files_containing, main_host, move_clock, remove_file, run_command,
+  set_disk_fault, write_file,
 }
-import ./scenes { damage, ok, with_buried_records }
+import ./scenes { bury_records, damage, ok, tiny, with_buried_records, with_store }
 
 const dates = "requested 2027-03-01T09:00:00Z, due by 2027-03-31T09:00:00Z"
 
@@ -91,6 +91,34 @@ test "a full disk makes erasures late, and says so" with scenarios {
     expect lines_of(ran, "late") == ["late 1: {dates}, delayed by 000006.log 000011.data: {why}"]
     set_disk_fault(:ok)
     expect ok("maintain").contains("receipt 1:")
+  })
+}
+
+test "a merge that lacked space is tried again once another has freed some" with scenarios {
+  with_buried_records(() => {
+    // Erasing ann rewrites bob's record, while erasing zed leaves nothing of a much larger file.
+    _ = ok("load", "ann\t1\nbob\t{"b".repeat(2000)}\nzed\t{"z".repeat(9000)}\n") + ok("maintain")
+    _ = ok("erase ann zed") + ok("maintain --ahead 12")
+    move_clock(30 * 24h)
+    main_host().edit_disk((edit disk) => disk.free_bytes = 1000)
+    ran = run_command("db maintain")
+    expect ran.exit_code == 0 and lines_of(ran, "receipt").size == 2
+    expect lines_of(ran, "merged") == [
+      "merged 000025.data into level 3 (due): 1 marker, 9068 bytes",
+      "merged 000024.data into level 3 (due): 1 marker, 2075 bytes",
+    ]
+  })
+}
+
+test "a slow run also finishes what comes due while it works" with scenarios {
+  with_store("{tiny} --margin-hours 0", () => {
+    bury_records()
+    _ = ok("erase person-00")
+    move_clock(10s)
+    _ = ok("erase person-03")
+    move_clock(30 * 24h - 10s)
+    set_disk_fault(:slow(2s))
+    expect ok("maintain").ends_with(" 2 receipts, 0 still open, 0 late\n")
   })
 }
 

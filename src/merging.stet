@@ -8,6 +8,8 @@ import ./tree { Marker, Run }
 // committed, a failure changes nothing but for leaving files to sweep.
 pub fn merge_down(edit db: Store, level: Size, at: Size) {
   require level < db.manifest.policy.depth
+  claim db.manifest.policy == old db.manifest.policy
+  claim if fails { db.manifest == old db.manifest } else { not db.is_in_doubt }
 
   levels = db.manifest.tree.levels
   source = if level == 0 {

@@ -49,13 +49,17 @@ pub fn with_store(options: Str, scene: fn()) {
 
 pub fn person(number: Int) -> Text { "person-{number.zero_pad(2)}" }
 
-// Runs a scene with a store of three levels, whose allowances end after 4, 12 and 28 days. The
-// records of person-00 to person-03 are in its bottom level, a file for each.
+// Puts the records of person-00 to person-03 in the bottom level of a tiny store, a file for each.
+pub fn bury_records() {
+  secret = "s".repeat(200)
+  _ = ok("load", List.filled_by(4, at => "{person(at)}\tsecret-{at}{secret}\n").join(""))
+  _ = ok("maintain")
+}
+
+// Runs a scene with those records, in a store whose allowances end after 4, 12 and 28 days.
 pub fn with_buried_records(scene: fn()) {
   with_store(tiny, () => {
-    secret = "s".repeat(200)
-    _ = ok("load", List.filled_by(4, at => "{person(at)}\tsecret-{at}{secret}\n").join(""))
-    _ = ok("maintain")
+    bury_records()
     scene()
   })
 }
