@@ -27,6 +27,8 @@
 - A store's settings are fixed by `init`. A day is 24 hours, times are in UTC, and `--days` is at most
   36,500. Its files can only be read by their owner.
 - The log is level 0. Each level's allowance is twice the one above, and the bottom level has none.
+- A margin that's longer than the promise is cut to the promise's length, since an erasure could
+  otherwise begin and expire between two runs. `init` warns of that, and `files` shows the cut margin.
 - An erasure is due from its deadline on. A receipt that's issued later says "after its deadline".
 - A marker is dropped as soon as no deeper file covers its key, so a receipt may come early.
 - An erasure that's dated in the future counts as overdue, since some clock was wrong.

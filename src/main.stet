@@ -106,7 +106,14 @@ fn complain(exit: Exit, message: Str) -> Exit {
 
 fn init(path: Path, options: Init) -> Exit {
   Init { days, margin_hours, levels, fanout, file_size } = options
-  store.create(path, Policy { days, margin_hours, depth: levels, fanout, file_size })
+  promise = Policy { days, margin_hours, depth: levels, fanout, file_size }
+  store.create(path, promise)
+  if promise.margin() < margin_hours {
+    io.print_error(
+      "erasure: warning: the margin is cut to the promise's {promise.margin()} hours, so run maintain more often than that"
+    )
+  }
+
   :success
 }
 

@@ -23,6 +23,15 @@ test "init needs an empty folder, and other commands need a store" with scenario
   })
 }
 
+test "init warns if the margin is longer than the promise" with scenarios {
+  with_store("", () => {
+    expect run_command("two init --days 2") == CommandResult {}
+    expect run_command("one init --days 1") == CommandResult {
+      stderr: "erasure: warning: the margin is cut to the promise's 24 hours, so run maintain more often than that\n",
+    }
+  })
+}
+
 test "a damaged log or manifest is an error" with scenarios {
   with_store("", () => {
     _ = ok("put ann 1")

@@ -31,6 +31,18 @@ pub fn Policy.deadline(self, requested: Instant) -> Int {
   requested + @days * day
 }
 
+// The margin that the store really has, and so the most hours that may pass between maintenance
+// runs. One that's longer than the promise would let an erasure begin and expire between two runs.
+pub fn Policy.margin(self) -> Hours { min(@margin_hours, @days * 24) }
+
+// A run that meets no fault finishes each erasure that's within `margin_hours` of its deadline. So
+// if one run leaves an erasure open, or comes before its request, the next one is still in time.
+pub proof fn next_run_is_in_time(promise: Policy, requested: Instant, run: Instant, next: Instant) {
+  require run <= requested or run < requested + promise.days * 86_400 - promise.margin_hours * 3600
+  require next - run <= promise.margin() * 3600
+  claim next <= promise.deadline(requested)
+}
+
 // The seconds that an erasure may spend in all the levels above this one. Each level's allowance is
 // twice the one above, since deeper merges cost more, and so gain more from waiting for company.
 pub fn Policy.allowed_above(self, level: Int) -> Int {

@@ -3,7 +3,9 @@
 import server/scenarios {
   check_concurrent, count_files_containing, move_clock, power_loss, run_command,
 }
-import ./scenes { ok, person, tiny, with_buried_records, with_store }
+import ./main
+import ./policy
+import ./scenes { bury_records, ok, person, with_buried_records }
 
 type Person = Int where 0 <= it < 10
 
@@ -12,14 +14,44 @@ type Step =
   | load(from: Person, through: Person)
   | erase(Person)
   | erase_all(from: Person, through: Person)
-  | wait(days: Person)
+  | wait(turns: Person)
   | maintain(budget: u8?)
 
 type Steps = List<Step> where it.size <= 30
 
+// What init is told. Files are small, so that a few records reach every level.
+data Settings {
+  days: policy.Days,
+  margin_hours: policy.Hours,
+  levels: policy.Depth,
+  fanout: Fanout,
+  file_size: FileSize,
+}
+
+type Fanout = Int where 2 <= it <= 4
+type FileSize = Int where 1 <= it <= 200
+
+fn with_settings(settings: Settings, scene: fn()) {
+  Settings { days, margin_hours, levels, fanout, file_size } = settings
+  scenarios.run(main.main, autostart: false, () => {
+    promise = "--days {days} --margin-hours {margin_hours}"
+    shape = "--levels {levels} --fanout {fanout} --file-size {file_size}"
+    expect run_command("db init {promise} {shape}").exit_code == 0
+    scene()
+  })
+}
+
 data Stored { value: Text? = none, versions: List<Text> = [], erasure: Int? = none }
-data Asked { person: Person, day: Int, versions: List<Text>, has_receipt: Bool = false }
-data Model { people: List<Stored>, erasures: List<Asked> = [], today: Int = 0, writes: Int = 0 }
+data Asked { person: Person, hour: Int, versions: List<Text>, has_receipt: Bool = false }
+
+data Model {
+  promised_hours: Int,
+  margin_hours: Int,
+  people: List<Stored> = List.filled(10, Stored {}),
+  erasures: List<Asked> = [],
+  hour: Int = 0,
+  writes: Int = 0,
+}
 
 // The erasure numbers on the lines that start with this word.
 fn numbers(output: Str, word: Str) -> List<Int> {
@@ -37,18 +69,18 @@ fn Model.store(edit self, who: Person) -> Text {
 fn Model.erase(edit self, who: Person) -> Text {
   edit stored = @people[who]
   if stored.value.take() is not none {
-    @erasures.push(Asked { person: who, day: @today, versions: replace(edit stored.versions, []) })
+    @erasures.push(Asked { person: who, hour: @hour, versions: replace(edit stored.versions, []) })
     stored.erasure = @erasures.size
   }
 
   if stored.erasure is some(number) { "erasure {number}" } else { "no such record" }
 }
 
-// The erasures that have no receipt, this many days or more after they were asked for.
-fn Model.open_after(self, days: Int) -> List<Int> {
+// The erasures that have no receipt, this many hours or more after they were asked for.
+fn Model.open_after(self, hours: Int) -> List<Int> {
   var open = List<Int>()
   for at, asked in @erasures {
-    if not asked.has_receipt and asked.day + days <= @today { open.push(at + 1) }
+    if not asked.has_receipt and asked.hour + hours <= @hour { open.push(at + 1) }
   }
 
   open
@@ -78,7 +110,7 @@ fn Model.check(edit self) {
     }
   }
 
-  expect numbers(listing, "late") == @open_after(30)
+  expect numbers(listing, "late") == @open_after(@promised_hours)
 }
 
 fn Model.take_step(edit self, step: Step) {
@@ -87,24 +119,30 @@ fn Model.take_step(edit self, step: Step) {
     :load(from, through) => _ = ok("load", people(from, through).map(who => @store(who)).join(""))
     :erase(who) => @take_erase_step([who])
     :erase_all(from, through) => @take_erase_step(people(from, through))
-    :wait(days) => {
-      @today += days * 4
-      move_clock(days * 4 * 24h)
-    }
+    // A turn is four days of a 30-day promise. Its limit keeps a scene within the simulated disk's
+    // dates, which end in 2262.
+    :wait(turns) => @wait(turns * min(@promised_hours * 4 / 30, 4000))
     :maintain(budget) => {
       ran = run_command(
         if budget is some(n) { "db maintain --budget {Int(n) * 4}" } else { "db maintain" }
       )
       @check()
-      expect numbers(ran.stdout, "late") == @open_after(30) and ran.stderr == ""
-      expect ran.exit_code == if @open_after(30).is_empty() { 0 } else { 4 }
+      expect numbers(ran.stdout, "late") == @open_after(@promised_hours) and ran.stderr == ""
+      expect ran.exit_code == if @open_after(@promised_hours).is_empty() { 0 } else { 4 }
 
-      // With no budget, a run finishes whatever is within the margin of two days.
-      if budget is none { expect @open_after(28).is_empty() }
+      // With no budget, a run finishes whatever is within the margin.
+      if budget is none {
+        expect @open_after(@promised_hours - @margin_hours).is_empty()
+      }
     }
   }
 
   @check()
+}
+
+fn Model.wait(edit self, hours: Int) {
+  @hour += hours
+  move_clock(hours * 1h)
 }
 
 fn people(from: Person, through: Person) -> List<Person> {
@@ -117,11 +155,9 @@ fn Model.take_erase_step(edit self, chosen: [Person]) {
     == chosen.map(who => @erase(who))
 }
 
-test "the store agrees with a plain model, and its receipts are true" (steps: Steps)
-    with scenarios {
-  set_time_limit(120s)
-  with_store(tiny, () => {
-    var model = Model { people: List.filled(10, Stored {}) }
+fn compare_with_model(settings: Settings, steps: [Step]) {
+  with_settings(settings, () => {
+    var model = Model { promised_hours: settings.days * 24, margin_hours: settings.margin_hours }
     for step in [Step.load(0, 9), :load(2, 7), :put(3)] { model.take_step(step) }
     for step in steps { model.take_step(step) }
     for who, stored in model.people {
@@ -129,11 +165,64 @@ test "the store agrees with a plain model, and its receipts are true" (steps: St
     }
 
     open = model.open_after(0).size
-    expect ok("forecast --days 28").contains("finishing {open} of {open} ")
-    model.take_step(:wait(7))
+    hours_to_finish = max(model.promised_hours - model.margin_hours, 0)
+    expect ok("forecast --days {hours_to_finish.ceil_div(24)}")
+      .contains("finishing {open} of {open} ")
+    model.wait(hours_to_finish)
     model.take_step(:maintain(none))
     expect model.erasures.all(asked => asked.has_receipt)
   })
+}
+
+test "the store agrees with a plain model, and its receipts are true" (steps: Steps)
+    with scenarios {
+  set_time_limit(120s)
+  compare_with_model(
+    Settings { days: 30, margin_hours: 48, levels: 3, fanout: 2, file_size: 40 },
+    steps,
+  )
+}
+
+test "it agrees with the model whatever its settings" (settings: Settings, steps: Steps)
+    with scenarios {
+  set_time_limit(120s)
+  compare_with_model(settings, steps)
+}
+
+// Runs maintenance as seldom as the margin that `files` shows allows, with one run `phase` of the
+// way through that interval before the deadline. Only the last three runs before it are made.
+fn expect_receipts_on_time(settings: Settings, phase: u8) {
+  with_settings(settings, () => {
+    bury_records()
+    _ = ok("erase person-00 person-03")
+    margin = ok("files").cut_text("margin of ").1?.cut(' ').0.to_int() else panic("no margin")
+    expect margin == min(settings.margin_hours, settings.days * 24)
+
+    // No schedule is frequent enough for a margin of nothing.
+    if margin == 0 { return }
+    interval = margin * 3600
+    last_run = settings.days * 86_400 - interval * phase / 256
+    var now = 0
+    for time in [last_run - 2 * interval, last_run - interval, last_run] {
+      if time < 0 { continue }
+      move_clock((time - now) * 1s)
+      now = time
+      _ = ok("maintain")
+    }
+
+    expect ok("receipts").lines().count(line => line.ends_with(", on time")) == 2
+    expect count_files_containing("secret-0") + count_files_containing("secret-3") == 0
+  })
+}
+
+test "runs that are a margin apart keep any promise" (settings: Settings, phase: u8)
+    with scenarios {
+  expect_receipts_on_time(settings, phase)
+}
+
+test "a one-day promise is kept with the default margin of two days" with scenarios {
+  settings = Settings { days: 1, margin_hours: 48, levels: 4, fanout: 2, file_size: 40 }
+  expect_receipts_on_time(settings, each(0, 1, 200, 255))
 }
 
 fn receipt_lines(printed: Str) -> Text {

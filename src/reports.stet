@@ -122,7 +122,7 @@ pub fn forecast_lines(state: Manifest, steps: [Step], days: Int) -> List<Text> {
 pub fn level_lines(state: Manifest) -> List<Text> {
   promise = state.policy
   var out: List<Text> = [
-    "erasures are promised within {promise.days.with_noun("day", "days")}, with a margin of {promise.margin_hours} hours",
+    "erasures are promised within {promise.days.with_noun("day", "days")}, with a margin of {promise.margin()} hours",
   ]
 
   for level, runs in state.tree.levels {
