@@ -27,14 +27,33 @@ pub type Builder {
   last: List<u8> = [],
   markers: List<Marker> = [],
   record_count: Size = 0,
+  pub readonly added: ProofOnly<List<Entry>> = proof_only([]),
+}
+  claim @body.is_empty() == @added.is_empty()
+  claim every entry in @added {
+    @first[..] <= entry.key <= @last[..] and is_listed(entry, @markers)
+  }
+
+// Whether an entry is a value, or else a marker that's on this list.
+pub spec fn is_listed(entry: Entry, markers: [Marker]) -> Bool {
+  entry.body is not :marker(erasure)
+    or any marker in markers { marker.key[..] == entry.key and marker.erasure == erasure }
 }
 
 pub fn Builder.new() -> Builder { Builder {} }
-pub fn Builder.size(self) -> Size { @body.size }
+
+pub fn Builder.size(self) -> Size {
+  claim (result == 0) == @added.is_empty()
+
+  @body.size
+}
 
 pub fn Builder.add(edit self, entry: Entry) {
   require @size() == 0 or @last[..] < entry.key
+  claim @added == old @added + [entry]
+  claim Entry.encode_to(entry) called
 
+  @added = proof_only(@added + [entry])
   if @body.is_empty() { @first = copy entry.key }
   @last.clear()
   @last.extend(entry.key)
@@ -56,6 +75,13 @@ fn Builder.end_block(edit self) {
 // Returns the file's description for the manifest, and its contents.
 pub fn Builder.finish(take self, number: Size) -> (Run, List<u8>) {
   require @size() > 0
+
+  // Reads, searches and merges go by the range, and the planner by the list of markers.
+  claim every entry in old @added {
+    result.0.first[..] <= entry.key <= result.0.last[..] and is_listed(entry, result.0.markers)
+  }
+
+  claim result.0.number == number
 
   if @block_start < @body.size { @end_block() }
   index = bytes.encode(Index { blocks: take @blocks })

@@ -16,6 +16,8 @@ const marker_tag = 1
 
 // Keys and values are written whole, so that an auditor can search the files for them.
 pub fn Entry.encode_to(self, edit out: List<u8>) {
+  claim out.size > old out.size
+
   cursor.put_length_prefixed(edit out, @key)
   match @body {
     :value(value) => {

@@ -1,8 +1,9 @@
 // Merges the log or a data file into the level below it.
+import io
 import ./data_file { Builder, entries_in }
 import ./entries { Entry }
 import ./store { Store }
-import ./tree { Marker, Run }
+import ./tree { Marker, Run, Tree }
 
 // Merges the run at this position of a level, or at level 0 the log. Until the new manifest is
 // committed, a failure changes nothing but for leaving files to sweep.
@@ -67,12 +68,56 @@ type Output {
   builder: Builder = Builder.new(),
   first_position: Size = 0,
   last_position: Size = 0,
+  saved: ProofOnly<List<Entry>> = proof_only([]),  // the entries in the files of `runs`
+}
+  claim every entry in @saved {
+    any run in @runs {
+      tree.intersects(run, entry.key, entry.key) and data_file.is_listed(entry, run.markers)
+    }
+  }
+
+spec fn Output.kept(self) -> [Entry] { @saved + @builder.added }
+
+// Whether an entry is a marker that no deeper file needs, and so can be dropped at this level.
+spec fn is_spent(entry: Entry, layout: Tree, level: Int) -> Bool {
+  entry.body is :marker(_) and every below in level + 1..layout.levels.size {
+    level < 0
+      or every run in layout.levels[below] { not tree.intersects(run, entry.key, entry.key) }
+  }
+}
+
+// Whether an entry is kept, or else is a spent marker whose erasure now waits for its receipt.
+spec fn Output.accounts_for(self, entry: Entry, layout: Tree) -> Bool {
+  @kept().has(entry) or (is_spent(entry, layout, @level) and data_file.is_listed(entry, @cleared))
 }
 
 fn Output.add(edit self, db: Store, merged: [Entry]) {
+  claim @level == old @level
+  claim if succeeds {
+    every entry in merged { @accounts_for(entry, db.manifest.tree) }
+  }
+
+  claim if succeeds {
+    every entry in (old self).kept() { @kept().has(entry) }
+  }
+
+  claim if succeeds {
+    every marker in old @cleared { @cleared.has(marker) }
+  }
+
+  claim if succeeds {
+    every entry in @kept() { (old self).kept().has(entry) or merged.has(entry) }
+  }
+
   policy = db.manifest.policy
   below: [Run] = if @level < policy.depth { db.manifest.tree.levels[@level + 1] } else { [] }
-  for entry in merged {
+  for at, entry in merged {
+    invariant @level == old @level
+    invariant every done in merged[..at] { @accounts_for(done, db.manifest.tree) }
+    invariant every each in (old self).kept() { @kept().has(each) }
+    invariant every marker in old @cleared { @cleared.has(marker) }
+    invariant every each in @kept() { (old self).kept().has(each) or merged.has(each) }
+
     if entry.body is :marker(erasure) and db.manifest.tree.is_clear_below(@level, entry.key) {
       @cleared.push(Marker { key: entry.key, erasure })
       continue
@@ -94,9 +139,29 @@ fn Output.add(edit self, db: Store, merged: [Entry]) {
 }
 
 fn Output.end_file(edit self, db: Store) {
+  claim @level == old @level and @cleared == old @cleared
+  claim if succeeds { @saved == (old self).kept() and @builder.added.is_empty() }
+
+  // The entries only count as saved once their file is, under the name that its run gives.
+  claim if succeeds and not (old @builder).added.is_empty() {
+    any Builder.finish(builder, _) returned (run, contents) {
+      builder.added == old @builder.added
+        and @runs == old @runs + [run]
+        and io.Folder.save(
+          path: tree.data_name(run.number),
+          data: contents,
+          durable: true,
+        ) returned _
+    }
+  }
+
+  claim if (old @builder).added.is_empty() { @runs == old @runs }
+
   if @builder.size() == 0 { return }
+  spec added = @builder.added
   (run, contents) = replace(edit @builder, Builder.new()).finish(@next_file)
   db.folder.save(tree.data_name(run.number), contents)
+  @saved = proof_only(@saved + added)
   @runs.push(run)
   @next_file += 1
 }
