@@ -151,3 +151,18 @@ pub fn entries_in(blocks: [u8]) -> List<Entry> {
 
   entries.decode(blocks) else panic("bytes with a good checksum were written as entries")
 }
+
+// The entries of a whole file. A merge would misplace any that were out of order or out of range.
+pub fn run_in(blocks: [u8], run: Run) -> List<Entry> {
+  claim if succeeds { entries.decode(blocks) == result and entries.is_run(result) }
+  claim if succeeds {
+    every entry in result { run.first[..] <= entry.key <= run.last[..] }
+  }
+
+  held = entries_in(blocks)
+  is_as_described = held.first()?.key == run.first[..]
+    and held.last()?.key == run.last[..]
+    and every at in 1..held.size { held[at - 1].key < held[at].key }
+  if not is_as_described { fail Damaged { name: tree.data_name(run.number) } }
+  held
+}

@@ -22,7 +22,7 @@ pub fn merge_down(edit db: Store, level: Size, at: Size) {
   newer = if level == 0 {
     entries.latest(entries_in(source) + db.manifest.log_markers().map(marker => marker.entry()))
   } else {
-    entries_in(source)
+    data_file.run_in(source, levels[level][at])
   }
 
   (start, end) = if newer.is_empty() {
@@ -31,18 +31,7 @@ pub fn merge_down(edit db: Store, level: Size, at: Size) {
     tree.overlap(levels[level + 1], newer[0].key, newer[newer.size - 1].key)
   }
 
-  var output = Output { level: level + 1, next_file: db.manifest.next_file }
-  var rest = newer[..]
-  for target in levels[level + 1][start..end] {
-    count = rest.partition_point(entry => entry.key <= target.last[..])
-    older = data_file.read_all(db.folder, target)
-    output.add(db, entries.merge(rest[..count], entries_in(older)))
-    rest = rest[count..]
-  }
-
-  output.add(db, rest)
-  output.end_file(db)
-
+  output = rewrite(db, level + 1, newer, levels[level + 1][start..end])
   var next = copy db.manifest
   next.next_file = output.next_file
   next.cleared.append(take output.cleared)
@@ -57,6 +46,82 @@ pub fn merge_down(edit db: Store, level: Size, at: Size) {
   }
 
   db.commit(next)
+}
+
+// Whether a read of this file gave these entries.
+spec fn was_read(run: Run, entry: Entry) -> Bool {
+  any data_file.read_all(_, file) returned blocks {
+    file == run and entries.decode(blocks) is some(held) and held.has(entry)
+  }
+}
+
+// Whether this file was read, and each of its entries was replaced or is accounted for.
+spec fn was_carried_over(run: Run, newer: [Entry], output: Output, layout: Tree) -> Bool {
+  any data_file.read_all(_, file) returned blocks {
+    file == run and entries.decode(blocks) is some(held) and every entry in held {
+      entries.has_key(newer, entry.key) or output.accounts_for(entry, layout)
+    }
+  }
+}
+
+// Saves new files for a level, with the newer entries and those of the files that they overlap.
+fn rewrite(db: Store, level: Size, newer: [Entry], targets: [Run]) -> Output {
+  proved require entries.is_run(newer) and tree.is_ordered(targets)
+  claim if succeeds { result.level == level and result.kept() == result.saved }
+
+  // Nothing is lost but for the older entries that are replaced, and markers that are spent.
+  claim if succeeds {
+    every entry in newer { result.accounts_for(entry, db.manifest.tree) }
+  }
+
+  claim if succeeds {
+    every target in targets { was_carried_over(target, newer, result, db.manifest.tree) }
+  }
+
+  // Nothing is invented, and nothing survives that a newer value or a marker replaced.
+  claim if succeeds {
+    every entry in result.saved {
+      newer.has(entry)
+        or (not entries.has_key(newer, entry.key)
+          and any target in targets { was_read(target, entry) })
+    }
+  }
+
+  var output = Output { level, next_file: db.manifest.next_file }
+  var done: Size = 0
+  for at, target in targets {
+    invariant output.level == level and done <= newer.size
+    invariant every entry in newer[..done] { output.accounts_for(entry, db.manifest.tree) }
+    invariant every entry in newer[..done] { at > 0 and entry.key <= targets[at - 1].last[..] }
+    invariant every earlier in targets[..at] {
+      was_carried_over(earlier, newer, output, db.manifest.tree)
+    }
+
+    invariant every entry in output.kept() {
+      newer.has(entry)
+        or (not entries.has_key(newer, entry.key) and any each in targets { was_read(each, entry) })
+    }
+
+    count = newer[done..].partition_point(entry => entry.key <= target.last[..])
+    blocks = data_file.read_all(db.folder, target)
+    older = data_file.run_in(blocks, target)
+    share = newer[done..done + count]
+    prove every entry in older {
+      entries.has_key(newer, entry.key) == entries.has_key(share, entry.key)
+    }
+
+    merged = entries.merge(share, older)
+    prove every entry in merged {
+      share.has(entry) or (older.has(entry) and not entries.has_key(share, entry.key))
+    }
+
+    output.add(db, merged)
+    done += count
+  }
+
+  output.add(db, newer[done..])
+  output.end_file(db)
+  output
 }
 
 // The files that a merge writes. The positions are in the level below theirs.
