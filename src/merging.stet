@@ -2,8 +2,35 @@
 import io
 import ./data_file { Builder, entries_in }
 import ./entries { Entry }
+import ./manifest { Manifest }
 import ./store { Store }
 import ./tree { Marker, Run, Tree }
+
+// Whether `newer` is what was read from this data file. At level 0 it has to have each key's
+// marker, or else its last write in the log.
+spec fn is_source(state: Manifest, level: Size, at: Size, newer: [Entry]) -> Bool {
+  if level == 0 {
+    any Store.read_log returned log {
+      entries.decode(log.payloads) is some(written) and every key: List<u8> {
+        entries.first_for(newer, key)
+          == entries.last_for(written + state.log_markers().map(marker => marker.entry()), key)
+      }
+    }
+  } else {
+    any data_file.read_all(_, run) returned blocks {
+      state.tree.levels.get(level)?.get(at) == run
+        and entries.decode(blocks) is some(held)
+        and held[..] == newer
+    }
+  }
+}
+
+spec fn is_replaced(runs: [Run], removed: [Run], added: [Run], left: [Run]) -> Bool {
+  any start in 0..=runs.size - removed.size {
+    runs[start..start + removed.size] == removed
+      and left == runs[..start] + added + runs[start + removed.size..]
+  }
+}
 
 // Merges the run at this position of a level, or at level 0 the log. Until the new manifest is
 // committed, a failure changes nothing but for leaving files to sweep.
@@ -11,6 +38,46 @@ pub fn merge_down(edit db: Store, level: Size, at: Size) {
   require level < db.manifest.policy.depth
   claim db.manifest.policy == old db.manifest.policy
   claim if fails { db.manifest == old db.manifest } else { not db.is_in_doubt }
+
+  // It rewrites the level below with all of the source, and with each file that has one of its keys
+  // in range.
+  claim before rewrite(given, below, newer, targets) {
+    given.manifest == old db.manifest
+      and below == level + 1
+      and is_source(old db.manifest, level, at, newer)
+      and every run in (old db.manifest).tree.levels[level + 1] {
+        targets.has(run) or every entry in newer { not tree.intersects(run, entry.key, entry.key) }
+      }
+  }
+
+  // The new files and the cleared erasures take the place of just those files and the source.
+  claim if succeeds {
+    last rewrite(_, _, _, targets) returned output
+      and is_replaced(
+        (old db.manifest).tree.levels[level + 1],
+        targets,
+        output.runs,
+        db.manifest.tree.levels[level + 1],
+      )
+      and db.manifest.cleared == old db.manifest.cleared + output.cleared
+  }
+
+  claim if succeeds {
+    db.manifest.tree.levels[level]
+      == if level == 0 { [] } else { (old db.manifest).tree.levels[level].without(at) }
+  }
+
+  claim every other, runs in db.manifest.tree.levels {
+    other == level or other == level + 1 or runs == (old db.manifest).tree.levels[other]
+  }
+
+  // The log is only given up when it's been merged, for a new one that's empty.
+  claim if succeeds and level > 0 { db.manifest.log_number == old db.manifest.log_number }
+  claim before Store.commit(_, next) {
+    level > 0 or any io.Folder.save(_, name, contents, _, durable) returned _ {
+      name == next.log_name() and contents.is_empty() and durable
+    }
+  }
 
   levels = db.manifest.tree.levels
   source = if level == 0 {
