@@ -1,7 +1,10 @@
 import io
 import system { FakeDisk }
+import ./lines { Record }
 import ./policy { Policy }
 import ./reads
+import ./receipts
+import ./writes
 
 with Fs, Disk, FileInfo, FileControl = FakeDisk.new()
 
@@ -46,4 +49,100 @@ test "a file ends when it's full, or before it would span a file that it has no 
   flush(edit db, "ach", "")
   expect ranges(db, 1) == "ac hh"
   expect ranges(db, 2) == "ab cd ef gh"
+}
+
+test "a file that isn't as the manifest describes it is never merged" {
+  var db = new_store(1000)
+  flush(edit db, "bc", "")
+  var next = copy db.manifest
+  if each(false, true) {
+    next.tree.levels[1][0].first = "a"
+  } else {
+    next.tree.levels[1][0].last = "d"
+  }
+
+  db.commit(next)
+  expect merge_down(edit db, 1, 0) fails data_file.Damaged { name: "000002.data" }
+  expect flush(edit db, "b", "") fails data_file.Damaged { name: "000002.data" }
+}
+
+// In order. They include the empty key, keys that start with others, and the least and most bytes.
+const awkward_keys: List<List<u8>> = [[], [0], "a", ['a', 0], "aa", "b", [255], [255, 255]]
+
+type Key = Int where 0 <= it < 8
+
+// Two large values fill a block of a data file.
+type Step = put(Key, is_large: Bool) | erase(Key) | merge(level: u8, at: u8) | issue_receipts
+
+type Steps = List<Step> where it.size <= 24
+
+fn scan(db: Store, low: Key, high: Key?) -> List<Record> {
+  var found = List<Record>(), next = some(copy awkward_keys[low])
+  while next.take() is some(from) {
+    next = reads.page(db, from, high.map(key => copy awkward_keys[key]), (key, value) => {
+      found.push(Record { key, value })
+    })
+  }
+
+  found
+}
+
+// Each file has to be as the manifest describes it, since planning and searching go by that.
+fn expect_true_descriptions(db: Store) {
+  for run in db.manifest.tree.levels[1..].flat_map(runs => copy runs) {
+    blocks = data_file.read_all(db.folder, run)
+    held = data_file.run_in(blocks, run)
+    expect held.filter(entry => entry.body is :marker(_))
+      == run.markers.map(marker => marker.entry())
+    expect held.size == run.record_count + run.markers.size
+  }
+}
+
+fn take_step(edit db: Store, edit values: [List<u8>?], step: Step, value: Str) {
+  match step {
+    :put(key, is_large) => {
+      record = Record {
+        key: awkward_keys[key],
+        value: concat([value.pad_end(if is_large { 9000 } else { 0 })]),
+      }
+
+      expect writes.put(edit db, [record]).is_empty()
+      values[key] = record.value
+    }
+    :erase(key) => {
+      erasure = writes.erase(edit db, [awkward_keys[key]])[0]
+      expect values[key].take() is none or erasure is not none
+    }
+    :merge(choice, at) => {
+      level = Int(choice) % db.manifest.policy.depth
+      count = if level == 0 { 1 } else { db.manifest.tree.levels[level].size }
+      if count > 0 { merge_down(edit db, level, Int(at) % count) }
+    }
+    :issue_receipts => expect receipts.issue(edit db).withheld.is_empty()
+  }
+}
+
+test "merges in any order keep each key's last value, whatever its bytes" (
+  steps: Steps,
+  has_large_files: Bool,
+  low: Key,
+  high: Key,
+) {
+  set_time_limit(120s)
+  file_size: policy.FileSize = if has_large_files { 1_000_000 } else { 30 }
+  store.create("db", Policy { days: 30, margin_hours: 48, depth: 3, fanout: 2, file_size })
+  var db = store.open_to_change("db"), values: List<List<u8>?> = List.filled(8, none)
+  opening =
+    List.filled_by(8, key => Step.put(Key(key), key % 3 != 0)) + [:merge(0, 0), :merge(1, 0)]
+  for at, step in opening + steps {
+    take_step(edit db, edit values, step, "value {at}")
+    if at < opening.size - 1 { continue }
+    expect awkward_keys.map(key => reads.get(db, key)) == values
+    expect_true_descriptions(db)
+  }
+
+  stored =
+    List.filled_by(8, key => values[key].map(value => Record { key: awkward_keys[key], value }))
+  expect scan(db, 0, none) == stored.filter_map(record => copy record)
+  expect scan(db, low, high) == stored[low..max(low, high + 1)].filter_map(record => copy record)
 }
