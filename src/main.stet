@@ -17,9 +17,11 @@ import ./reports
 import ./store { Store }
 import ./writes
 
-// There's one way to remove a file and one to write a receipt, and each has its own claim.
+// There's one way to remove a file, one to write a receipt and one to store a record, and each has
+// its own claim.
 claim never uses io.Folder.remove except [Store.sweep]
 claim never uses receipts.record except [receipts.issue]
+claim never uses Store.append_to_log except [writes.put]
 
 // A key-value store that erases records from its files by a deadline, and issues receipts.
 data Options { folder: cli.File, command: Command }

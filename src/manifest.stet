@@ -121,8 +121,19 @@ fn Manifest.widen_log(edit self, key: [u8]) {
   if log[0].last[..] < key { log[0].last = copy key }
 }
 
+// Whether an erasure of this key has no receipt yet.
+pub spec fn Manifest.is_being_erased(self, key: List<u8>) -> Bool {
+  (any marker in @cleared { marker.key == key }) or any runs in @tree.levels {
+    any run in runs {
+      any marker in run.markers { marker.key == key }
+    }
+  }
+}
+
 // The erasures that have no receipt yet, by key. A key never has two.
 pub fn Manifest.open_erasures(self) -> Map<List<u8>, Erasure> {
+  claim every key: List<u8> { result.has(key) == @is_being_erased(key) }
+
   var open = Map.of(@cleared, marker => (copy marker.key, marker.erasure))
   for runs in @tree.levels {
     for run in runs {
@@ -139,6 +150,11 @@ pub fn Manifest.log_markers(self) -> [Marker] {
 }
 
 pub fn Manifest.begin_erasure(edit self, key: [u8], now: Instant) -> Erasure {
+  claim result.number == old @erasure_count + 1 and result.requested == now
+  claim every other: List<u8> {
+    @is_being_erased(other) == (other[..] == key or (old self).is_being_erased(other))
+  }
+
   @erasure_count += 1
   erasure = Erasure { number: @erasure_count, requested: now }
   @widen_log(key)

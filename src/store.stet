@@ -85,6 +85,16 @@ pub fn Store.measure_log(edit self) {
 pub fn Store.append_to_log(self, encoded: [u8]) {
   require not @is_in_doubt
 
+  // A seal is only written once the frame before it is durable, and success means that both are.
+  claim before io.Appender.add(_, _) {
+    has_synced_folder() and after io.Appender.add returned _ { io.Appender.sync returned _ }
+  }
+
+  claim if succeeds and not encoded.is_empty() {
+    io.Appender.add.calls.size == 2
+      and after io.Appender.add returned _ { io.Appender.sync returned _ }
+  }
+
   // An empty frame would pass for a seal.
   if encoded.is_empty() { return }
 
@@ -112,6 +122,11 @@ pub fn Store.commit(edit self, take next: Manifest) {
   require not @is_in_doubt
   claim if succeeds { @manifest == old next } else { @manifest == old @manifest }
   claim @is_in_doubt == fails
+  claim if succeeds {
+    any io.Folder.save(_, name, contents, _, durable) returned _ {
+      name == manifest.name and contents == @manifest.encode()[..] and durable
+    }
+  }
 
   if not next.is_sound() {
     panic("a change would have lost or stranded an erasure, or disordered a level")

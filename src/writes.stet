@@ -18,6 +18,13 @@ pub Blocked is Shown {
 // these keys is finished first. A full log is merged first too, but the write goes ahead if that
 // fails, and returns what went wrong.
 pub fn put(edit db: Store, records: [Record]) -> List<Text> {
+  claim if succeeds { Store.append_to_log returned _ }
+
+  // A value that's written over an open erasure's marker would hide the marker from its merges.
+  claim before Store.append_to_log(given, _) {
+    every record in records { not given.manifest.is_being_erased(record.key) }
+  }
+
   wanted = erasures_of(db, records)
   var faults = List<Text>()
   if not wanted.is_empty() or db.is_log_full() {
@@ -38,6 +45,8 @@ pub fn put(edit db: Store, records: [Record]) -> List<Text> {
 }
 
 fn erasures_of(db: Store, records: [Record]) -> Set<Int> {
+  claim result.is_empty() == every record in records { not db.manifest.is_being_erased(record.key) }
+
   open = db.manifest.open_erasures()
   Set.of(records.filter_map(record => open.get(record.key).map(erasure => Int(erasure.number))))
 }
@@ -45,11 +54,25 @@ fn erasures_of(db: Store, records: [Record]) -> Set<Int> {
 // Begins all of the erasures or none, and returns each key's. A key that's already being erased
 // keeps its erasure and its deadline, and one that the store doesn't have gets none.
 pub fn erase(edit db: Store, keys: [List<u8>]) -> List<Erasure?> {
+  // A request is only turned away after a search that found the key in no file.
+  claim if succeeds {
+    result.size == keys.size
+      and last reads.search(_, sought) returned found
+      and every at, key in keys {
+        result[at] is not none
+          or (sought.has(key) and not found.has(key) and Store.cut_torn_write returned _)
+      }
+  }
+
+  // One that's acknowledged is in the manifest that was saved.
+  claim if succeeds {
+    every at, key in keys { result[at] is none or db.manifest.is_being_erased(key) }
+  }
+
   now = policy.now()
   var next = copy db.manifest, open = db.manifest.open_erasures()
   found = reads.search(db, keys)
 
-  // A request is only turned away if the key is certainly in no file.
   var is_log_whole = true
   db.cut_torn_write() catch _ { is_log_whole = false }
   for key in keys {
