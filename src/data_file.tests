@@ -62,3 +62,12 @@ test "every changed byte is noticed, and so is an added one" {
   folder.save("000001.data", contents)
   expect read_all(folder, run) fails Damaged { name: "000001.data" }
 }
+
+test "damage is noticed in any block that's read" {
+  folder = io.Folder.open_or_create("db")
+  run = saved_run(folder, 10, "v".repeat(block_size))
+  var contents = folder.read("000001.data")
+  contents[each(0..4) * block_size + block_size / 2] ^= 1
+  folder.save("000001.data", contents)
+  expect read_all(folder, run) fails Damaged { name: "000001.data" }
+}

@@ -28,3 +28,15 @@ test "a manifest with a good checksum is still refused if it breaks a rule" {
 
   expect decode(state.encode()) is none
 }
+
+test "every changed bit is noticed, and so is a manifest that's cut short" {
+  saved = sound_manifest().encode()
+  for at in 0..saved.size {
+    expect decode(saved[..at]) is none
+    for bit in 0..8 {
+      var changed = copy saved
+      changed[at] ^= u8(1 << bit)
+      expect decode(changed) is none
+    }
+  }
+}

@@ -122,3 +122,17 @@ test "a leftover that can't be removed holds up the receipt" {
   expect issue(edit db) fails io.Error { .. }
   expect read_all(db).is_empty()
 }
+
+test "no receipt is added to a file that has lost some" {
+  var db = cleared_store()
+  _ = issue(edit db)
+  _ = writes.erase(edit db, ["bob"])
+  merging.merge_down(edit db, 0, 0)
+  good = io.read("db/receipts")
+  io.save("db/receipts", good[..each(0, good.size - 1)])
+  expect issue(edit db) fails Damaged { name: "receipts" }
+
+  io.save("db/receipts", good)
+  _ = issue(edit db)
+  expect read_all(db).map(receipt => receipt.erasure.number) == [1, 2]
+}
