@@ -3,6 +3,7 @@
 import ./entries { Entry, Erasure }
 import ./lines { Record }
 import ./maintenance { Request }
+import ./manifest { Manifest }
 import ./policy
 import ./reads
 import ./store { Store }
@@ -64,6 +65,12 @@ pub fn erase(edit db: Store, keys: [List<u8>]) -> List<Erasure?> {
       }
   }
 
+  // An erasure is dated by the clock, and an open one is never begun again with a later deadline.
+  claim before Manifest.begin_erasure(state, key, time) {
+    (last policy.now returned reading and time == reading)
+      and every each in keys { each[..] != key or not state.is_being_erased(each) }
+  }
+
   // One that's acknowledged is in the manifest that was saved.
   claim if succeeds {
     every at, key in keys { result[at] is none or db.manifest.is_being_erased(key) }
@@ -76,6 +83,8 @@ pub fn erase(edit db: Store, keys: [List<u8>]) -> List<Erasure?> {
   var is_log_whole = true
   db.cut_torn_write() catch _ { is_log_whole = false }
   for key in keys {
+    invariant every each: List<u8> { open.has(each) == next.is_being_erased(each) }
+
     if not open.has(key) and (found.has(key) or not is_log_whole) {
       open[key] = next.begin_erasure(key, now)
     }

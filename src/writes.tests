@@ -23,6 +23,16 @@ test "an erased record is hidden at once, and asking again changes nothing" with
   })
 }
 
+test "asking again changes nothing once the marker is merged away, either" with scenarios {
+  with_buried_records(() => {
+    first = ok("erase person-00")
+    write_file("db/export.csv", "")
+    expect run_command("db maintain --ahead 30").exit_code == 3
+    move_clock(24h)
+    expect ok("erase person-00") == first and ok("receipts").lines().size == 1
+  })
+}
+
 test "an erased record stays hidden as its marker is merged down" with scenarios {
   with_store(tiny, () => {
     for number in 0..20 { _ = ok("put k{number} value") }
