@@ -94,6 +94,14 @@ fn add_due(
 }
 
 fn files_for(state: Manifest, holder: Holder?, key: [u8]) -> List<Text> {
+  claim if state.tree.is_ordered() and holder is some(Holder { level, number }) {
+    result.has(tree.run_name(level, number)) and every below in level + 1..state.tree.levels.size {
+      every run in state.tree.levels[below] {
+        if tree.intersects(run, key, key) { result.has(tree.data_name(run.number)) }
+      }
+    }
+  }
+
   Holder { level, number } = holder else return [manifest.name]
   var files: List<Text> = [tree.run_name(level, number)]
   for runs in state.tree.levels[level + 1..] {

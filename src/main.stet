@@ -2,6 +2,7 @@
 // stalled pipe can't hold the lock while a deadline passes.
 import cli
 import io
+import printf
 import system
 import ./data_file
 import ./delays
@@ -100,9 +101,14 @@ fn run(path: Path, command: Command) -> Exit {
 
 fn bytes_of(argument: Str) -> List<u8> { system.raw_name_bytes(argument) }
 
-// A message never has a key in it, since it may end up in a log that no erasure reaches.
+// A message never has a key in it, since it may end up in a log that no erasure reaches. It may
+// have the name of someone else's file, which mustn't be able to start a line of that log.
+fn print_message(message: Str) {
+  io.print_error("erasure: {printf.replace_control_chars(message)}")
+}
+
 fn complain(exit: Exit, message: Str) -> Exit {
-  io.print_error("erasure: {message}")
+  print_message(message)
   exit
 }
 
@@ -111,8 +117,8 @@ fn init(path: Path, options: Init) -> Exit {
   promise = Policy { days, margin_hours, depth: levels, fanout, file_size }
   store.create(path, promise)
   if promise.margin() < margin_hours {
-    io.print_error(
-      "erasure: warning: the margin is cut to the promise's {promise.margin()} hours, so run maintain more often than that"
+    print_message(
+      "warning: the margin is cut to the promise's {promise.margin()} hours, so run maintain more often than that"
     )
   }
 
@@ -131,7 +137,7 @@ fn change<T: Owned, E>(path: Path, work: fn(edit Store) -> T fails E) -> T {
 
 fn put(path: Path, records: [Record]) -> Exit {
   faults = change(path, (edit db) => writes.put(edit db, records))
-  for fault in faults { io.print_error("erasure: warning: {fault}") }
+  for fault in faults { print_message("warning: {fault}") }
   :success
 }
 
@@ -215,6 +221,18 @@ fn erase(path: Path, arguments: [Text]) -> Exit {
 }
 
 fn maintain(path: Path, request: Request) -> Exit {
+  // It prints the whole report, and its exit code never hides a late erasure or a fault.
+  claim if succeeds {
+    last reports.maintenance_lines returned printed
+      and every line in printed { Console.print(line) called }
+  }
+
+  claim if succeeds {
+    last maintenance.run returned outcome
+      and (result is :late) == not outcome.late.is_empty()
+      and (result is :success) == (outcome.late.is_empty() and outcome.faults.is_empty())
+  }
+
   (report, state) = change(path, (edit db) => (maintenance.run(edit db, request), db.manifest))
   for line in reports.maintenance_lines(state, report) { Console.print(line) }
   for fault in report.faults { _ = complain(:failure, fault) }

@@ -58,6 +58,8 @@ pub fn run(edit db: Store, request: Request) -> Report {
   claim result.faults.is_empty() or met_a_fault()
   claim db.manifest.policy == old db.manifest.policy
 
+  claim every receipts.issue(_) returned issued { result.receipts == issued.receipts }
+
   // However long the merges took, it reports as of a time that it read after the last of them.
   claim last merge_all(_, _, report) returned _ and report.as_of == result.as_of
 
@@ -212,6 +214,7 @@ fn explain(
 // Returns the reason for each cleared erasure that's left without a receipt, by its number.
 fn issue_receipts(edit db: Store, edit report: Report) -> Map<Int, Text> {
   claim every marker in db.manifest.cleared { result.has(marker.erasure.number) }
+  claim every receipts.issue(_) returned issued { report.receipts == issued.receipts }
   claim if report.faults.is_empty() { result.is_empty() and (old report.faults).is_empty() }
   claim report.faults == old report.faults or old db.is_in_doubt or met_a_fault()
   claim db.manifest.tree == old db.manifest.tree and db.manifest.policy == old db.manifest.policy

@@ -80,6 +80,24 @@ test "a budget names what it left late" with scenarios {
   })
 }
 
+test "a budget can be spent to the last byte, and no further" with scenarios {
+  with_buried_records(() => {
+    _ = ok("erase person-00 person-03") + ok("maintain --ahead 12")
+    (budget, count) = each((298, 0), (299, 1), (597, 1), (598, 2))
+    expect lines_of(run_command("db maintain --ahead 30 --budget {budget}"), "receipt").size
+      == count
+  })
+}
+
+test "what a crash left is swept away first, to make room" with scenarios {
+  with_buried_records(() => {
+    _ = ok("erase person-00")
+    write_file("db/000099.data", "x".repeat(5000))
+    main_host().edit_disk((edit disk) => disk.free_bytes = 0)
+    expect ok("maintain --ahead 30").contains("receipt 1:")
+  })
+}
+
 test "a full disk makes erasures late, and says so" with scenarios {
   with_buried_records(() => {
     _ = ok("erase person-00")
@@ -133,6 +151,18 @@ test "a stranger's file makes an erasure late, and is left alone" with scenarios
 
     remove_file("db/export.csv")
     expect ok("maintain").contains("receipt 1:") and count_files_containing("person-00") == 0
+  })
+}
+
+test "a stranger's file name can't pass for a receipt" with scenarios {
+  with_buried_records(() => {
+    _ = ok("erase person-00")
+    write_file("db/x\nreceipt 1: on time", "")
+    move_clock(30 * 24h)
+    for ran in [run_command("db maintain"), run_command("db receipts")] {
+      expect lines_of(ran, "receipt").is_empty() and lines_of(ran, "late").size == 1
+      expect not ran.stderr.contains("\nreceipt")
+    }
   })
 }
 

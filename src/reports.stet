@@ -4,7 +4,7 @@ import time
 import ./delays { Waiting }
 import ./entries { Erasure }
 import ./forecast { Step }
-import ./maintenance { Report }
+import ./maintenance { Late, Report }
 import ./manifest { Manifest }
 import ./planner { Merge }
 import ./policy { Policy }
@@ -67,23 +67,27 @@ fn merge_text(name: Str, merge: Merge) -> Text {
   "{name} into level {merge.level + 1} ({merge.urgency.name}): {markers}, {merge.cost} bytes"
 }
 
+fn late_line(promise: Policy, late: Late) -> Text {
+  claim result.starts_with("late {late.waiting.erasure.number}: ")
+
+  erasure = late.waiting.erasure
+
+  // The reason may have the name of a file that someone else made.
+  why = printf.replace_control_chars(late.why)
+  "late {erasure.number}: {dates(promise, erasure)}, delayed by {late.waiting.files.join(" ")}: {why}"
+}
+
 pub fn maintenance_lines(state: Manifest, report: Report) -> List<Text> {
+  claim every late in report.late { result.has(late_line(state.policy, late)) }
+  claim every receipt in report.receipts { result.has(receipt_line(state.policy, receipt)) }
+
   var out = List<Text>()
   for merge in report.merges {
     out.push("merged {merge_text(tree.run_name(merge.level, merge.number), merge)}")
   }
 
   for receipt in report.receipts { out.push(receipt_line(state.policy, receipt)) }
-  for late in report.late {
-    erasure = late.waiting.erasure
-
-    // The reason may have the name of a file that someone else made.
-    why = printf.replace_control_chars(late.why)
-    out.push(
-      "late {erasure.number}: {dates(state.policy, erasure)}, delayed by {late.waiting.files.join(" ")}: {why}"
-    )
-  }
-
+  for late in report.late { out.push(late_line(state.policy, late)) }
   if report.postponed > 0 {
     out.push("the budget put off {report.postponed.with_noun("merge", "merges")}")
   }
