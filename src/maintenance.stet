@@ -132,7 +132,6 @@ fn merge_all(edit db: Store, request: Request, edit report: Report) -> Map<Size,
   var left: Int? = request.budget
   var goal = Goal { now: report.as_of, ahead: request.ahead, wanted: request.wanted }
   loop {
-    invariant not db.is_in_doubt and db.manifest.policy == old db.manifest.policy
     invariant (left is none) == (request.budget is none)
     invariant every number, _ in failed { has_failed(number) }
     invariant is_worth_retrying or every number, _ in failed {

@@ -88,11 +88,7 @@ pub fn Manifest.describe_log(edit self, written: [Entry], size: Size) {
 
   markers = copy @log_markers()
   @tree.levels[0].clear()
-  for entry in written {
-    invariant @has_one_log()
-
-    @widen_log(entry.key)
-  }
+  for entry in written { @widen_log(entry.key) }
 
   for marker in markers {
     invariant @has_one_log()

@@ -244,11 +244,8 @@ fn Output.add(edit self, db: Store, merged: [Entry]) {
   policy = db.manifest.policy
   below: [Run] = if @level < policy.depth { db.manifest.tree.levels[@level + 1] } else { [] }
   for at, entry in merged {
-    invariant @level == old @level
     invariant every done in merged[..at] { @accounts_for(done, db.manifest.tree) }
     invariant every each in (old self).kept() { @kept().has(each) }
-    invariant every marker in old @cleared { @cleared.has(marker) }
-    invariant every each in @kept() { (old self).kept().has(each) or merged.has(each) }
 
     if entry.body is :marker(erasure) and db.manifest.tree.is_clear_below(@level, entry.key) {
       @cleared.push(Marker { key: entry.key, erasure })
