@@ -142,6 +142,8 @@ pub fn Manifest.open_erasures(self) -> Map<List<u8>, Erasure> {
 
 // The markers of level 0, which are newer than anything in the log.
 pub fn Manifest.log_markers(self) -> [Marker] {
+  claim if @has_one_log() { result == @tree.levels[0].flat_map(run => run.markers) }
+
   if @tree.levels[0].first() is some(log) { log.markers } else { [] }
 }
 

@@ -4,7 +4,11 @@ import ./entries { Entry, Erasure }
 
 pub data Marker { key: List<u8>, erasure: Erasure }
 
-pub fn Marker.entry(self) -> Entry { Entry { key: @key, body: :marker(@erasure) } }
+pub fn Marker.entry(self) -> Entry {
+  claim result.key == @key[..] and result.body is :marker(erasure) and erasure == @erasure
+
+  Entry { key: @key, body: :marker(@erasure) }
+}
 
 // A data file, or at level 0 the log. A number is never used for two files.
 pub data Run {
