@@ -11,6 +11,10 @@
   have only used up a level's allowance, so that a limited run spends its budget on them first.
 - **May a damaged data file be given up, to meet a deadline?** That loses other people's records, so
   the store never does it. Erasures that need the file stay late until a good copy is put back.
+- **Should a log that has lost its end be an error?** Rule 5 says so, but only the log knows its own
+  length. If it's cut short, or its last write is destroyed along with the seal behind it, that looks
+  like a crash, and older values show again with no error. No erasure is lost. Noticing it would take
+  a save of the manifest for every write.
 
 ## Rules that must always hold
 1. **A receipt is true.** When I get one, no file of the store holds that record's key or contents.
@@ -30,6 +34,7 @@
 - A margin that's longer than the promise is cut to the promise's length, since an erasure could
   otherwise begin and expire between two runs. `init` warns of that, and `files` shows the cut margin.
 - An erasure is due from its deadline on. A receipt that's issued later says "after its deadline".
+- A receipt's time is read just before the save of the manifest that issues it.
 - A marker is dropped as soon as no deeper file covers its key, so a receipt may come early.
 - An erasure that's dated in the future counts as overdue, since some clock was wrong.
 - Receipts and messages never have a key, or a hash of one. `erase` prints a line for each key, in
@@ -40,6 +45,7 @@
   there, the erasure is begun.
 - Anything in the folder that isn't the store's withholds all receipts until it's taken away. So does
   an unreadable log, and an unreadable data file withholds those whose keys it may hold.
+- Control characters in a file's name are replaced when it's printed, so it can't forge a line.
 - A merge is made whole or not at all, so one that's blocked delays every marker in its file.
 - A budget counts the bytes of the files that are merged. A merge that doesn't fit is skipped.
 - A write that finds the log full runs maintenance first, and may issue receipts without printing

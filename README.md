@@ -24,8 +24,9 @@ Build it with `stet build -o out/erasure`. With `out/` on your PATH:
     erasure town verify               # reads every file, looking for damage
 
 The allowances end 48 hours before the deadline (`init --margin-hours`), so run `maintain` more often
-than that. `maintain --budget BYTES` limits how much it rewrites. `erase` with no keys reads them from
-standard input, which keeps them out of your shell's history. Each command has a `--help`.
+than that, allowing for the time that a run takes. With `--days 1` the margin is cut to 24 hours.
+`maintain --budget BYTES` limits how much it rewrites. `erase` with no keys reads them from standard
+input, which keeps them out of your shell's history. Each command has a `--help`.
 
 | Exit code | Meaning |
 |-|-|
@@ -41,26 +42,64 @@ On a small test machine, 5 million records (580 MB) loaded in 29 s and 18 MB of 
 100,000 of them took 4 s. Every command reads the list of open erasures, at 0.15 s for a million.
 
 ## What's proved
-- Wherever its marker is, an erasure that's within the margin of its deadline gets a merge planned
-  for it. The plan is in order of urgency (due, overdue, crowded), and within the first two, of bytes
-  per marker. Which of those a file is labeled, and its counts, are only tested.
-- The erasures that a run reports as late include every open one that's due, and none that isn't due.
-- Merging two sorted runs keeps every newer entry, keeps an older one unless its key was replaced,
-  invents nothing, and has each key once.
-- In levels that are in order, the rule for dropping a marker says no while any deeper file's range
-  covers its key.
-- The sweep never removes a file that's on the list of those in use. Making that list is only tested.
+The rules are those in NOTES.md. The proofs are about one command at a time. They say what it reads,
+saves and syncs, and they trust the disk to do that. None is about a crash, or the file formats.
+
+**A receipt is true.**
+- None is written unless the folder was swept with nothing left over, and a search passed its key.
+- The sweep removes or reports all that the manifest doesn't name, removes nothing that it does name,
+  and syncs the folder before the first removal and after the last.
+- The search only passes a key that isn't an end of the log's range, after reading the log and each
+  data file whose range covers it. A file that can't be read passes no key that it may hold. That a
+  read returns every entry of the log, or of the part of a file that it asks for, is only tested.
+- A receipt's time is read from the clock as it's written, and it says "on time" only if that's no
+  later than the deadline. Saving it, reading it back and printing its dates are only tested.
+
+**Nothing is late in silence.**
+- The erasures that a run calls late are just those that are due and have no receipt, as of a time
+  that it read after its last merge. (If the manifest can't be replaced, the run stops, and that time
+  is from before the merge.) Each has a reason, though what the reason says is only tested.
+- `maintain` prints a line for each of them, and ends as late exactly when there's one.
+- A run with no budget only gives up on a merge that has failed since the last one that worked,
+  unless the manifest couldn't be replaced.
+
+**The promise is kept,** whatever the store's settings.
+- A run that has no budget and meets no fault leaves no erasure open that's due, or within the margin
+  of its deadline. It only reports a fault if something failed, or a receipt was withheld.
+- So if runs are no more than the margin apart, one that finishes the erasure comes by its deadline.
+  That leaves out the time that a run takes. That a run ends, and that merges work on a healthy disk,
+  are only tested.
+
+**An erased record never comes back, and nothing else is lost.**
+- A merge takes all of its source file, or from the log each key's marker or else its last write. It
+  reads every file of the next level that has one of those keys in range.
+- Every entry goes into a new file, unless a newer one replaced it, or it's a marker whose key no deeper
+  file covers. That marker's erasure then waits for its receipt. Nothing that was replaced goes into a
+  new file, and nothing is invented.
+- The new manifest has the new files in place of just those that were read. The proof stops where an
+  entry is encoded: a file's bytes, and that its number is unused, are only tested.
+- An erasure that's merged away gets its receipt and is closed, or else stays open.
+- `erase` only turns a key away after a search has passed it, and never begins a second erasure for a
+  key that has one open. No record is stored under such a key.
+- A write only succeeds once the log has been synced. What `get` and `scan` return is only tested.
+
+**Overdue markers move first.**
+- Every file with a due or overdue marker gets a merge planned, with its true label, count of markers
+  and cost. Due merges come first, then overdue ones, and each in order of their exact bytes per marker.
+- A run makes the first merge in its latest plan, passing over only those that have failed or, with a
+  budget, that cost more. Keeping to the budget, and merges that just make room, are only tested.
 
 ## What's checked on every call
-- Before a receipt is written, the folder is swept clean and the files that could hold the key are
-  searched again. It's proved that no receipt skips those two steps.
-- Before a manifest is saved, its levels are in order, and the open erasures and receipts add up to
-  the number that were requested.
+- Whenever a manifest is saved or read, its levels are in order, its bottom level has no marker, and
+  the open erasures and receipts add up to the number that were requested.
+- A data file that's merged is in order, and has the range that the manifest gives it.
 - Whatever is read from a file has the right checksum.
 
 ## What's only tested
-The rest: that the sweep and the search miss nothing, that planned merges are carried out and put the
-right entries in the right files, the byte counts, the reasons for lateness, reads, the file formats,
-the forecast and the command line. The whole program is compared with a plain model, whose receipts
-are checked by searching the disk's raw bytes. Writes and maintenance are tried with kills, power cuts
-and disk faults, and pairs of commands are run at once. test/large.sh uses 400,000 records on a real disk.
+The rest, including the parts named above, the forecast and the command line.
+- The whole program is compared with a plain model under generated settings, and its receipts are
+  checked by searching the disk's raw bytes.
+- Merges are made in any order, with awkward keys and large values, and reads are compared with a list.
+- Writes and maintenance are tried with kills, power cuts and disk faults, and pairs of commands are
+  run at once. Each kind of file is damaged.
+- test/large.sh uses 400,000 records on a real disk.
