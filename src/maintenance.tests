@@ -89,6 +89,17 @@ test "a budget can be spent to the last byte, and no further" with scenarios {
   })
 }
 
+test "working ahead doesn't spend the budget that a due erasure needs" with scenarios {
+  with_buried_records(() => {
+    _ = ok("erase person-00") + ok("maintain --ahead 12")
+    move_clock(30 * 24h)
+    _ = ok("erase person-03")
+    ran = run_command("db maintain --budget 299 --ahead {each(0, 30)}")
+    expect lines_of(ran, "late").is_empty()
+    expect lines_of(ran, "receipt") == ["receipt 1: {dates}, gone 2027-03-31T09:00:00Z, on time"]
+  })
+}
+
 test "what a crash left is swept away first, to make room" with scenarios {
   with_buried_records(() => {
     _ = ok("erase person-00")
