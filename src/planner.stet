@@ -123,6 +123,12 @@ pub spec fn is_planned(merges: [Merge], level: Int, at: Int) -> Bool {
   }
 }
 
+// How urgent a merge is today, however far ahead the run looks.
+spec fn rank_today(merge: Merge, promise: Policy, layout: Tree, goal: Goal) -> Int {
+  run = layout.levels.get(merge.level)?.get(merge.at) else return Urgency.crowded.rank
+  label_for(promise, merge.level, run, Goal { ..goal, ahead: 0 }).rank
+}
+
 // Every merge that's needed now, the best first. After one is made, the rest are out of date.
 pub fn plan(promise: Policy, layout: Tree, goal: Goal) -> List<Merge> {
   require layout.levels.size == promise.depth + 1
@@ -148,6 +154,13 @@ pub fn plan(promise: Policy, layout: Tree, goal: Goal) -> List<Merge> {
     every later in result[i..] {
       first.urgency.rank < later.urgency.rank
         or (first.urgency == later.urgency and first.cost * later.gain <= later.cost * first.gain)
+    }
+  }
+
+  // Work that could wait never gets ahead of work that can't, and so can't use up its budget.
+  claim every i, first in result {
+    every later in result[i..] {
+      rank_today(first, promise, layout, goal) <= rank_today(later, promise, layout, goal)
     }
   }
 
