@@ -47,6 +47,7 @@
   an unreadable log, and an unreadable data file withholds those whose keys it may hold.
 - Control characters in a file's name are replaced when it's printed, so it can't forge a line.
 - A merge is made whole or not at all, so one that's blocked delays every marker in its file.
+- The work that `--ahead` brings forward is called early, and comes after all that's due or overdue.
 - A budget counts the bytes of the files that are merged. A merge that doesn't fit is skipped.
 - A write that finds the log full runs maintenance first, and may issue receipts without printing
   them. If a merge fails, the write still goes ahead with a warning, unless the manifest couldn't be

@@ -85,7 +85,8 @@ saves and syncs, and they trust the disk to do that. None is about a crash, or t
 
 **Overdue markers move first.**
 - Every file with a due or overdue marker gets a merge planned, with its true label, count of markers
-  and cost. Due merges come first, then overdue ones, and each in order of their exact bytes per marker.
+  and cost. Due merges come first, then overdue ones, then those that `--ahead` brings forward, and
+  each in order of their exact bytes per marker.
 - A run makes the first merge in its latest plan, passing over only those that have failed or, with a
   budget, that cost more. Keeping to the budget, and merges that just make room, are only tested.
 

@@ -13,12 +13,13 @@ pub data Goal {
 
 pub fn Goal.horizon(self) -> Int { @now + @ahead * day }
 
-// Why a merge is needed: an erasure has to be finished, a marker has used up its allowance, or the
-// level is over its capacity.
+// Why a merge is needed: an erasure has to be finished, a marker has used up its allowance, it
+// will do so in the days ahead, or the level is over its capacity.
 pub table Urgency | rank: Int {
   due             | 0
   overdue         | 1
-  crowded         | 2
+  early           | 2
+  crowded         | 3
 }
 
 pub data Merge {
@@ -40,7 +41,7 @@ fn Merge.goes_before(self, other: Merge) -> Bool {
 }
 
 fn is_due(promise: Policy, erasure: Erasure, goal: Goal) -> Bool {
-  promise.deadline(erasure.requested) <= goal.horizon() or goal.wanted.has(erasure.number)
+  promise.deadline(erasure.requested) <= goal.now or goal.wanted.has(erasure.number)
 }
 
 // A request that seems to come from the future was dated by a wrong clock, or is being judged by
@@ -48,22 +49,31 @@ fn is_due(promise: Policy, erasure: Erasure, goal: Goal) -> Bool {
 fn is_overdue(promise: Policy, level: Size, erasure: Erasure, goal: Goal) -> Bool {
   require level < promise.depth
 
-  promise.leave_by(level, erasure.requested) <= goal.horizon() or erasure.requested > goal.now
+  promise.leave_by(level, erasure.requested) <= goal.now or erasure.requested > goal.now
+}
+
+fn is_overdue_soon(promise: Policy, level: Size, erasure: Erasure, goal: Goal) -> Bool {
+  require level < promise.depth
+
+  promise.leave_by(level, erasure.requested) <= goal.horizon()
 }
 
 // What a merge of this run has to be called, if there is one.
 spec fn label_for(promise: Policy, level: Int, run: Run, goal: Goal) -> Urgency {
-  horizon = goal.now + goal.ahead * 86_400
   if any marker in run.markers {
-    marker.erasure.requested + promise.days * 86_400 <= horizon
+    marker.erasure.requested + promise.days * 86_400 <= goal.now
       or goal.wanted.has(marker.erasure.number)
   } {
     :due
   } else if any marker in run.markers {
-    marker.erasure.requested + promise.allowances_through(level) <= horizon
+    marker.erasure.requested + promise.allowances_through(level) <= goal.now
       or goal.now < marker.erasure.requested
   } {
     :overdue
+  } else if any marker in run.markers {
+    marker.erasure.requested + promise.allowances_through(level) <= goal.now + goal.ahead * 86_400
+  } {
+    :early
   } else {
     :crowded
   }
@@ -93,6 +103,10 @@ fn urgency_of(promise: Policy, level: Size, run: Run, goal: Goal) -> Urgency? {
 
   if run.markers.any(marker => is_due(promise, marker.erasure, goal)) { return :due }
   if run.markers.any(marker => is_overdue(promise, level, marker.erasure, goal)) { return :overdue }
+  if run.markers.any(marker => is_overdue_soon(promise, level, marker.erasure, goal)) {
+    return :early
+  }
+
   none
 }
 

@@ -21,7 +21,8 @@ test "a marker waits out its level's allowance, and no longer" {
   layout = Tree { levels: [[], [marked(run_of(1, "a", "b"), [0])], [], []] }
   expect order(layout, Goal { now: 3 * day - 1 }) == ""
   expect order(layout, Goal { now: 3 * day }) == "1 overdue"
-  expect order(layout, Goal { now: day, ahead: 2 }) == "1 overdue"
+  expect order(layout, Goal { now: day, ahead: 2 }) == "1 early"
+  expect order(layout, Goal { now: day - 1, ahead: 2 }) == ""
   expect order(layout, Goal { now: 9 * day }) == "1 due"
   expect order(layout, Goal { now: 0, wanted: Set.of([100]) }) == "1 due"
   expect order(layout, Goal { now: -1 }) == "1 overdue"
