@@ -1,0 +1,42 @@
+// Commands taking turns with the store.
+import system { FakeDisk }
+import tasks
+import ./policy { Policy }
+
+with Fs, Disk, FileInfo, FileControl = FakeDisk.new()
+
+fn create_store() {
+  create("db", Policy { days: 30, margin_hours: 48, depth: 2, fanout: 8, file_size: 1000 })
+}
+
+// Opens the store again and again for two minutes, as a long scan does.
+fn keep_reading(delay: Duration, turn: Duration) {
+  end = Clock.monotonic() + 2m
+  _ = tasks.sleep(delay)
+  while Clock.monotonic() < end {
+    _db = open_to_read("db")
+    _ = tasks.sleep(turn)
+  }
+}
+
+// Changes the store twice, as a run of two merges does, and returns how long it had to wait.
+fn change_after(delay: Duration, turn: Duration) -> Duration {
+  _ = tasks.sleep(delay)
+  asked = Clock.monotonic()
+  var db = open_to_change("db")
+  waited = Clock.monotonic() - asked
+  for _ in 0..2 {
+    _ = tasks.sleep(turn / 2)
+    db.commit(db.manifest)
+  }
+
+  waited
+}
+
+test "two readers that overlap don't keep a change waiting" {
+  create_store()
+  (_, _, waited) =
+    tasks.all(() => keep_reading(0s, 2s), () => keep_reading(1s, 2s), () => change_after(1.5s, 0s))
+
+  expect waited < 2s
+}
