@@ -40,3 +40,23 @@ test "two readers that overlap don't keep a change waiting" {
 
   expect waited < 2s
 }
+
+type Tenths = Int where 1 <= it <= 30
+data Visit { delay: Tenths, turn: Tenths }
+type Visits = List<Visit> where 1 <= it.size <= 4
+
+test "a change only waits for other changes, and for a turn of the readers before each" (
+  readers: Visits,
+  writers: Visits,
+) {
+  create_store()
+  (_, waits) = tasks.all(
+    () => tasks.map(readers, visit => keep_reading(visit.delay * 100ms, visit.turn * 100ms)),
+    () => tasks.map(writers, visit => change_after(visit.delay * 100ms, visit.turn * 100ms)),
+  )
+
+  // Each turn is given three tenths more, since a waiter only tries the lock now and then.
+  longest_read = readers.map(visit => visit.turn).max() else panic("there's a reader")
+  limit = writers.sum(visit => longest_read + visit.turn + 3) * 100ms
+  expect waits.all(waited => waited <= limit)
+}
