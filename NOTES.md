@@ -57,6 +57,7 @@
   carriage return and a backslash are written `\t`, `\n`, `\r` and `\\`.
 - `load` commits about 2 MiB at a time, and `scan` reads about a file at a time. Other commands can
   run in between, so a scan isn't a snapshot. Otherwise commands take turns, and wait without limit.
+- Reads share the store. Once a change is waiting, new reads wait behind it, so they can't keep it out.
 - A forecast supposes a run now and every 24 hours, and no more writes. Its figures are estimates.
 - A data file never changes, so it can be restored alone. The manifest can't: the next sweep would
   remove the files that an older one doesn't name. Emptying a damaged log gives up the writes in it,

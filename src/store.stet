@@ -45,24 +45,39 @@ pub fn create(path: Path, policy: Policy) {
   folder.save(manifest.name, first.encode())
 }
 
+// The folder's lock keeps commands apart, but readers that overlap could hold it for ever. So the
+// manifest's lock is a gate: each reader passes through it, and a waiting writer holds it shut.
 pub fn open_to_read(path: Path) -> Store {
   folder = io.Folder.open_to_read(path)
+  open_manifest(folder).lock(shared: true)
   lock = folder.lock(shared: true)
   Store { manifest: read_manifest(folder), folder, lock }
 }
 
 pub fn open_to_change(path: Path) -> Store {
   folder = io.Folder.open_to_edit(path)
-  lock = folder.lock()
+  lock = lock_ahead_of_readers(folder)
   Store { manifest: read_manifest(folder), folder, lock }
 }
 
-fn read_manifest(folder: io.Folder) -> Manifest {
-  saved = folder.read(manifest.name) catch io.Error { reason: :missing, .. } {
-    fail Unsuitable.no_store
-  }
+fn lock_ahead_of_readers(folder: io.Folder) -> io.Lock {
+  loop {
+    gate = open_manifest(folder)
+    gate.lock()
 
-  manifest.decode(saved) else fail Damaged { name: manifest.name }
+    // This waits for an earlier writer, whose commit would leave the gate on a replaced manifest.
+    pause = folder.lock(shared: true)
+    _ = take pause
+    if gate.stat().is_same_file(open_manifest(folder).stat()) { return folder.lock() }
+  }
+}
+
+fn open_manifest(folder: io.Folder) -> io.File {
+  folder.open(manifest.name) catch io.Error { reason: :missing, .. } { fail Unsuitable.no_store }
+}
+
+fn read_manifest(folder: io.Folder) -> Manifest {
+  manifest.decode(folder.read(manifest.name)) else fail Damaged { name: manifest.name }
 }
 
 // The payloads are entries, in the order that they were written.

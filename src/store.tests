@@ -1,9 +1,10 @@
 // Commands taking turns with the store.
+import clock { FakeRandom }
 import system { FakeDisk }
 import tasks
 import ./policy { Policy }
 
-with Fs, Disk, FileInfo, FileControl = FakeDisk.new()
+with Fs, Disk, FileInfo, FileControl = FakeDisk.new(), Random = FakeRandom {}
 
 fn create_store() {
   create("db", Policy { days: 30, margin_hours: 48, depth: 2, fanout: 8, file_size: 1000 })
