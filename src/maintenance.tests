@@ -165,6 +165,14 @@ test "a stranger's file makes an erasure late, and is left alone" with scenarios
   })
 }
 
+test "a stranger's file is left alone even if it's named like a log" with scenarios {
+  with_buried_records(() => {
+    write_file("db/20270301.log", "the officer's diary")
+    _ = ok("maintain")
+    expect count_files_containing("the officer's diary") == 1
+  })
+}
+
 test "a stranger's file name can't pass for a receipt" with scenarios {
   with_buried_records(() => {
     _ = ok("erase person-00")
