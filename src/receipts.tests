@@ -4,6 +4,7 @@ import ./entries { Entry }
 import ./lines { Record }
 import ./merging
 import ./policy { Policy }
+import ./tree
 import ./writes
 
 with Fs, Disk, FileInfo, FileControl = FakeDisk.new()
@@ -101,6 +102,41 @@ test "no power cut brings back a file that was swept" {
   db = cleared_store()
   expect db.leftovers().size == 3 and db.sweep().is_empty()
   Disk.restart(each(0..10))
+  expect io.list_names("db") == ["000004.data", "000005.log", "manifest"]
+}
+
+type FileCount = Int where 0 <= it <= 5
+
+// Leaves what a merge of the log would, if it were killed after saving this many files.
+fn leave_unfinished_merge(db: Store, count: FileCount) {
+  for at in 0..count {
+    number = db.manifest.next_file + at
+    io.save("db/{tree.run_name(if at == 4 { 0 } else { 1 }, number)}", "annabel")
+  }
+}
+
+test "a sweep tells what merges left from files whose numbers the store never reached" (
+  count: FileCount,
+  beyond: u32,
+  is_log: Bool,
+) {
+  db = cleared_store()
+  leave_unfinished_merge(db, count)
+  stranger = tree.run_name(if is_log { 0 } else { 1 }, db.manifest.next_file + count + 1 + beyond)
+  io.save("db/{stranger}", "mine")
+  expect db.sweep() == [stranger] and db.leftovers() == [stranger]
+}
+
+test "wherever the power is cut in a sweep, the next one knows the rest for the store's" {
+  {
+    db = cleared_store()
+    leave_unfinished_merge(db, 5)
+    Disk.power_loss_after = each(0..18)
+    _ = db.sweep() catch _ { [] }
+  }
+
+  Disk.restart(each(0..10))
+  expect store.open_to_change("db").sweep().is_empty()
   expect io.list_names("db") == ["000004.data", "000005.log", "manifest"]
 }
 
