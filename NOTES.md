@@ -45,6 +45,7 @@
   there, the erasure is begun.
 - Anything in the folder that isn't the store's withholds all receipts until it's taken away. So does
   an unreadable log, and an unreadable data file withholds those whose keys it may hold.
+- A file that's named like a data file or a log is the store's if the store's numbering has reached it.
 - Control characters in a file's name are replaced when it's printed, so it can't forge a line.
 - A merge is made whole or not at all, so one that's blocked delays every marker in its file.
 - The work that `--ahead` brings forward is called early, and comes after all that's due or overdue.

@@ -103,7 +103,7 @@ test "working ahead doesn't spend the budget that a due erasure needs" with scen
 test "what a crash left is swept away first, to make room" with scenarios {
   with_buried_records(() => {
     _ = ok("erase person-00")
-    write_file("db/000099.data", "x".repeat(5000))
+    write_file("db/000015.data", "x".repeat(5000))
     main_host().edit_disk((edit disk) => disk.free_bytes = 0)
     expect ok("maintain --ahead 30").contains("receipt 1:")
   })

@@ -153,8 +153,8 @@ test "wherever the power is cut, no receipt is left beside a copy of its key" {
 
 test "a leftover that can't be removed holds up the receipt" {
   var db = cleared_store()
-  io.make_folders("db/000099.data")
-  io.save("db/000099.data/copy", "annabel")
+  io.make_folders("db/000006.data")
+  io.save("db/000006.data/copy", "annabel")
   expect issue(edit db) fails io.Error { .. }
   expect read_all(db).is_empty()
 }

@@ -167,6 +167,15 @@ pub fn Store.leftovers(self) -> List<Text> {
   @folder.list_names().filter(name => not live.has(name))
 }
 
+// The first number that no file of the store has had. A merge that wasn't committed leaves files
+// that are numbered from `next_file` on, with no gap.
+fn first_unused(next_file: Size, leftovers: [Text]) -> Size {
+  numbers = Set.of(leftovers.filter_map(name => tree.run_number(name)))
+  var unused = next_file
+  while numbers.has(unused) { unused += 1 }
+  unused
+}
+
 spec fn has_synced_folder() -> Bool { io.Folder.sync(path: "") returned _ }
 
 // Durably removes the files that merges have replaced, and those that a crash or a failure left
@@ -174,10 +183,13 @@ spec fn has_synced_folder() -> Bool { io.Folder.sync(path: "") returned _ }
 pub fn Store.sweep(self) -> List<Text> {
   require not @is_in_doubt
 
-  // It never removes a file that's in use, or one that isn't the store's.
+  // It never removes a file that's in use, or one with a name that the store hasn't given out.
   claim before io.Folder.remove(_, removed, _) {
     not @manifest.live_names().has(removed)
-      and (tree.is_run_name(removed) or file_trees.is_unfinished(removed))
+      and (file_trees.is_unfinished(removed)
+        or (last first_unused returned limit
+          and tree.run_number(removed) is some(given)
+          and given < limit))
   }
 
   // If a power cut could still bring back an earlier manifest, that one's files would be needed.
@@ -196,13 +208,18 @@ pub fn Store.sweep(self) -> List<Text> {
 
   @folder.sync()
   var strangers = List<Text>()
-  leftovers = @leftovers()
+
+  // Those of an uncommitted merge go last to first, each durably, so that no crash leaves a gap.
+  leftovers = @leftovers().sorted_by(name => -(tree.run_number(name) else 0))
+  unused = first_unused(@manifest.next_file, leftovers)
   for at, name in leftovers {
     invariant every done in leftovers[..at] {
       strangers.has(done) or io.Folder.remove(path: done) returned _
     }
 
-    if tree.is_run_name(name) or file_trees.is_unfinished(name) {
+    if tree.run_number(name) is some(number) and number < unused {
+      @folder.remove(name, durable: number >= @manifest.next_file)
+    } else if file_trees.is_unfinished(name) {
       @folder.remove(name, durable: false)
     } else {
       strangers.push(name)

@@ -28,10 +28,10 @@ pub data Tree { levels: List<List<Run>> }
 pub fn data_name(number: Size) -> Text { "{number.zero_pad(6)}.data" }
 pub fn log_name(number: Size) -> Text { "{number.zero_pad(6)}.log" }
 
-pub fn is_run_name(name: Str) -> Bool {
-  digits = name.cut('.').0.to_int() else return false
-  number = Size.of(digits) else return false
-  name == data_name(number) or name == log_name(number)
+// The number in a name that a data file or a log could have.
+pub fn run_number(name: Str) -> Size? {
+  number = try Size.of(try name.cut('.').0.to_int())
+  if name == data_name(number) or name == log_name(number) { number } else { none }
 }
 
 pub fn run_name(level: Size, number: Size) -> Text {
