@@ -88,6 +88,12 @@ test "a key that's left at either end of the log's range, or in the log, gets no
   expect issue(edit db) == Issued { withheld: Map.of_pairs([(1, "000005.log holds its key")]) }
 }
 
+test "an earlier log's blocks that a crash left after the log's end don't outlast the receipt" {
+  var db = cleared_store()
+  io.save("db/000005.log", io.read("db/000001.log"))
+  expect issue(edit db).receipts.size == 1 and copies() == 0
+}
+
 test "damaged receipts are an error" {
   var db = cleared_store()
   _ = issue(edit db)
