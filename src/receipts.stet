@@ -38,6 +38,9 @@ pub fn issue(edit db: Store) -> Issued {
         and every marker in gone { keys.has(marker.key) and not found.has(marker.key) })
   }
 
+  // The search reads the log's entries, so the log mustn't have any other bytes.
+  claim before record(_, _) { Store.cut_torn_write returned _ }
+
   // Each erasure that was cleared gets a receipt, or else stays open and is given a reason.
   claim if succeeds {
     every marker in old db.manifest.cleared {

@@ -126,6 +126,13 @@ pub fn Store.append_to_log(self, encoded: [u8]) {
 
 // Removes what a crash left of a write, since no search would find the records in it.
 pub fn Store.cut_torn_write(self) {
+  // The log durably ends with its last whole write, even if a killed command had already cut it.
+  claim if succeeds {
+    last Store.read_log returned contents
+      and io.Appender.cut_to(size: contents.end) returned _
+      and after io.Appender.cut_to returned _ { io.Appender.sync returned _ }
+  }
+
   end = @read_log().end
   var log = @folder.open_appender(@manifest.log_name())
   if log.size == end { return }
