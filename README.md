@@ -46,7 +46,8 @@ The rules are those in NOTES.md. The proofs are about one command at a time. The
 saves and syncs, and they trust the disk to do that. None is about a crash, or the file formats.
 
 **A receipt is true.**
-- None is written unless the folder was swept with nothing left over, and a search passed its key.
+- None is written unless the folder was swept with nothing left over, the log was cut off after its
+  last whole write, and a search passed its key.
 - The sweep removes or reports all that the manifest doesn't name, removes nothing that it does name,
   and syncs the folder before the first removal and after the last.
 - The search only passes a key that isn't an end of the log's range, after reading the log and each

@@ -67,6 +67,7 @@ pub fn issue(edit db: Store) -> Issued {
     )
   }
 
+  db.cut_torn_write()
   found = reads.search(db, cleared.map(marker => copy marker.key))
   var issued = Issued { withheld: by_number(cleared, found) }
   gone = cleared.filter(marker => not found.has(marker.key))

@@ -135,7 +135,6 @@ pub fn Store.cut_torn_write(self) {
 
   end = @read_log().end
   var log = @folder.open_appender(@manifest.log_name())
-  if log.size == end { return }
   log.cut_to(end)
   log.sync()
 }
