@@ -88,3 +88,11 @@ test "a key can't be stored again while its erasure is stuck" with scenarios {
     expect count_files_containing("newcomer") == 0
   })
 }
+
+test "a key that starts with a byte-order mark isn't taken for another" with scenarios {
+  with_store("", () => {
+    _ = ok("load", "ann\t1\n\u{feff}ann\t2\n")
+    _ = ok("erase", ok("scan").lines()[1].cut('\t').0)
+    expect ok("scan") == "ann\t1\n"
+  })
+}
