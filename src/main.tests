@@ -119,3 +119,35 @@ test "an empty load leaves the log alone" with scenarios {
     expect ok("load") == "stored 0 records\n" and read_file_bytes("db/000001.log")?.size == 0
   })
 }
+
+// What a reader of lines might treat specially, as it's written in a field.
+table Piece | written: Str {
+  letter    | "a"
+  space     | " "
+  tab       | `\t`
+  line_feed | `\n`
+  carriage  | `\r`
+  backslash | `\\`
+  nul       | "\u{0}"
+  mark      | "\u{feff}"
+  separator | "\u{2028}"
+}
+
+type Field = List<Piece> where it.size <= 3
+type Rows = List<(Field, Field)> where it.size <= 5
+
+fn field_text(field: Field) -> Text { field.map(piece => piece.written).join("") }
+
+test "each line of a scan names its own record, to erase and to load" (rows: Rows) with scenarios {
+  with_store("", () => {
+    input = rows.map(((key, value)) => "{field_text(key)}\t{field_text(value)}\n").join("")
+    _ = ok("load", "first\t\n{input}")
+    all_lines = ok("scan")
+    for line in all_lines.lines() {
+      _ = ok("erase", "{line.cut('\t').0}\n")
+      expect ok("scan").lines() == all_lines.lines().filter(other => other != line)
+      _ = ok("load", "{line}\n")
+      expect ok("scan") == all_lines
+    }
+  })
+}
