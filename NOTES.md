@@ -55,7 +55,8 @@
   replaced. `erase` never waits for a merge.
 - A command that fails with 3 or is killed may still have made its change. It's safe to run it again.
 - Keys and values are any bytes. In `load`, `scan` and the input of `erase`, a tab, a line feed, a
-  carriage return and a backslash are written `\t`, `\n`, `\r` and `\\`.
+  carriage return and a backslash are written `\t`, `\n`, `\r` and `\\`. A byte-order mark is dropped
+  from the start of the input, so one that starts a key or a value is written `\uFEFF`.
 - `load` commits about 2 MiB at a time, and `scan` reads about a file at a time. Other commands can
   run in between, so a scan isn't a snapshot. Otherwise commands take turns, and wait without limit.
 - Reads share the store. Once a change is waiting, new reads wait behind it, so they can't keep it out.

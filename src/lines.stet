@@ -4,6 +4,11 @@ pub data Record { key: List<u8>, value: List<u8> }
 
 const special = ascii_set("\t\n\r\\")
 
+// A byte-order mark is dropped from the start of the input, so a field never starts with a bare
+// one.
+const mark = "\u{feff}"
+const escaped_mark = `\uFEFF`
+
 pub fn add_line(edit out: List<u8>, key: [u8], value: [u8]) {
   add_escaped(edit out, key)
   out.push('\t')
@@ -13,6 +18,11 @@ pub fn add_line(edit out: List<u8>, key: [u8], value: [u8]) {
 
 fn add_escaped(edit out: List<u8>, field: [u8]) {
   var rest = field
+  if field.strip_prefix(mark) is some(after) {
+    out.extend(escaped_mark)
+    rest = after
+  }
+
   while rest.find_in(special) is some(at) {
     out.extend(rest[..at])
     out.push('\\')
@@ -36,6 +46,11 @@ pub fn parse_record(line: [u8]) -> Record? {
 
 pub fn parse_field(field: [u8]) -> List<u8>? {
   var out = List<u8>(), rest = field
+  if field.strip_prefix(escaped_mark) is some(after) {
+    out.extend(mark)
+    rest = after
+  }
+
   while rest.find_in(special) is some(at) {
     if rest[at] != '\\' { return none }
     out.extend(rest[..at])
