@@ -151,3 +151,10 @@ test "each line of a scan names its own record, to erase and to load" (rows: Row
     }
   })
 }
+
+test "leaving out the store doesn't put the key in a message" with scenarios {
+  with_store("", () => {
+    ran = run_command("erase annabel")
+    expect ran.exit_code == 2 and not ran.stderr.contains("annabel")
+  })
+}
