@@ -158,3 +158,13 @@ test "leaving out the store doesn't put the key in a message" with scenarios {
     expect ran.exit_code == 2 and not ran.stderr.contains("annabel")
   })
 }
+
+test "wherever a key is put on the command line, no message has it" with scenarios {
+  with_store("", () => {
+    for command in ["", "help", "init", "put", "put k", "get", "scan", "erase", "receipts"] {
+      for prefix in ["", "-", "--", "--from=", "--from ", "--days ", "--x=", "-- --"] {
+        expect not run_command("db {command} {prefix}annabel").stderr.contains("annabel")
+      }
+    }
+  })
+}
