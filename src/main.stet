@@ -78,9 +78,19 @@ table Exit  | code: u8 {
 
 pub fn main() -> u8 {
   system.private_file_modes()
-  options = cli.read<Options>("erasure") catch e { return cli.report(e) }
+  options = cli.read<Options>("erasure") catch e { return cli.report(without_key(e)) }
   exit = run(options.folder.path(), options.command) catch e { complain(:failure, "{e}") }
   exit.code
+}
+
+// The library's message would repeat a word that it doesn't know, and that may be a misplaced key.
+fn without_key(take mistake: cli.Error) -> cli.Error {
+  match mistake.reason {
+    :unknown_command => cli.invalid("erasure", "expected a store's folder, and then a command")
+    :unknown_option =>
+      cli.invalid("erasure", "unknown option. Put -- before a key or value that starts with a dash")
+    else => mistake
+  }
 }
 
 fn run(path: Path, command: Command) -> Exit {
