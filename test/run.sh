@@ -39,3 +39,8 @@ test "$("$PROGRAM" db scan)" = "$(printf 'robert\t9 Oak Lane')"
 
 expect_exit 2 "$PROGRAM" db maintain --budget -1
 expect_exit 3 "$PROGRAM" nowhere get robert
+
+# An erasure's number is the only link to its receipt, so losing it is a failure.
+into_full_disk() { "$PROGRAM" db "$@" > /dev/full; }
+expect_exit 3 into_full_disk erase robert nobody
+grep -q 'standard output' err
