@@ -44,3 +44,10 @@ expect_exit 3 "$PROGRAM" nowhere get robert
 into_full_disk() { "$PROGRAM" db "$@" > /dev/full; }
 expect_exit 3 into_full_disk erase robert nobody
 grep -q 'standard output' err
+
+# So is losing the output of any other command.
+expect_exit 0 "$PROGRAM" db put cy '2 Mill Road'
+for command in 'get cy' load scan 'erase cy' maintain receipts forecast files verify; do
+  expect_exit 3 into_full_disk $command < /dev/null
+  test "$(grep -c 'standard output' err)" -eq 1
+done
