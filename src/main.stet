@@ -79,7 +79,15 @@ table Exit  | code: u8 {
 pub fn main() -> u8 {
   system.private_file_modes()
   options = cli.read<Options>("erasure") catch e { return cli.report(without_key(e)) }
-  exit = run(options.folder.path(), options.command) catch e { complain(:failure, "{e}") }
+  exit = run(options.folder.path(), options.command) catch e {
+    return complain(:failure, "{e}").code
+  }
+
+  // This fails if anything that was printed has been lost.
+  io.with_stdout(_ => {}) catch e {
+    return complain(if exit is :late { :late } else { :failure }, "{e}").code
+  }
+
   exit.code
 }
 

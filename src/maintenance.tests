@@ -196,3 +196,13 @@ test "emptying a damaged log gives up its writes, but none of the erasures" with
     expect ok("maintain").contains("receipt 1:") and ok("scan").lines().size == 3
   })
 }
+
+test "a late run whose output is lost still exits as late" with scenarios {
+  with_buried_records(() => {
+    _ = ok("erase person-00")
+    move_clock(30 * 24h)
+    Stdout.flush.answer_next(:failed(:full))
+    ran = run_command("db maintain --budget 0")
+    expect ran.exit_code == 4 and ran.stderr.contains("standard output")
+  })
+}
