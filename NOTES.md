@@ -15,6 +15,24 @@
   length. If it's cut short, or its last write is destroyed along with the seal behind it, that looks
   like a crash, and older values show again with no error. No erasure is lost. Noticing it would take
   a save of the manifest for every write.
+- **Should the store defend itself against an older manifest that's put back?** It trusts it. Erased
+  records can then show again, and the next sweep removes newer files. Refusing to run while a named
+  file is missing would catch most cases, but one lost file would then stop every erasure.
+- **Should a receipt wait until every file is intact?** Only those whose range covers the key are read.
+  So if an old file is copied over another one, a receipt can come while that copy holds the record.
+  `verify` finds it. Otherwise each run would read the whole store, and any damage would stop them all.
+- **What if the receipts file is lost or cut short?** No more are issued, and the open erasures' keys
+  stay in the manifest, until a good copy is back. The store could instead go on and report the loss.
+- **Should a damaged file delay erasures that aren't in it?** It blocks each merge whose range spans
+  it. `maintain` names it, but `receipts` only lists the files that cover the key. Merging around it
+  would need merges that can be made in part.
+- **Should a budget favor erasures that are close to their deadline?** Until then they're only
+  overdue, and go by erasures per byte, as the spec says. So a tight budget can make one late that
+  another order would have finished in time.
+- **Should `maintain` give up waiting for the store?** Behind a suspended command it waits without
+  limit, and says so after 10 seconds. A limit would let it fail, so that someone is told.
+- **Should a last line with no line feed be refused?** It's accepted, as most tools do. But if a pipe
+  to `erase` breaks inside `p-12`, it erases `p-1`.
 
 ## Rules that must always hold
 1. **A receipt is true.** When I get one, no file of the store holds that record's key or contents.
@@ -33,6 +51,7 @@
 - The log is level 0. Each level's allowance is twice the one above, and the bottom level has none.
 - A margin that's longer than the promise is cut to the promise's length, since an erasure could
   otherwise begin and expire between two runs. `init` warns of that, and `files` shows the cut margin.
+- A margin of 0 is accepted, but then no schedule of plain runs can be sure to keep the promise.
 - An erasure is due from its deadline on. A receipt that's issued later says "after its deadline".
 - A receipt's time is read just before the save of the manifest that issues it.
 - A marker is dropped as soon as no deeper file covers its key, so a receipt may come early.
@@ -53,6 +72,7 @@
 - A write that finds the log full runs maintenance first, and may issue receipts without printing
   them. If a merge fails, the write still goes ahead with a warning, unless the manifest couldn't be
   replaced. `erase` never waits for a merge.
+- If its output is lost, a command exits with 3, though a late `maintain` keeps its 4.
 - A command that fails with 3 or is killed may still have made its change. It's safe to run it again.
 - Keys and values are any bytes. In `load`, `scan` and the input of `erase`, a tab, a line feed, a
   carriage return and a backslash are written `\t`, `\n`, `\r` and `\\`. A byte-order mark is dropped

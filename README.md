@@ -26,7 +26,8 @@ Build it with `stet build -o out/erasure`. With `out/` on your PATH:
 The allowances end 48 hours before the deadline (`init --margin-hours`), so run `maintain` more often
 than that, allowing for the time that a run takes. With `--days 1` the margin is cut to 24 hours.
 `maintain --budget BYTES` limits how much it rewrites. `erase` with no keys reads them from standard
-input, which keeps them out of your shell's history. Each command has a `--help`.
+input, which keeps them out of your shell's history. Each command has a `--help`. In a script,
+put `--` before the keys, since a key such as `-h` would only print the help.
 
 | Exit code | Meaning |
 |-|-|
@@ -49,10 +50,12 @@ saves and syncs, and they trust the disk to do that. None is about a crash, or t
 - None is written unless the folder was swept with nothing left over, the log was cut off after its
   last whole write, and a search passed its key.
 - The sweep removes or reports all that the manifest doesn't name, removes nothing that it does name,
-  and syncs the folder before the first removal and after the last.
+  and syncs the folder before the first removal and after the last. That it leaves other people's
+  files alone is only tested.
 - The search only passes a key that isn't an end of the log's range, after reading the log and each
   data file whose range covers it. A file that can't be read passes no key that it may hold. That a
-  read returns every entry of the log, or of the part of a file that it asks for, is only tested.
+  read returns every entry of the log, or of the part of a file that it asks for, is only tested. No
+  other data file is opened, so one that has been overwritten with a copy of the record isn't noticed.
 - A receipt's time is read from the clock as it's written, and it says "on time" only if that's no
   later than the deadline. Saving it, reading it back and printing its dates are only tested.
 
@@ -81,7 +84,8 @@ saves and syncs, and they trust the disk to do that. None is about a crash, or t
   entry is encoded: a file's bytes, and that its number is unused, are only tested.
 - An erasure that's merged away gets its receipt and is closed, or else stays open.
 - `erase` only turns a key away after a search has passed it, and never begins a second erasure for a
-  key that has one open. No record is stored under such a key.
+  key that has one open. No record is stored under such a key. That it prints the right erasure's
+  number for each key is only tested.
 - A write only succeeds once the log has been synced. What `get` and `scan` return is only tested.
 
 **Overdue markers move first.**
@@ -104,4 +108,5 @@ The rest, including the parts named above, the forecast and the command line.
 - Merges are made in any order, with awkward keys and large values, and reads are compared with a list.
 - Writes and maintenance are tried with kills, power cuts and disk faults, and pairs of commands are
   run at once. Each kind of file is damaged.
+- Several readers and writers take turns, and no change waits for long.
 - test/large.sh uses 400,000 records on a real disk.
