@@ -2,7 +2,9 @@
 import server/scenarios {
   CommandResult, check_all_or_nothing, read_file_bytes, run_command, write_file,
 }
-import ./scenes { any_layout, damage, file_names, ok, refused, tiny, with_store }
+import ./scenes {
+  all_files, contents_of, any_layout, damage, file_names, ok, refused, tiny, with_store,
+}
 
 test "the last value that was stored is read back" with scenarios {
   with_store("", () => {
@@ -39,6 +41,23 @@ test "a damaged log or manifest is an error" with scenarios {
     damage(name, 18)
     expect run_command("db get ann") == refused(3, "{name} is damaged")
     expect run_command("db put bob 2") == refused(3, "{name} is damaged")
+  })
+}
+
+test "an older manifest is refused, and the right one restores everything" with scenarios {
+  with_store("", () => {
+    _ = ok("put ann 1") + ok("put bob 2")
+    older = contents_of("manifest")
+    _ = ok("erase ann") + ok("maintain --ahead 30") + ok("put cy 3")
+    right = contents_of("manifest")
+    write_file("db/manifest", older)
+    files = all_files()
+    why = "the manifest may be older than the files: it names 000001.log, which is missing, and hasn't given out the number of 000002.data"
+    expect run_command("db maintain") == refused(3, why) and all_files() == files
+    expect run_command("db receipts") == refused(3, why)
+
+    write_file("db/manifest", right)
+    expect ok("scan") == "bob\t2\ncy\t3\n" and ok("receipts").starts_with("receipt 1: ")
   })
 }
 

@@ -14,9 +14,13 @@ pub fn refused(exit_code: Int, message: Str) -> CommandResult {
   CommandResult { exit_code, stderr: "erasure: {message}\n" }
 }
 
+pub fn contents_of(name: Str) -> List<u8> {
+  read_file_bytes("db/{name}") else panic("there's no {name}")
+}
+
 // Flips a bit of a file. Doing it again repairs the file.
 pub fn damage(name: Str, at: Int = 0) {
-  var contents = read_file_bytes("db/{name}") else panic("there's no {name}")
+  var contents = contents_of(name)
   contents[at] ^= 1
   write_file("db/{name}", contents)
 }
@@ -27,6 +31,10 @@ pub const tiny = "--levels 3 --fanout 2 --file-size 40"
 pub fn file_names() -> List<Text> {
   paths = main_host().edit_disk((edit disk) => disk.files.keys())
   paths.filter_map(path => path.strip_prefix("db/").map(name => Text(name))).sorted()
+}
+
+pub fn all_files() -> List<(Text, List<u8>)> {
+  file_names().map(name => (copy name, contents_of(name)))
 }
 
 // A merge that fails is left for later, so the same records may be laid out in different files.
