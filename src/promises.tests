@@ -1,11 +1,15 @@
 // The rules in NOTES.md, tried on the whole program: against a plain model, through crashes, and
 // with commands running at once. What's on the disk is judged by searching its raw bytes.
 import server/scenarios {
-  check_concurrent, count_files_containing, move_clock, power_loss, run_command,
+  check_concurrent, count_files_containing, move_clock, power_loss, remove_file, run_command,
+  write_file,
 }
 import ./main
 import ./policy
-import ./scenes { bury_records, ok, person, with_buried_records }
+import ./scenes {
+  all_files, bury_records, contents_of, file_names, ok, person, tiny, with_buried_records,
+  with_store,
+}
 
 type Person = Int where 0 <= it < 10
 
@@ -187,6 +191,79 @@ test "it agrees with the model whatever its settings" (settings: Settings, steps
     with scenarios {
   set_time_limit(120s)
   compare_with_model(settings, steps)
+}
+
+type FewSteps = List<Step> where it.size <= 6
+
+// Runs a scene with a tiny store whose records are spread over its levels, and with their model.
+fn with_model(scene: fn(edit Model)) {
+  with_store(tiny, () => {
+    var model = Model { promised_hours: 30 * 24, margin_hours: 48 }
+    for step in [Step.load(0, 9), :load(2, 7), :put(3)] { model.take_step(step) }
+    scene(edit model)
+  })
+}
+
+fn numbered_files() -> List<Text> {
+  file_names().filter(name => name.ends_with(".data") or name.ends_with(".log"))
+}
+
+const every_command: List<Text> = [
+  "init --days 30",
+  "put ann 1",
+  "get person-03",
+  "load",
+  "scan",
+  "erase person-03",
+  "erase",
+  "maintain --ahead 30",
+  "receipts",
+  "receipts --open",
+  "forecast",
+  "files",
+  "verify",
+]
+
+type Restore = manifest_alone | with_its_files | without_newer_files
+
+test "every command refuses an older manifest, just when the folder shows both signs" (
+  earlier: FewSteps,
+  later: FewSteps,
+  restore: Restore,
+) with scenarios {
+  set_time_limit(120s)
+  with_model((edit model) => {
+    for step in earlier { model.take_step(step) }
+    (backup, older, named) = (all_files(), contents_of("manifest"), numbered_files())
+    for step in later { model.take_step(step) }
+    right = contents_of("manifest")
+    newer = numbered_files().filter(name => not named.has(name))
+    missing = named.filter(name => not file_names().has(name))
+
+    write_file("db/manifest", older)
+    match restore {
+      :manifest_alone => {}
+      :with_its_files => for (name, contents) in backup { write_file("db/{name}", contents) }
+      :without_newer_files => for name in newer { remove_file("db/{name}") }
+    }
+
+    has_both_signs = restore is :manifest_alone and not newer.is_empty() and not missing.is_empty()
+    files = all_files()
+    for command in every_command {
+      ran = run_command("db {command}")
+      expect ran.stderr.contains("the manifest may be older than the files") == has_both_signs
+      if has_both_signs {
+        expect ran.exit_code == 3 and ran.stdout == "" and all_files() == files
+        expect newer.any(name => ran.stderr.contains(name))
+        expect missing.any(name => ran.stderr.contains(name))
+      }
+    }
+
+    if has_both_signs {
+      write_file("db/manifest", right)
+      model.check()
+    }
+  })
 }
 
 // Runs maintenance as seldom as the margin that `files` shows allows, with one run `phase` of the

@@ -45,9 +45,29 @@ pub fn create(path: Path, policy: Policy) {
   folder.save(manifest.name, first.encode())
 }
 
+// Whether these files show that a manifest is out of date. Either sign alone has other causes: a
+// file may be lost, and a merge that's killed leaves files that no manifest has numbered yet.
+spec fn is_outdated(state: Manifest, names: [Text]) -> Bool {
+  lacks_a_file = not names.has(state.log_name()) or any level in 1..state.tree.levels.size {
+    any run in state.tree.levels[level] { not names.has(tree.data_name(run.number)) }
+  }
+
+  lacks_a_file and any name in names {
+    tree.run_number(name) is some(number) and number >= state.next_file
+  }
+}
+
+spec fn fits_the_folder(state: Manifest) -> Bool {
+  last io.Folder.list_names(_, below) returned names
+    and below == ""
+    and not is_outdated(state, names)
+}
+
 // The folder's lock keeps commands apart, but readers that overlap could hold it for ever. So the
 // manifest's lock is a gate: each reader passes through it, and a waiting writer holds it shut.
 pub fn open_to_read(path: Path) -> Store {
+  claim if succeeds { fits_the_folder(result.manifest) }
+
   folder = io.Folder.open_to_read(path)
   open_manifest(folder).lock(shared: true)
   lock = folder.lock(shared: true)
@@ -55,6 +75,8 @@ pub fn open_to_read(path: Path) -> Store {
 }
 
 pub fn open_to_change(path: Path) -> Store {
+  claim if succeeds { fits_the_folder(result.manifest) }
+
   folder = io.Folder.open_to_edit(path)
   lock = lock_ahead_of_readers(folder)
   Store { manifest: read_manifest(folder), folder, lock }
