@@ -15,9 +15,6 @@
   length. If it's cut short, or its last write is destroyed along with the seal behind it, that looks
   like a crash, and older values show again with no error. No erasure is lost. Noticing it would take
   a save of the manifest for every write.
-- **Should the store defend itself against an older manifest that's put back?** It trusts it. Erased
-  records can then show again, and the next sweep removes newer files. Refusing to run while a named
-  file is missing would catch most cases, but one lost file would then stop every erasure.
 - **Should a receipt wait until every file is intact?** Only those whose range covers the key are read.
   So if an old file is copied over another one, a receipt can come while that copy holds the record.
   `verify` finds it. Otherwise each run would read the whole store, and any damage would stop them all.
@@ -44,6 +41,8 @@
 5. **Nothing else is lost.** I read back the last value that I stored, whatever was merged, erased
    beside it or cut short by a crash. A damaged file gives an error, and never a wrong answer.
 6. **Overdue markers move first,** and among them the merge that clears most per byte rewritten.
+7. **An out-of-date manifest does no harm.** Nothing is removed or overwritten on the word of a
+   manifest that the folder shows to be out of date.
 
 ## Other rules
 - A store's settings are fixed by `init`. A day is 24 hours, times are in UTC, and `--days` is at most
@@ -81,6 +80,5 @@
   run in between, so a scan isn't a snapshot. Otherwise commands take turns, and wait without limit.
 - Reads share the store. Once a change is waiting, new reads wait behind it, so they can't keep it out.
 - A forecast supposes a run now and every 24 hours, and no more writes. Its figures are estimates.
-- A data file never changes, so it can be restored alone. The manifest can't: the next sweep would
-  remove the files that an older one doesn't name. Emptying a damaged log gives up the writes in it,
-  which may uncover their older values, but loses no erasure.
+- A data file never changes, so it can be restored alone. The manifest can't. Emptying a damaged log
+  gives up the writes in it, which may uncover their older values, but loses no erasure.

@@ -42,6 +42,15 @@ freed. NOTES.md has that and the other decisions.
 On a small test machine, 5 million records (580 MB) loaded in 29 s and 18 MB of memory, and erasing
 100,000 of them took 4 s. Every command reads the list of open erasures, at 0.15 s for a million.
 
+## When files are lost or mixed up
+**An older manifest.** If a log or data file that the manifest names is missing, and the folder also
+has one with a number that the manifest hasn't given out, every command changes nothing, names one
+file of each kind and exits with 3. Put the right manifest back. If it's already the right one, as
+when a file was lost and a merge was killed, restore the missing file or take the newer ones away.
+
+An older manifest or backup that doesn't show both signs is trusted. Erased records can then show
+again, and `maintain` may remove newer files. Erasures made since must be made again.
+
 ## What's proved
 The rules are those in NOTES.md. The proofs are about one command at a time. They say what it reads,
 saves and syncs, and they trust the disk to do that. None is about a crash, or the file formats.
@@ -87,6 +96,10 @@ saves and syncs, and they trust the disk to do that. None is about a crash, or t
   key that has one open. No record is stored under such a key. That it prints the right erasure's
   number for each key is only tested.
 - A write only succeeds once the log has been synced. What `get` and `scan` return is only tested.
+
+**An out-of-date manifest does no harm.** A store only opens after its folder has been listed, and
+that list doesn't show both signs. Either sign alone passes that check. Reading a number from a
+file's name, and what the refusal says, are only tested.
 
 **Overdue markers move first.**
 - Every file with a due or overdue marker gets a merge planned, with its true label, count of markers

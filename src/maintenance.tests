@@ -3,7 +3,8 @@ import server/scenarios {
   CommandResult, count_files_containing, main_host, move_clock, remove_file, run_command,
   set_disk_fault, write_file,
 }
-import ./scenes { bury_records, damage, ok, tiny, with_buried_records, with_store }
+import sim
+import ./scenes { bury_records, contents_of, damage, ok, tiny, with_buried_records, with_store }
 
 const dates = "requested 2027-03-01T09:00:00Z, due by 2027-03-31T09:00:00Z"
 
@@ -13,6 +14,8 @@ fn lines_of(ran: CommandResult, word: Str) -> List<Text> {
 
 test "with daily runs, markers move as their allowances end, and receipts come early"
     with scenarios {
+  // The diary is exact to the second, and a month of simulated file calls would add up to one.
+  sim.set_max_delay(0ms)
   with_buried_records(() => {
     _ = ok("erase person-00 person-03")
     var diary = ""
@@ -65,6 +68,24 @@ test "a damaged file makes just its own erasures late, until it's restored" with
       == ["late 1: {dates}, delayed by 000017.data 000011.data: 000011.data is damaged"]
     damage("000011.data")
     expect ok("maintain").contains("receipt 1:")
+  })
+}
+
+test "a merge that meets a missing file leaves nothing that would pass for a newer one"
+    with scenarios {
+  with_store("--levels 2 --fanout 32 --file-size 20", () => {
+    value = "v".repeat(20)
+    _ = ok("load", "a\t{value}\nb\t{value}\nc\t{value}\nd\t{value}\n") + ok("maintain")
+    _ = ok("put a 1") + ok("erase d")
+    good = contents_of("000005.data")
+    remove_file("db/000005.data")
+    for _ in 0..2 {
+      ran = run_command("db maintain --ahead 30")
+      expect ran.exit_code == 3 and ran.stderr.contains("000005.data") and ok("get a") == "1\n"
+    }
+
+    write_file("db/000005.data", good)
+    expect ok("maintain --ahead 30").contains("receipt 1:")
   })
 }
 

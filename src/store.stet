@@ -22,6 +22,14 @@ pub NotCommitted is Shown {
   fn text(self) -> Text { "the manifest couldn't be replaced: {@cause}" }
 }
 
+pub data Outdated { missing: Text, newer: Text }
+
+pub Outdated is Shown {
+  fn text(self) -> Text {
+    "the manifest may be older than the files: it names {@missing}, which is missing, and hasn't given out the number of {@newer}"
+  }
+}
+
 pub table Unsuitable | message: LogLine {
   no_store           | "there's no store in that folder. Create one with init"
   not_empty          | "a new store needs an empty folder"
@@ -38,7 +46,12 @@ pub fn create(path: Path, policy: Policy) {
   for entry in folder.list() {
     is_from_failed_init = file_trees.is_unfinished(entry.name)
       or (entry.name == first.log_name() and entry.stat.size == 0)
-    if not is_from_failed_init { fail Unsuitable.not_empty }
+    if is_from_failed_init { continue }
+
+    // Like every command, it says if the manifest is out of date, lest the folder be emptied.
+    saved = folder.read(manifest.name) catch _ { fail Unsuitable.not_empty }
+    if manifest.decode(saved) is some(state) { refuse_if_outdated(state, folder.list_names()) }
+    fail Unsuitable.not_empty
   }
 
   folder.save(first.log_name(), [])
@@ -99,7 +112,26 @@ fn open_manifest(folder: io.Folder) -> io.File {
 }
 
 fn read_manifest(folder: io.Folder) -> Manifest {
-  manifest.decode(folder.read(manifest.name)) else fail Damaged { name: manifest.name }
+  state = manifest.decode(folder.read(manifest.name)) else fail Damaged { name: manifest.name }
+  refuse_if_outdated(state, folder.list_names())
+  state
+}
+
+fn refuse_if_outdated(state: Manifest, names: [Text]) {
+  proved require state.is_well_formed()
+  claim fails == is_outdated(state, names)
+
+  newer = names.first_where(
+    name => tree.run_number(name) is some(number) and number >= state.next_file
+  ) else return
+  present = Set.of(names)
+  if not present.has(state.log_name()) { fail Outdated { missing: state.log_name(), newer } }
+  for runs in state.tree.levels[1..] {
+    for run in runs {
+      name = tree.data_name(run.number)
+      if not present.has(name) { fail Outdated { missing: name, newer } }
+    }
+  }
 }
 
 // The payloads are entries, in the order that they were written.
