@@ -4,7 +4,9 @@ import server/scenarios {
   set_disk_fault, write_file,
 }
 import sim
-import ./scenes { bury_records, contents_of, damage, ok, tiny, with_buried_records, with_store }
+import ./scenes {
+  bury_records, contents_of, damage, file_with, ok, tiny, with_buried_records, with_store,
+}
 
 const dates = "requested 2027-03-01T09:00:00Z, due by 2027-03-31T09:00:00Z"
 
@@ -183,6 +185,26 @@ test "a stranger's file makes an erasure late, and is left alone" with scenarios
 
     remove_file("db/export.csv")
     expect ok("maintain").contains("receipt 1:") and count_files_containing("person-00") == 0
+  })
+}
+
+test "a copy over another data file withholds the receipt, until that's restored or taken away"
+    with scenarios {
+  with_store("--file-size 4000", () => {
+    rows = List.filled_by(400, at => "p-{at.zero_pad(4)}\t{at} Elm Street, {"x".repeat(40)}\n")
+    _ = ok("load", rows.join("")) + ok("maintain")
+    (original, other) = (file_with("p-0007"), file_with("p-0300"))
+    good = contents_of(other)
+    write_file("db/{other}", contents_of(original))
+    _ = ok("erase p-0007")
+    ran = run_command("db maintain --ahead 30")
+    expect lines_of(ran, "receipt").is_empty() and ran.exit_code == 3
+    why = "a data file that isn't recognized may hold a copy: {other} is damaged"
+    expect ran.stderr == "erasure: {why}\n"
+    expect ok("receipts") == "open 1: {dates}, delayed by manifest {other}: {why}\n"
+
+    if each(false, true) { write_file("db/{other}", good) } else { remove_file("db/{other}") }
+    expect ok("maintain").contains("receipt 1:") and count_files_containing("p-0007") == 0
   })
 }
 

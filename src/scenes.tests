@@ -33,6 +33,11 @@ pub fn file_names() -> List<Text> {
   paths.filter_map(path => path.strip_prefix("db/").map(name => Text(name))).sorted()
 }
 
+pub fn file_with(text: Str) -> Text {
+  file_names().first_where(name => name.ends_with(".data") and contents_of(name).contains(text))
+    else panic("no data file has {text}")
+}
+
 pub fn all_files() -> List<(Text, List<u8>)> {
   file_names().map(name => (copy name, contents_of(name)))
 }
