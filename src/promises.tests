@@ -266,6 +266,46 @@ test "every command refuses an older manifest, just when the folder shows both s
   })
 }
 
+// How a copy of some file may come to be under a data file's name.
+type Mixup = whole | cut_to_fit | added_at_end
+
+fn pick<T: Copy>(items: [T], choice: u8) -> T { items[Int(choice) % items.size] }
+
+test "no receipt comes while a data file's name is on a copy of any other file" (
+  steps: FewSteps,
+  source: u8,
+  target: u8,
+  mixup: Mixup,
+  who: Person,
+) with scenarios {
+  set_time_limit(120s)
+  with_model((edit model) => {
+    earlier = all_files()
+    for step in steps + [:put(who), :erase(who)] { model.take_step(step) }
+    name = pick(file_names().filter(each => each.ends_with(".data")), target)
+    good = contents_of(name)
+    (_, other) = pick((earlier + all_files()).filter(file => file.1 != good), source)
+    mixed = match mixup {
+      :whole => other
+      :cut_to_fit => (other + List.filled(good.size, u8(0)))[..good.size]
+      :added_at_end => good + other + [0]
+    }
+
+    write_file("db/{name}", mixed)
+    issued = numbers(ok("receipts"), "receipt")
+    ran = run_command("db maintain --ahead 30")
+    expect ran.exit_code is 3 | 4 and ran.stderr.contains(name)
+    listing = ok("receipts")
+    expect numbers(listing, "receipt") == issued
+    expect listing.lines().all(line => line.starts_with("receipt") or line.contains(name))
+
+    write_file("db/{name}", good)
+    _ = ok("maintain --ahead 30")
+    model.check()
+    expect model.erasures.all(asked => asked.has_receipt)
+  })
+}
+
 // Runs maintenance as seldom as the margin that `files` shows allows, with one run `phase` of the
 // way through that interval before the deadline. Only the last three runs before it are made.
 fn expect_receipts_on_time(settings: Settings, phase: u8) {
