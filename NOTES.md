@@ -15,9 +15,6 @@
   length. If it's cut short, or its last write is destroyed along with the seal behind it, that looks
   like a crash, and older values show again with no error. No erasure is lost. Noticing it would take
   a save of the manifest for every write.
-- **Should a receipt wait until every file is intact?** Only those whose range covers the key are read.
-  So if an old file is copied over another one, a receipt can come while that copy holds the record.
-  `verify` finds it. Otherwise each run would read the whole store, and any damage would stop them all.
 - **What if the receipts file is lost or cut short?** No more are issued, and the open erasures' keys
   stay in the manifest, until a good copy is back. The store could instead go on and report the loss.
 - **Should a damaged file delay erasures that aren't in it?** It blocks each merge whose range spans
@@ -33,6 +30,7 @@
 
 ## Rules that must always hold
 1. **A receipt is true.** When I get one, no file of the store holds that record's key or contents.
+   That includes a copy of another file that's under a data file's name.
 2. **Nothing is late in silence.** A maintenance run finishes every erasure that's due, or tells me
    exactly which are late and why.
 3. **The promise is kept.** If I run maintenance as often as the margin asks, and nothing is in its
@@ -62,7 +60,10 @@
   earn a receipt. The other keys of that command are still erased. If damage hides whether the key is
   there, the erasure is begun.
 - Anything in the folder that isn't the store's withholds all receipts until it's taken away. So does
-  an unreadable log, and an unreadable data file withholds those whose keys it may hold.
+  an unreadable log. A data file that's missing, or damaged among its records, withholds those whose
+  keys it may hold.
+- A data file that can't be opened isn't recognized. `maintain` looks for unrecognized files when it
+  has a receipt to issue, and `receipts` names them on the line of every open erasure.
 - A file that's named like a data file or a log is the store's if the store's numbering has reached it.
 - Control characters in a file's name are replaced when it's printed, so it can't forge a line.
 - A merge is made whole or not at all, so one that's blocked delays every marker in its file.

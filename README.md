@@ -51,20 +51,26 @@ when a file was lost and a merge was killed, restore the missing file or take th
 An older manifest or backup that doesn't show both signs is trusted. Erased records can then show
 again, and `maintain` may remove newer files. Erasures made since must be made again.
 
+**A data file that's been overwritten.** Before it issues receipts, a run checks each data file's size
+and index against the manifest. One that it can't recognize withholds every receipt until it's
+restored or taken away, and `maintain` and `receipts` name it. The records are only read where they
+may have the key. So a copy can still go unnoticed if it's written among a file's records, leaving
+the size and the index as they were. `verify` finds that, unless the checksums were made to match.
+
 ## What's proved
 The rules are those in NOTES.md. The proofs are about one command at a time. They say what it reads,
 saves and syncs, and they trust the disk to do that. None is about a crash, or the file formats.
 
 **A receipt is true.**
-- None is written unless the folder was swept with nothing left over, the log was cut off after its
-  last whole write, and a search passed its key.
+- None is written unless the folder was swept with nothing left over, each data file was missing or
+  had the size and index checksum that the manifest gives it, the log was cut off after its last whole
+  write, and a search passed its key.
 - The sweep removes or reports all that the manifest doesn't name, removes nothing that it does name,
   and syncs the folder before the first removal and after the last. That it leaves other people's
   files alone is only tested.
 - The search only passes a key that isn't an end of the log's range, after reading the log and each
   data file whose range covers it. A file that can't be read passes no key that it may hold. That a
-  read returns every entry of the log, or of the part of a file that it asks for, is only tested. No
-  other data file is opened, so one that has been overwritten with a copy of the record isn't noticed.
+  read returns every entry of the log, or of the part of a file that it asks for, is only tested.
 - A receipt's time is read from the clock as it's written, and it says "on time" only if that's no
   later than the deadline. Saving it, reading it back and printing its dates are only tested.
 

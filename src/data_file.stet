@@ -118,14 +118,29 @@ fn blocks_for(blocks: [Block], low: [u8], high: [u8]) -> [Block] {
   rest.first_items(rest.partition_point(block => block.last[..] < high) + 1)
 }
 
-// Reads the blocks that may hold a key from `low` through `high`, for `entries_in` to decode.
-pub fn read_range(folder: io.Folder, run: Run, low: [u8], high: [u8]) -> List<u8> {
+// Opens a data file and returns its index, if it's recognized as the one that was written for this
+// run. None of its records are read.
+pub fn recognize(folder: io.Folder, run: Run) -> (io.File, List<u8>) {
+  claim if succeeds {
+    io.Folder.open(path: tree.data_name(run.number)) returned _
+      and (last io.File.size returned size and size == run.size)
+      and (last io.File.read_exact returned index and index == result.1)
+      and crc.crc32c(0, result.1) == run.index_checksum
+  }
+
   name = tree.data_name(run.number)
   file = folder.open(name)
   if file.size() != run.size { fail Damaged { name } }
 
   saved = file.read_exact(run.size - run.index_size, run.index_size) else fail Damaged { name }
   if crc.crc32c(0, saved) != run.index_checksum { fail Damaged { name } }
+  (file, saved)
+}
+
+// Reads the blocks that may hold a key from `low` through `high`, for `entries_in` to decode.
+pub fn read_range(folder: io.Folder, run: Run, low: [u8], high: [u8]) -> List<u8> {
+  name = tree.data_name(run.number)
+  (file, saved) = recognize(folder, run)
   index = bytes.try_decode<Index>(saved) else fail Damaged { name }
 
   blocks = blocks_for(index.blocks, low, high)

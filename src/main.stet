@@ -265,7 +265,14 @@ fn maintain(path: Path, request: Request) -> Exit {
 
 fn list_receipts(path: Path, numbers: [Int], only_open: Bool) -> Exit {
   (state, issued, folder) = inspect(path, db => {
-    found = reports.Findings { leftovers: db.leftovers(), objections: receipts.objections(db) }
+    has_open = db.manifest.receipt_count < db.manifest.erasure_count
+    unrecognized = if has_open { db.unrecognized() } else { Map<Text, Text>() }
+    found = reports.Findings {
+      leftovers: db.leftovers(),
+      unrecognized: unrecognized.keys(),
+      objections: receipts.objections(db, unrecognized),
+    }
+
     (db.manifest, if only_open { [] } else { receipts.read_all(db) }, found)
   })
 

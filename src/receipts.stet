@@ -38,6 +38,11 @@ pub fn issue(edit db: Store) -> Issued {
         and every marker in gone { keys.has(marker.key) and not found.has(marker.key) })
   }
 
+  // The search goes by the manifest's ranges, so no other file may be under a data file's name.
+  claim before record(_, _) {
+    last Store.unrecognized returned faults and faults.is_empty()
+  }
+
   // The search reads the log's entries, so the log mustn't have any other bytes.
   claim before record(_, _) { Store.cut_torn_write returned _ }
 
@@ -59,13 +64,13 @@ pub fn issue(edit db: Store) -> Issued {
   if cleared.is_empty() { return Issued {} }
 
   strangers = db.sweep()
+  var doubts = db.unrecognized().map((_, fault) => may_hold_copy(fault))
   if not strangers.is_empty() {
     names = strangers.join(", ")
-    return withhold_all(
-      db,
-      "the folder has files that aren't the store's, and may hold a copy: {names}",
-    )
+    doubts.push("the folder has files that aren't the store's, and may hold a copy: {names}")
   }
+
+  if not doubts.is_empty() { return withhold_all(db, doubts.join("; ")) }
 
   db.cut_torn_write()
   found = reads.search(db, cleared.map(marker => copy marker.key))
@@ -75,8 +80,20 @@ pub fn issue(edit db: Store) -> Issued {
   issued
 }
 
-// What a search has against each cleared erasure, by its number. This changes nothing.
-pub fn objections(db: Store) -> Map<Int, Text> {
+fn may_hold_copy(fault: Str) -> Text {
+  "a data file that isn't recognized may hold a copy: {fault}"
+}
+
+// What the unrecognized files, or else a search, have against each cleared erasure, by its number.
+// This changes nothing.
+pub fn objections(db: Store, unrecognized: Map<Text, Text>) -> Map<Int, Text> {
+  if not unrecognized.is_empty() {
+    return withhold_all(
+      db,
+      unrecognized.map((_, fault) => may_hold_copy(fault)).join("; "),
+    ).withheld
+  }
+
   cleared = db.manifest.cleared
   by_number(cleared, reads.search(db, cleared.map(marker => copy marker.key)))
 }

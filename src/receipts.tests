@@ -74,6 +74,35 @@ test "a file that can't be read holds up the receipt for a key that it may have"
   expect issue(edit db).receipts.size == 1
 }
 
+test "a data file that doesn't cover the key holds up its receipt only if it isn't recognized" {
+  var db = cleared_store()
+  _ = writes.put(edit db, [Record { key: "zed", value: "Oak" }])
+  merging.merge_down(edit db, 0, 0)
+  path = "db/000006.data"
+  good = io.read("db/000006.data")
+  trouble = each(Trouble.all)
+  at = if trouble is :damaged { each(0..good.size) } else { 0 }
+  match trouble {
+    :damaged => Fs.files[path] = good[..at] + [good[at] ^ 1] + good[at + 1..]
+    :missing => io.remove("db/000006.data")
+    :denied => Fs.denied = [path]
+  }
+
+  // Its one record takes 9 bytes, and the rest is its index.
+  is_withheld = trouble is :denied or at >= 9
+  issued = issue(edit db)
+  expect issued.receipts.is_empty() == is_withheld
+  expect (issued.withheld.get(1)?.contains("000006.data") == true) == is_withheld
+}
+
+test "a stranger's file and an unrecognized one are both named" {
+  var db = cleared_store()
+  io.save("db/notes", "")
+  io.save("db/000004.data", "")
+  why = issue(edit db).withheld.get(1) else panic("it's withheld")
+  expect why.contains("notes") and why.contains("000004.data")
+}
+
 test "a key that's left at either end of the log's range, or in the log, gets no receipt" {
   var db = cleared_store()
   annabel = Entry { key: "annabel", body: :value("Elm") }

@@ -40,8 +40,13 @@ pub fn receipt_line(promise: Policy, receipt: Receipt) -> Text {
   "receipt {erasure.number}: {dates(promise, erasure)}, gone {time_text(issued)}, {verdict}"
 }
 
-// What still delays the erasures whose markers have been merged away.
-pub data Findings { leftovers: List<Text>, objections: Map<Int, Text> }
+pub data Findings {
+  // These data files delay every erasure.
+  unrecognized: List<Text>,
+  // These still delay the erasures whose markers have been merged away.
+  leftovers: List<Text>,
+  objections: Map<Int, Text>,
+}
 
 pub fn waiting_line(promise: Policy, waiting: Waiting, folder: Findings, now: Int) -> Text {
   claim result.starts_with(
@@ -50,7 +55,8 @@ pub fn waiting_line(promise: Policy, waiting: Waiting, folder: Findings, now: In
 
   erasure = waiting.erasure
   word = if promise.deadline(erasure.requested) <= now { "late" } else { "open" }
-  head = "{word} {erasure.number}: {dates(promise, erasure)}, delayed by {waiting.files.join(" ")}"
+  files = waiting.files + folder.unrecognized.filter(name => not waiting.files.has(name))
+  head = "{word} {erasure.number}: {dates(promise, erasure)}, delayed by {files.join(" ")}"
   if waiting.holder is some(holder) {
     leave_by = time_text(promise.leave_by(holder.level, erasure.requested))
     "{head}: its marker is to leave level {holder.level} by {leave_by}"

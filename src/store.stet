@@ -5,7 +5,7 @@ import ./data_file { Damaged }
 import ./frames
 import ./manifest { Manifest }
 import ./policy { Policy }
-import ./tree
+import ./tree { Run }
 
 pub type Store {
   pub readonly folder: io.Folder,
@@ -225,6 +225,33 @@ pub fn Store.leftovers(self) -> List<Text> {
 
   live = @manifest.live_names()
   @folder.list_names().filter(name => not live.has(name))
+}
+
+// Whether this data file was found to be the one that the store wrote, or else not to be there.
+spec fn was_recognized_or_missing(run: Run) -> Bool {
+  data_file.recognize(run: run) returned _
+    or data_file.recognize(run: run) failed io.Error { reason: :missing, .. }
+}
+
+// The data files that are there, but can't be recognized as the ones that the store wrote under
+// their names. Each has what's wrong with it.
+pub fn Store.unrecognized(self) -> Map<Text, Text> {
+  claim every runs in @manifest.tree.levels[1..] {
+    every run in runs {
+      result.has(tree.data_name(run.number)) or was_recognized_or_missing(run)
+    }
+  }
+
+  var faults = Map<Text, Text>()
+  for runs in @manifest.tree.levels[1..] {
+    for run in runs {
+      _ = data_file.recognize(@folder, run) catch e {
+        if e is not io.Error { reason: :missing, .. } { faults[tree.data_name(run.number)] = "{e}" }
+      }
+    }
+  }
+
+  faults
 }
 
 // The first number that no file of the store has had. A merge that wasn't committed leaves files
