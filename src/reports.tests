@@ -1,6 +1,8 @@
 // The commands that only report, through the real main on a simulated machine.
-import server/scenarios { move_clock, remove_file, run_command, write_file }
-import ./scenes { damage, ok, refused, with_buried_records }
+import server/scenarios {
+  CommandResult, count_files_containing, move_clock, remove_file, run_command, write_file,
+}
+import ./scenes { contents_of, damage, ok, refused, with_buried_records }
 
 const march_1 = "requested 2027-03-01T09:00:00Z, due by 2027-03-31T09:00:00Z"
 const march_29 = "requested 2027-03-29T09:00:00Z, due by 2027-04-28T09:00:00Z"
@@ -48,6 +50,43 @@ test "receipts names a leftover or unreadable file that's in the way" with scena
     _ = ok("put ann 1")
     damage("000016.log")
     expect ok("receipts") == "open 1: {march_1}, delayed by manifest: 000016.log is damaged\n"
+  })
+}
+
+const lost_1 = "lost 1: its receipt was issued, but can't be read\n"
+const receipt_2 = "receipt 2: {march_1}, gone 2027-03-01T09:00:00Z, on time\n"
+
+test "the run that finds the receipts missing or short reports it, and issues its own"
+    with scenarios {
+  with_buried_records(() => {
+    _ = ok("erase person-00") + ok("maintain --ahead 30") + ok("erase person-01")
+    good = contents_of("receipts")
+    match each(none, some(0), some(good.size - 1)) {
+      none => remove_file("db/receipts")
+      some(size) => write_file("db/receipts", good[..size])
+    }
+
+    ran = run_command("db maintain --ahead 30")
+    expect ran.stdout.contains(receipt_2) and count_files_containing("person-01") == 0
+    expect ran.exit_code == 3
+    expect ran.stderr
+      == "erasure: earlier receipts are lost: the file receipts is missing or short\n"
+
+    _ = ok("put person-01 newcomer") + ok("erase person-02") + ok("maintain --ahead 30")
+    expect ok("receipts 2") == receipt_2 and run_command("db receipts 1").stdout == lost_1
+    expect run_command("db verify") == refused(3, "receipts is damaged")
+  })
+}
+
+test "a changed byte in one receipt leaves the next readable" with scenarios {
+  with_buried_records(() => {
+    _ = ok("erase person-00") + ok("maintain --ahead 30")
+    damage("receipts", each(0, 16))
+    _ = ok("erase person-01") + ok("maintain --ahead 30")
+    expect ok("receipts 2") == receipt_2 and ok("receipts --open") == ""
+    expect run_command("db receipts")
+      == CommandResult { ..refused(3, "receipts is damaged"), stdout: "{lost_1}{receipt_2}" }
+    expect run_command("db receipts 1 3") == refused(1, "there's no erasure 3")
   })
 }
 
