@@ -1,14 +1,14 @@
 // The rules in NOTES.md, tried on the whole program: against a plain model, through crashes, and
 // with commands running at once. What's on the disk is judged by searching its raw bytes.
 import server/scenarios {
-  check_concurrent, count_files_containing, move_clock, power_loss, remove_file, run_command,
-  write_file,
+  check_concurrent, count_files_containing, move_clock, power_loss, read_file_bytes, remove_file,
+  run_command, write_file,
 }
 import ./main
 import ./policy
 import ./scenes {
-  all_files, bury_records, contents_of, file_names, ok, person, tiny, with_buried_records,
-  with_store,
+  all_files, bury_records, contents_of, damage, file_names, file_with, ok, person, tiny,
+  with_buried_records, with_store,
 }
 
 type Person = Int where 0 <= it < 10
@@ -342,6 +342,75 @@ test "a one-day promise is kept with the default margin of two days" with scenar
   expect_receipts_on_time(settings, each(0, 1, 200, 255))
 }
 
+// What may happen to the receipts file between two runs.
+type Harm = nothing | removed | cut(u8) | changed(u8) | added(u8) | earlier_copy(u8) | data_file
+type Rounds = List<(Harm, Bool)> where it.size <= 5
+
+// What one run added to the receipts file, and the lines that it printed for that.
+data Batch { start: Size, saved: List<u8>, lines: List<Text> }
+
+fn do_harm(harm: Harm, copies: [List<u8>], key: Str) {
+  file = read_file_bytes("db/receipts") else return
+  match harm {
+    :nothing => {}
+    :removed => remove_file("db/receipts")
+    :cut(size) => write_file("db/receipts", file.first_items(size))
+    :changed(at) => if not file.is_empty() { damage("receipts", Int(at) % file.size) }
+    :added(size) => write_file("db/receipts", file + List.filled(size, size))
+    :earlier_copy(choice) => write_file("db/receipts", pick(copies, choice))
+    :data_file => write_file("db/receipts", contents_of(file_with(key)))
+  }
+}
+
+// A receipt is listed if its run's bytes are as they were written, and otherwise it's lost.
+fn expect_listing(batches: [Batch], open: Int) {
+  file = read_file_bytes("db/receipts") else []
+  var expected = List<Text>()
+  for Batch { start, saved, lines } in batches {
+    is_intact = file.slice(start, start + saved.size) == saved[..]
+    for line in lines {
+      lost = "lost {expected.size + 1}: its receipt was issued, but can't be read"
+      expected.push(if is_intact { line } else { lost })
+    }
+  }
+
+  exit_code = if expected.any(line => line.starts_with("lost")) { 3 } else { 0 }
+  ran = run_command("db receipts")
+  expect ran.stdout.lines().first_items(expected.size).join("\n") == expected.join("\n")
+  expect numbers(ran.stdout, "open") == List.filled_by(open, at => expected.size + at + 1)
+  expect ran.stdout.lines().size == expected.size + open
+  expect ran.exit_code == exit_code and run_command("db verify").exit_code == exit_code
+}
+
+test "whatever happens to earlier receipts, erasures finish, and each is listed once" (
+  rounds: Rounds,
+) with scenarios {
+  set_time_limit(120s)
+  with_store("", () => {
+    _ = ok("load", List.filled_by(20, at => "{person(at)}\tsecret\n").join(""))
+    var batches = List<Batch>(), copies = List<List<u8>>(), count = 0, end: Size = 0
+    for (harm, is_pair) in [(Harm.nothing, true), (:nothing, false)] + rounds {
+      keys = List.filled_by(1 + Int(is_pair), at => person(count + at))
+      _ = ok("erase {keys.join(" ")}")
+      do_harm(harm, copies, keys[0])
+      expect_listing(batches, keys.size)
+
+      is_short = (read_file_bytes("db/receipts")?.size else 0) < end
+      ran = run_command("db maintain --ahead 30")
+      expect ran.exit_code == if is_short { 3 } else { 0 }
+      expect numbers(ran.stdout, "receipt") == List.filled_by(keys.size, at => count + at + 1)
+      expect keys.all(key => count_files_containing(key) == 0)
+
+      file = contents_of("receipts")
+      lines = receipt_lines(ran.stdout).lines().map(line => Text(line))
+      batches.push(Batch { start: end, saved: copy file[end..], lines })
+      (count, end) = (count + keys.size, file.size)
+      copies.push(file)
+      expect_listing(batches, 0)
+    }
+  })
+}
+
 fn receipt_lines(printed: Str) -> Text {
   printed.lines().filter(line => line.starts_with("receipt")).join("\n")
 }
@@ -375,6 +444,29 @@ test "whatever fails in maintenance, receipts are true and come once, and the la
     expect numbers(ok("receipts"), "receipt") == [1, 2] and ok("scan") == records
     expect_true_receipts(ok("receipts"))
     expect count_files_containing("newer") == 0 and ok("verify") == "every file is intact\n"
+  })
+}
+
+test "whatever fails after receipts are lost, no more are lost, and none comes early"
+    with scenarios {
+  set_time_limit(120s)
+  with_buried_records(() => {
+    _ = ok("erase person-00") + ok("maintain --ahead 30")
+    _ = ok("erase person-01") + ok("maintain --ahead 30")
+    _ = ok("erase person-02") + ok("maintain --ahead 12")
+    saved = contents_of("receipts")
+    write_file("db/receipts", saved[..saved.size - 1])
+    printed = simulate(() => run_command("db maintain --ahead 30")).stdout
+    power_loss()
+    listing = run_command("db receipts").stdout
+    expect_true_receipts(printed + listing)
+    expect numbers(listing, "lost") == [2]
+    expect numbers(listing, "receipt") + numbers(listing, "open") == [1, 3]
+    expect numbers(listing, "receipt").has(3) or numbers(printed, "receipt").is_empty()
+
+    _ = run_command("db maintain --ahead 30")
+    finished = run_command("db receipts").stdout
+    expect numbers(finished, "receipt") == [1, 3] and numbers(finished, "lost") == [2]
   })
 }
 
