@@ -15,8 +15,6 @@
   length. If it's cut short, or its last write is destroyed along with the seal behind it, that looks
   like a crash, and older values show again with no error. No erasure is lost. Noticing it would take
   a save of the manifest for every write.
-- **What if the receipts file is lost or cut short?** No more are issued, and the open erasures' keys
-  stay in the manifest, until a good copy is back. The store could instead go on and report the loss.
 - **Should a damaged file delay erasures that aren't in it?** It blocks each merge whose range spans
   it. `maintain` names it, but `receipts` only lists the files that cover the key. Merging around it
   would need merges that can be made in part.
@@ -35,12 +33,14 @@
    exactly which are late and why.
 3. **The promise is kept.** If I run maintenance as often as the margin asks, and nothing is in its
    way, every receipt comes by its deadline.
-4. **An erased record never comes back,** and every erasure ends in exactly one receipt.
+4. **An erased record never comes back,** and every erasure ends in exactly one receipt. A lost one
+   is never issued again.
 5. **Nothing else is lost.** I read back the last value that I stored, whatever was merged, erased
    beside it or cut short by a crash. A damaged file gives an error, and never a wrong answer.
 6. **Overdue markers move first,** and among them the merge that clears most per byte rewritten.
 7. **An out-of-date manifest does no harm.** Nothing is removed or overwritten on the word of a
    manifest that the folder shows to be out of date.
+8. **Every erasure is listed exactly once,** as open, late, lost or with its receipt.
 
 ## Other rules
 - A store's settings are fixed by `init`. A day is 24 hours, times are in UTC, and `--days` is at most
@@ -51,6 +51,12 @@
 - A margin of 0 is accepted, but then no schedule of plain runs can be sure to keep the promise.
 - An erasure is due from its deadline on. A receipt that's issued later says "after its deadline".
 - A receipt's time is read just before the save of the manifest that issues it.
+- `maintain` only looks at the receipts file when it has a receipt to issue. It reports one that's
+  missing or short, and leaves other damage to `receipts` and `verify`.
+- Before receipts are added to that file, whatever can't be read in it is replaced with zeros, since
+  it may be a copy of a record (rule 1). For the same reason, if the file is there but can't be opened
+  or read at all, it withholds every receipt until that's mended or it's taken away.
+- `receipts --open` leaves out lost receipts, like all that were issued.
 - A marker is dropped as soon as no deeper file covers its key, so a receipt may come early.
 - An erasure that's dated in the future counts as overdue, since some clock was wrong.
 - Receipts and messages never have a key, or a hash of one. `erase` prints a line for each key, in

@@ -33,7 +33,7 @@ put `--` before the keys, since a key such as `-h` would only print the help.
 |-|-|
 | 1 | No such record or erasure |
 | 2 | A bad command line, or a bad line of input |
-| 3 | The store couldn't be opened, or a file is damaged or in the way, or the disk failed |
+| 3 | The store couldn't be opened, or a file is damaged or in the way, a receipt is lost, or the disk failed |
 | 4 | `maintain` left erasures late |
 
 A receipt covers the store's folder. It doesn't cover backups, or blocks that the file system has
@@ -56,6 +56,11 @@ and index against the manifest. One that it can't recognize withholds every rece
 restored or taken away, and `maintain` and `receipts` name it. The records are only read where they
 may have the key. So a copy can still go unnoticed if it's written among a file's records, leaving
 the size and the index as they were. `verify` finds that, unless the checksums were made to match.
+
+**Lost receipts.** Erasures go on finishing if the file `receipts` is removed, cut short or changed.
+The run that finds it missing or short issues its receipts and reports a fault. One changed byte costs
+at most one run's receipts. `receipts` prints `lost N: its receipt was issued, but can't be read` in
+the place of each, and then exits with 3. None is issued again, and `verify` goes on reporting the loss.
 
 ## What's proved
 The rules are those in NOTES.md. The proofs are about one command at a time. They say what it reads,
@@ -84,7 +89,8 @@ saves and syncs, and they trust the disk to do that. None is about a crash, or t
 
 **The promise is kept,** whatever the store's settings.
 - A run that has no budget and meets no fault leaves no erasure open that's due, or within the margin
-  of its deadline. It only reports a fault if something failed, or a receipt was withheld.
+  of its deadline. It only reports a fault if something failed, a receipt was withheld, or the check
+  for lost receipts didn't pass.
 - So if runs are no more than the margin apart, one that finishes the erasure comes by its deadline.
   That leaves out the time that a run takes. That a run ends, and that merges work on a healthy disk,
   are only tested.
@@ -106,6 +112,10 @@ saves and syncs, and they trust the disk to do that. None is about a crash, or t
 **An out-of-date manifest does no harm.** A store only opens after its folder has been listed, and
 that list doesn't show both signs. Either sign alone passes that check. Reading a number from a
 file's name, and what the refusal says, are only tested.
+
+**Every erasure is listed exactly once.** The list that `receipts` prints from has each number once.
+No open erasure has a receipt there, and one is only called lost if it isn't open and its receipt
+wasn't read. Reading the receipts that survive, blanking the rest and printing the list are only tested.
 
 **Overdue markers move first.**
 - Every file with a due or overdue marker gets a merge planned, with its true label, count of markers

@@ -49,3 +49,33 @@ pub fn read(file_number: Size, file: [u8]) -> Contents? {
 
   Contents { payloads, end }
 }
+
+// The whole frames of a file that has no seals, whatever has happened to those before them. Each is
+// given by where it starts, and its payload.
+pub fn salvage(file_number: Size, file: [u8]) -> List<(Size, [u8])> {
+  var found = List<(Size, [u8])>(), at: Size = 0
+  while file.le64(at) is some(size) {
+    if 0 < size < u64(file.size) and payload_at(file_number, file, at) is some(payload) {
+      found.push((at, payload))
+      at += header_size + payload.size
+    } else {
+      at += 1
+    }
+  }
+
+  found
+}
+
+// This many bytes, with the file's whole frames in their places and zeros everywhere else.
+pub fn blank_damage(file_number: Size, file: [u8], size: Size) -> List<u8> {
+  require file.size <= size
+
+  var out = List<u8>()
+  for (at, payload) in salvage(file_number, file) {
+    out.grow_to(at, 0)
+    out.extend(file[at..at + header_size + payload.size])
+  }
+
+  out.grow_to(size, 0)
+  out
+}

@@ -29,3 +29,19 @@ test "a changed byte never loses a sealed write in silence" {
 test "the blocks of an earlier log are not replayed" {
   expect read(8, sealed(["stale"])) == Contents { payloads: [], end: 0 }
 }
+
+test "a changed byte costs just its own frame, which is then blanked" {
+  first = frame(7, 0, "first")
+  second = frame(7, first.size, "second")
+  var file = first + second
+  at = each(0..file.size)
+  file[at] ^= each(0x01, 0x80)
+  (payload, kept) = if at < first.size {
+    ("second", List.filled(first.size, u8(0)) + second)
+  } else {
+    ("first", first + List.filled(second.size, u8(0)))
+  }
+
+  expect salvage(7, file).map(whole => whole.1.utf8_lossy()) == [payload]
+  expect blank_damage(7, file, file.size + 1) == kept + [0]
+}

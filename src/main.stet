@@ -13,7 +13,7 @@ import ./manifest { Manifest }
 import ./planner
 import ./policy { Policy }
 import ./reads
-import ./receipts
+import ./receipts { Readable, Standing }
 import ./reports
 import ./store { Store }
 import ./writes
@@ -264,7 +264,7 @@ fn maintain(path: Path, request: Request) -> Exit {
 }
 
 fn list_receipts(path: Path, numbers: [Int], only_open: Bool) -> Exit {
-  (state, issued, folder) = inspect(path, db => {
+  (state, readable, folder) = inspect(path, db => {
     has_open = db.manifest.receipt_count < db.manifest.erasure_count
     unrecognized = if has_open { db.unrecognized() } else { Map<Text, Text>() }
     found = reports.Findings {
@@ -273,27 +273,30 @@ fn list_receipts(path: Path, numbers: [Int], only_open: Bool) -> Exit {
       objections: receipts.objections(db, unrecognized),
     }
 
-    (db.manifest, if only_open { [] } else { receipts.read_all(db) }, found)
+    (db.manifest, if only_open { Readable {} } else { receipts.read_all(db) }, found)
   })
 
   if numbers.first_where(number => not (1 <= number <= state.erasure_count)) is some(unknown) {
     return complain(:no_record, "there's no erasure {unknown}")
   }
 
+  open = delays.due_by(state, Int.max_value())
+  standings = if only_open {
+    open.map(waiting => Standing.waiting(waiting))
+  } else {
+    receipts.standings(state.erasure_count, open, readable.receipts)
+  }
+
   now = policy.now()
-  var rows =
-    issued.map(receipt => (receipt.erasure.number, reports.receipt_line(state.policy, receipt)))
-  for waiting in delays.due_by(state, Int.max_value()) {
-    rows.push((waiting.erasure.number, reports.waiting_line(state.policy, waiting, folder, now)))
-  }
-
-  rows.sort_by(row => row.0)
   chosen = Set.of(numbers)
-  for (number, line) in rows {
-    if chosen.is_empty() or chosen.has(number) { Console.print(line) }
+  var has_lost = false
+  for standing in standings {
+    if not (chosen.is_empty() or chosen.has(standing.number())) { continue }
+    Console.print(reports.standing_line(state.policy, standing, folder, now))
+    if standing is :lost(_) { has_lost = true }
   }
 
-  :success
+  if has_lost { complain(:failure, readable.fault) } else { :success }
 }
 
 fn measured_manifest(path: Path) -> Manifest {
@@ -332,6 +335,9 @@ fn faults_in(db: Store) -> List<Text> {
     }
   }
 
-  _ = receipts.read_all(db) catch e { faults.push("{e}") }
+  readable = receipts.read_all(db) catch e { Readable { fault: "{e}" } }
+  open = delays.due_by(db.manifest, Int.max_value())
+  standings = receipts.standings(db.manifest.erasure_count, open, readable.receipts)
+  if standings.any(standing => standing is :lost(_)) { faults.push(readable.fault) }
   faults
 }

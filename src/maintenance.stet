@@ -26,11 +26,12 @@ pub data Report {
   faults: List<Text> = [],
 }
 
-// Whether something got in the run's way: a failure, or an objection to a receipt.
+// Whether something got in the run's way: a failure, a loss, or an objection to a receipt.
 spec fn met_a_fault() -> Bool {
   Store.measure_log failed _
     or Store.sweep failed _
     or make failed _
+    or receipts.check_size failed _
     or receipts.issue failed _
     or any receipts.issue(_) returned issued { not issued.withheld.is_empty() }
 }
@@ -217,6 +218,11 @@ fn issue_receipts(edit db: Store, edit report: Report) -> Map<Int, Text> {
   claim if report.faults.is_empty() { result.is_empty() and (old report.faults).is_empty() }
   claim report.faults == old report.faults or old db.is_in_doubt or met_a_fault()
   claim db.manifest.tree == old db.manifest.tree and db.manifest.policy == old db.manifest.policy
+
+  // This is reported even if the run then fails, since the next one may find the file mended.
+  if not db.manifest.cleared.is_empty() {
+    receipts.check_size(db) catch e { report.note("{e}") }
+  }
 
   issued = if db.is_in_doubt {
     receipts.withhold_all(db, "the run stopped when the manifest couldn't be replaced")

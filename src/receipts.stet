@@ -3,10 +3,12 @@
 //
 // A receipt is written to the end of its file, but only counts once the manifest gives the file's
 // new size. That manifest is also the first without the erasure's key, so one rename both removes
-// the last copy and issues the receipt.
+// the last copy and issues the receipt. Each run's receipts are one frame, which never moves, so
+// harm to one frame leaves the others readable.
 import bytes { Bytes }
 import io
 import ./data_file { Damaged }
+import ./delays { Waiting }
 import ./entries { Erasure }
 import ./frames
 import ./manifest { receipts_name }
@@ -131,6 +133,9 @@ fn record(edit db: Store, gone: [Marker]) -> List<Receipt> {
     io.Appender.add returned _ and after io.Appender.add returned _ { io.Appender.sync returned _ }
   }
 
+  // Nor is one issued before the part of the file with the earlier ones has been mended.
+  claim before Store.commit(_, _) { mend returned _ }
+
   claim if succeeds {
     is_permutation(result.map(receipt => receipt.erasure), gone.map(marker => marker.erasure))
   }
@@ -143,6 +148,7 @@ fn record(edit db: Store, gone: [Marker]) -> List<Receipt> {
   claim if fails { db.manifest.cleared == old db.manifest.cleared }
   claim db.manifest.tree == old db.manifest.tree and db.manifest.policy == old db.manifest.policy
 
+  mend(db)
   now = policy.now()
   receipts = gone
     .map(marker => Receipt { erasure: marker.erasure, issued: now })
@@ -151,7 +157,6 @@ fn record(edit db: Store, gone: [Marker]) -> List<Receipt> {
   for receipt in receipts { bytes.encode_to(receipt, edit encoded) }
 
   var next = copy db.manifest, file = db.folder.open_appender(receipts_name)
-  if file.size < next.receipts_size { fail Damaged { name: receipts_name } }
   file.cut_to(next.receipts_size)
   file.add(frames.frame(file_number, file.size, encoded))
   file.sync()
@@ -168,22 +173,91 @@ fn record(edit db: Store, gone: [Marker]) -> List<Receipt> {
   receipts
 }
 
-// Every receipt, in the order that they were issued.
-pub fn read_all(db: Store) -> List<Receipt> {
-  size = db.manifest.receipts_size
-  if size == 0 { return [] }
+// As much as the file still has of the part that the manifest counts.
+fn read_counted(db: Store) -> List<u8> {
+  file = db.folder.open(receipts_name)
+  file.read_exact(0, min(file.size(), db.manifest.receipts_size))
+    else fail Damaged { name: receipts_name }
+}
+
+// Puts zeros where receipts have been lost. What was written over them may be a copy of a record.
+// And in a short file, a new receipt would fall in the part that's counted, before it was issued.
+fn mend(db: Store) {
+  if db.manifest.receipts_size == 0 { return }
+  saved = read_counted(db) catch io.Error { reason: :missing, .. } { List<u8>() }
+  mended = frames.blank_damage(file_number, saved, db.manifest.receipts_size)
+  if mended != saved { db.folder.save(receipts_name, mended) }
+}
+
+pub data CutShort {}
+
+pub CutShort is Shown {
+  fn text(self) -> Text {
+    "earlier receipts are lost: the file {receipts_name} is missing or short"
+  }
+}
+
+// Fails if the file has lost its end, which no longer shows once more receipts have been issued.
+pub fn check_size(db: Store) {
+  size = db.folder.stat(receipts_name)?.size else 0
+  if size < db.manifest.receipts_size { fail CutShort {} }
+}
+
+// `fault` is the reason for any receipt that was issued and isn't here.
+pub data Readable {
+  receipts: List<Receipt> = [],
+  fault: Text = "{Damaged { name: receipts_name }}",
+}
+
+// Every receipt that can still be read, in the order that they were issued.
+pub fn read_all(db: Store) -> Readable {
+  if db.manifest.receipts_size == 0 { return Readable {} }
 
   // If their issuer was killed before its own sync, a power cut could still bring the keys back.
   db.folder.sync()
-  damaged = Damaged { name: receipts_name }
-  saved = db.folder.open(receipts_name).read_exact(0, size) else fail damaged
-  contents = frames.read(file_number, saved) else fail damaged
-  if contents.end != size { fail damaged }
-
-  var receipts = List<Receipt>(), at = 0
-  while at < contents.payloads.size {
-    receipts.push(bytes.try_decode_at<Receipt>(contents.payloads, edit at) else fail damaged)
+  saved = read_counted(db) catch e { return Readable { fault: "{e}" } }
+  var receipts = List<Receipt>()
+  for (_, payload) in frames.salvage(file_number, saved) {
+    var at = 0
+    while at < payload.size {
+      receipts.push(bytes.try_decode_at<Receipt>(payload, edit at) else break)
+    }
   }
 
-  receipts
+  Readable { receipts }
+}
+
+pub type Standing = waiting(Waiting) | issued(Receipt) | lost(Size)
+
+pub fn Standing.number(self) -> Size {
+  match self {
+    :waiting(waiting) => waiting.erasure.number
+    :issued(receipt) => receipt.erasure.number
+    :lost(number) => number
+  }
+}
+
+// Where each of the store's erasures stands, in order. The manifest says which are open, whatever
+// a file that was put in the place of the receipts may say.
+pub fn standings(count: Size, open: [Waiting], readable: [Receipt]) -> List<Standing> {
+  // Each is there exactly once.
+  claim result.size == count and every at, standing in result { standing.number() == at + 1 }
+
+  // An open one is never given a receipt or called lost, and nor is a readable one called lost.
+  claim every at, standing in result {
+    is_open = any waiting in open { waiting.erasure.number == at + 1 }
+    match standing {
+      :waiting(waiting) => open.has(waiting)
+      :issued(receipt) => readable.has(receipt) and not is_open
+      :lost(_) => not has_receipt(readable, at + 1) and not is_open
+    }
+  }
+
+  var all = List.filled_by(count, at => Standing.lost(at + 1))
+  for receipt in readable {
+    if 1 <= receipt.erasure.number <= count { all[receipt.erasure.number - 1] = :issued(receipt) }
+  }
+
+  for waiting in open { all[waiting.erasure.number - 1] = :waiting(waiting) }
+  all
 }

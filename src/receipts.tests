@@ -30,10 +30,10 @@ fn copies() -> Int {
 
 test "a receipt comes once, when the old files and the manifest have lost the key" {
   var db = cleared_store()
-  expect copies() == 3 and read_all(db).is_empty()
+  expect copies() == 3 and read_all(db).receipts.is_empty()
   receipts = issue(edit db).receipts
   expect copies() == 0 and receipts.map(receipt => receipt.erasure.number) == [1]
-  expect issue(edit db) == Issued {} and read_all(db) == receipts
+  expect issue(edit db) == Issued {} and read_all(db).receipts == receipts
 }
 
 test "a copy of an old manifest holds up the receipt until it's taken away" {
@@ -123,14 +123,14 @@ test "an earlier log's blocks that a crash left after the log's end don't outlas
   expect issue(edit db).receipts.size == 1 and copies() == 0
 }
 
-test "damaged receipts are an error" {
+test "a damaged receipt is never read" {
   var db = cleared_store()
   _ = issue(edit db)
   var saved = io.read("db/receipts")
   at = each(0..saved.size)
   if each(false, true) { saved.truncate(at) } else { saved[at] ^= 1 }
   io.save("db/receipts", saved)
-  expect read_all(db) fails Damaged { name: "receipts" }
+  expect read_all(db) == Readable { receipts: [], fault: "receipts is damaged" }
 }
 
 test "no power cut brings back a file that was swept" {
@@ -183,7 +183,7 @@ test "wherever the power is cut, no receipt is left beside a copy of its key" {
   }
 
   Disk.restart(each(0..10))
-  expect read_all(store.open_to_read("db")).is_empty() != (copies() == 0)
+  expect read_all(store.open_to_read("db")).receipts.is_empty() != (copies() == 0)
 }
 
 test "a leftover that can't be removed holds up the receipt" {
@@ -191,19 +191,33 @@ test "a leftover that can't be removed holds up the receipt" {
   io.make_folders("db/000006.data")
   io.save("db/000006.data/copy", "annabel")
   expect issue(edit db) fails io.Error { .. }
-  expect read_all(db).is_empty()
+  expect read_all(db).receipts.is_empty()
 }
 
-test "no receipt is added to a file that has lost some" {
+test "a receipt that's added to a short file leaves room for a good copy of the others" {
   var db = cleared_store()
   _ = issue(edit db)
   _ = writes.erase(edit db, ["bob"])
   merging.merge_down(edit db, 0, 0)
   good = io.read("db/receipts")
   io.save("db/receipts", good[..each(0, good.size - 1)])
-  expect issue(edit db) fails Damaged { name: "receipts" }
+  expect check_size(db) fails CutShort {}
+  expect issue(edit db).receipts == read_all(db).receipts
 
-  io.save("db/receipts", good)
+  io.save("db/receipts", good + io.read("db/receipts")[good.size..])
+  expect read_all(db).receipts.map(receipt => receipt.erasure.number) == [1, 2]
+}
+
+test "a receipts file that can't be read holds up new ones, and is left as it is" {
+  var db = cleared_store()
   _ = issue(edit db)
-  expect read_all(db).map(receipt => receipt.erasure.number) == [1, 2]
+  _ = writes.erase(edit db, ["bob"])
+  merging.merge_down(edit db, 0, 0)
+  Fs.denied = ["db/receipts"]
+  expect read_all(db).receipts.is_empty() and read_all(db).fault.contains("db/receipts")
+  expect issue(edit db) fails io.Error { reason: :denied, .. }
+
+  Fs.denied = []
+  _ = issue(edit db)
+  expect read_all(db).receipts.map(receipt => receipt.erasure.number) == [1, 2]
 }

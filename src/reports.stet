@@ -8,7 +8,7 @@ import ./maintenance { Late, Report }
 import ./manifest { Manifest }
 import ./planner { Merge }
 import ./policy { Policy }
-import ./receipts { Receipt }
+import ./receipts { Receipt, Standing }
 import ./tree
 
 fn time_text(seconds: Int) -> Text { time.Timestamp.of(Moment.from_seconds(seconds)).text() }
@@ -22,7 +22,7 @@ fn dates(promise: Policy, erasure: Erasure) -> Text {
   "requested {time_text(erasure.requested)}, due by {time_text(promise.deadline(erasure.requested))}"
 }
 
-pub fn receipt_line(promise: Policy, receipt: Receipt) -> Text {
+fn receipt_line(promise: Policy, receipt: Receipt) -> Text {
   // Not even one second past the promised days is called on time.
   claim if receipt.issued - receipt.erasure.requested <= promise.days * 24 * 60 * 60 {
     result.ends_with(", on time")
@@ -48,7 +48,7 @@ pub data Findings {
   objections: Map<Int, Text>,
 }
 
-pub fn waiting_line(promise: Policy, waiting: Waiting, folder: Findings, now: Int) -> Text {
+fn waiting_line(promise: Policy, waiting: Waiting, folder: Findings, now: Int) -> Text {
   claim result.starts_with(
     if now - waiting.erasure.requested < promise.days * 24 * 60 * 60 { "open " } else { "late " }
   )
@@ -65,6 +65,14 @@ pub fn waiting_line(promise: Policy, waiting: Waiting, folder: Findings, now: In
     why = folder.objections.get(erasure.number)
       else "it's merged away, and waits for maintain to check the folder"
     "{head}{others}: {why}"
+  }
+}
+
+pub fn standing_line(promise: Policy, standing: Standing, folder: Findings, now: Int) -> Text {
+  match standing {
+    :waiting(waiting) => waiting_line(promise, waiting, folder, now)
+    :issued(receipt) => receipt_line(promise, receipt)
+    :lost(number) => "lost {number}: its receipt was issued, but can't be read"
   }
 }
 
