@@ -96,3 +96,23 @@ test "a key that starts with a byte-order mark isn't taken for another" with sce
     expect ok("scan") == "ann\t1\n"
   })
 }
+
+test "erase refuses a list whose last line was cut short, and load doesn't" with scenarios {
+  with_store("", () => {
+    expect ok("load", "p-1\t4 Elm Street\np-12\t9 Oak Lane\np-2\t2 Mill Road")
+      == "stored 3 records\n"
+    expect run_command("db erase", input: "p-1") == cut_short(1)
+    expect run_command("db erase", input: "p-2\np-1") == cut_short(2)
+    expect ok("erase", "") == ""
+    expect run_command("db erase", input: "p-3\n")
+      == CommandResult { exit_code: 1, stdout: "no such record\n" }
+    expect ok("receipts") == ""
+
+    write_file("db/000002.data", "left by a merge that was killed")
+    expect ok("scan") == "p-1\t4 Elm Street\np-12\t9 Oak Lane\np-2\t2 Mill Road\n"
+  })
+}
+
+fn cut_short(line: Int) -> CommandResult {
+  refused(2, "line {line} has no line feed, so it may have been cut short. Nothing was erased")
+}
