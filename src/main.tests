@@ -171,6 +171,36 @@ test "each line of a scan names its own record, to erase and to load" (rows: Row
   })
 }
 
+type Keys = List<Field> where it.size <= 4
+
+test "wherever its input is cut, erase only erases the keys of whole lines" (
+  keys: Keys,
+  kept: u8,
+  has_mark: Bool,
+  has_returns: Bool,
+) with scenarios {
+  with_store("", () => {
+    written = ["a"] + keys.map(key => "a{field_text(key)}")
+    _ = ok("load", written.map(key => "{key}\t\n").join(""))
+    ending = if has_returns { "\r\n" } else { "\n" }
+    whole =
+      concat([if has_mark { "\u{feff}" } else { "" }, written.reversed().join(ending), ending])
+    input = whole[..Int(kept) % (whole.size + 1)]
+    count = input.count(byte => byte == '\n')
+
+    files = all_files()
+    ran = run_command("db erase", input)
+    if input.is_empty() or input.ends_with("\n") {
+      expect ran.exit_code == 0 and ran.stdout.lines().size == count
+      left = written.filter(key => not written.last_items(count).has(key))
+      expect Set.of(ok("scan").lines().map(line => Text(line.cut('\t').0))) == Set.of(left)
+    } else {
+      expect ran.exit_code == 2 and ran.stdout == "" and all_files() == files
+      expect ran.stderr.contains("line {count + 1} ")
+    }
+  })
+}
+
 test "leaving out the store doesn't put the key in a message" with scenarios {
   with_store("", () => {
     ran = run_command("erase annabel")
