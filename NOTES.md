@@ -23,8 +23,6 @@
   another order would have finished in time.
 - **Should `maintain` give up waiting for the store?** Behind a suspended command it waits without
   limit, and says so after 10 seconds. A limit would let it fail, so that someone is told.
-- **Should a last line with no line feed be refused?** It's accepted, as most tools do. But if a pipe
-  to `erase` breaks inside `p-12`, it erases `p-1`.
 
 ## Rules that must always hold
 1. **A receipt is true.** When I get one, no file of the store holds that record's key or contents.

@@ -26,7 +26,8 @@ Build it with `stet build -o out/erasure`. With `out/` on your PATH:
 The allowances end 48 hours before the deadline (`init --margin-hours`), so run `maintain` more often
 than that, allowing for the time that a run takes. With `--days 1` the margin is cut to 24 hours.
 `maintain --budget BYTES` limits how much it rewrites. `erase` with no keys reads them from standard
-input, which keeps them out of your shell's history. Each command has a `--help`. In a script,
+input, which keeps them out of your shell's history. If the last line has no line feed, it erases
+nothing, since a broken pipe may have cut that key short. Each command has a `--help`. In a script,
 put `--` before the keys, since a key such as `-h` would only print the help.
 
 | Exit code | Meaning |

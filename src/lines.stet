@@ -39,6 +39,17 @@ fn add_escaped(edit out: List<u8>, field: [u8]) {
   out.extend(rest)
 }
 
+// The lines that end in a line feed, without it or a carriage return before it.
+pub fn whole_lines(input: [u8]) -> List<[u8]> {
+  var found = List<[u8]>(), rest = input.strip_prefix(mark) else input
+  while rest.cut('\n') is (line, some(after)) {
+    found.push(line.strip_suffix("\r") else line)
+    rest = after
+  }
+
+  found
+}
+
 pub fn parse_record(line: [u8]) -> Record? {
   (key, value) = line.cut('\t')
   Record { key: try parse_field(key), value: try parse_field(try value) }

@@ -224,8 +224,18 @@ fn scan(path: Path, range: Scan) -> Exit {
 fn erase(path: Path, arguments: [Text]) -> Exit {
   var keys = arguments.map(key => bytes_of(key))
   if arguments.is_empty() {
-    var input = io.stdin()
-    while input.read_line() is some(line) {
+    input = io.read_stdin()
+    whole = lines.whole_lines(input)
+
+    // A pipe ends the same way if its writer dies, and the start of one key may be another.
+    if not input.is_empty() and not input.ends_with("\n") {
+      return complain(
+        :bad_input,
+        "line {whole.size + 1} has no line feed, so it may have been cut short. Nothing was erased",
+      )
+    }
+
+    for line in whole {
       keys.push(
         lines.parse_field(line)
           else return complain(:bad_input, "line {keys.size + 1} isn't a key. Nothing was erased")

@@ -92,7 +92,7 @@ test "a key can't be stored again while its erasure is stuck" with scenarios {
 test "a key that starts with a byte-order mark isn't taken for another" with scenarios {
   with_store("", () => {
     _ = ok("load", "ann\t1\n\u{feff}ann\t2\n")
-    _ = ok("erase", ok("scan").lines()[1].cut('\t').0)
+    _ = ok("erase", "{ok("scan").lines()[1].cut('\t').0}\n")
     expect ok("scan") == "ann\t1\n"
   })
 }
