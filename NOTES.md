@@ -1,28 +1,7 @@
 # Notes
 
 ## Open questions about the spec
-- **Does "leave the disk" mean more than "leave every file"?** A receipt covers the files in the
-  store's folder, as the spec words it. Removed files aren't overwritten, since that promises
-  nothing on an SSD or a journaling file system. Freed blocks, snapshots and backups are not covered.
-- **May a key be stored again while its erasure is open?** The receipt says that the key is gone, so
-  such a write first finishes the erasure, and is refused if that can't be done.
-- **What does a merge "clear"?** Here, every marker in the file that's merged down, since each one
-  leaves that level. Files with an erasure that has reached its final deadline go before those that
-  have only used up a level's allowance, so that a limited run spends its budget on them first.
-- **May a damaged data file be given up, to meet a deadline?** That loses other people's records, so
-  the store never does it. Erasures that need the file stay late until a good copy is put back.
-- **Should a log that has lost its end be an error?** Rule 5 says so, but only the log knows its own
-  length. If it's cut short, or its last write is destroyed along with the seal behind it, that looks
-  like a crash, and older values show again with no error. No erasure is lost. Noticing it would take
-  a save of the manifest for every write.
-- **Should a damaged file delay erasures that aren't in it?** It blocks each merge whose range spans
-  it. `maintain` names it, but `receipts` only lists the files that cover the key. Merging around it
-  would need merges that can be made in part.
-- **Should a budget favor erasures that are close to their deadline?** Until then they're only
-  overdue, and go by erasures per byte, as the spec says. So a tight budget can make one late that
-  another order would have finished in time.
-- **Should `maintain` give up waiting for the store?** Behind a suspended command it waits without
-  limit, and says so after 10 seconds. A limit would let it fail, so that someone is told.
+None.
 
 ## Rules that must always hold
 1. **A receipt is true.** When I get one, no file of the store holds that record's key or contents.
@@ -34,7 +13,10 @@
 4. **An erased record never comes back,** and every erasure ends in exactly one receipt. A lost one
    is never issued again.
 5. **Nothing else is lost.** I read back the last value that I stored, whatever was merged, erased
-   beside it or cut short by a crash. A damaged file gives an error, and never a wrong answer.
+   beside it or cut short by a crash. A damaged file gives an error, and never a wrong answer, with
+   one exception: **a log that has lost its end goes unnoticed.** If it's cut short, or its last write
+   is destroyed along with the seal behind it, that looks like a crash. The writes there are lost, and
+   older values show again with no error. No erasure is lost.
 6. **Overdue markers move first,** and among them the merge that clears most per byte rewritten.
 7. **An out-of-date manifest does no harm.** Nothing is removed or overwritten on the word of a
    manifest that the folder shows to be out of date.
@@ -48,6 +30,8 @@
   otherwise begin and expire between two runs. `init` warns of that, and `files` shows the cut margin.
 - A margin of 0 is accepted, but then no schedule of plain runs can be sure to keep the promise.
 - An erasure is due from its deadline on. A receipt that's issued later says "after its deadline".
+- A receipt covers the files in the store's folder, and not freed blocks, snapshots or backups. Removed
+  files aren't overwritten, since that promises nothing on an SSD or a journaling file system.
 - A receipt's time is read just before the save of the manifest that issues it.
 - `maintain` only looks at the receipts file when it has a receipt to issue. It reports one that's
   missing or short, and leaves other damage to `receipts` and `verify`.
@@ -60,6 +44,8 @@
 - Receipts and messages never have a key, or a hash of one. `erase` prints a line for each key, in
   order, and that's the only link between a key and its erasure's number.
 - Erasing a key again while its erasure is open gives the same number and deadline.
+- Storing a key while its erasure is open first finishes the erasure, and is refused if that can't be
+  done.
 - Erasing a key that no file holds begins nothing, and exits with 1, so that a typing mistake can't
   earn a receipt. The other keys of that command are still erased. If damage hides whether the key is
   there, the erasure is begun.
@@ -71,8 +57,16 @@
 - A file that's named like a data file or a log is the store's if the store's numbering has reached it.
 - Control characters in a file's name are replaced when it's printed, so it can't forge a line.
 - A merge is made whole or not at all, so one that's blocked delays every marker in its file.
+- A damaged data file is never given up to meet a deadline. Erasures that need it stay late until a
+  good copy is put back.
+- A damaged file blocks each merge whose range spans it, so it can delay erasures that aren't in it. `maintain`
+  names it, but unless it's unrecognized, `receipts` only lists it for the keys that it covers.
+- A merge clears every marker in the file that's merged down. Files with an erasure that has reached
+  its deadline go before those that have only used up a level's allowance.
 - The work that `--ahead` brings forward is called early, and comes after all that's due or overdue.
 - A budget counts the bytes of the files that are merged. A merge that doesn't fit is skipped.
+- A budget doesn't favor an erasure that's close to its deadline. So a tight one can make an erasure
+  late that another order would have finished in time.
 - A write that finds the log full runs maintenance first, and may issue receipts without printing
   them. If a merge fails, the write still goes ahead with a warning, unless the manifest couldn't be
   replaced. `erase` never waits for a merge.
@@ -83,6 +77,7 @@
   from the start of the input, so one that starts a key or a value is written `\uFEFF`.
 - `load` commits about 2 MiB at a time, and `scan` reads about a file at a time. Other commands can
   run in between, so a scan isn't a snapshot. Otherwise commands take turns, and wait without limit.
+  That includes `maintain` behind a suspended command, though it says so after 10 seconds.
 - Reads share the store. Once a change is waiting, new reads wait behind it, so they can't keep it out.
 - A forecast supposes a run now and every 24 hours, and no more writes. Its figures are estimates.
 - A data file never changes, so it can be restored alone. The manifest can't. Emptying a damaged log

@@ -63,6 +63,8 @@ The run that finds it missing or short issues its receipts and reports a fault. 
 at most one run's receipts. `receipts` prints `lost N: its receipt was issued, but can't be read` in
 the place of each, and then exits with 3. None is issued again, and `verify` goes on reporting the loss.
 
+**A log that has lost its end** looks like a crash, and goes unnoticed. Older values can then show again.
+
 ## What's proved
 The rules are those in NOTES.md. The proofs are about one command at a time. They say what it reads,
 saves and syncs, and they trust the disk to do that. None is about a crash, or the file formats.
@@ -138,5 +140,7 @@ The rest, including the parts named above, the forecast and the command line.
 - Merges are made in any order, with awkward keys and large values, and reads are compared with a list.
 - Writes and maintenance are tried with kills, power cuts and disk faults, and pairs of commands are
   run at once. Each kind of file is damaged.
+- Older manifests are put back, files are copied over data files, the receipts are harmed between
+  runs, and the input of `erase` is cut short, each in generated ways.
 - Several readers and writers take turns, and no change waits for long.
 - test/large.sh uses 400,000 records on a real disk.
