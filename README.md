@@ -113,8 +113,9 @@ saves and syncs, and they trust the disk to do that. None is about a crash, or t
 - A write only succeeds once the log has been synced. What `get` and `scan` return is only tested.
 
 **An out-of-date manifest does no harm.** A store only opens after its folder has been listed, and
-that list doesn't show both signs. Either sign alone passes that check. Reading a number from a
-file's name, and what the refusal says, are only tested.
+that list doesn't show both signs. Either sign alone passes that check. (Between its pages, a scan
+only lists it again if the manifest's numbering has moved.) Reading a number from a file's name, and
+what the refusal says, are only tested.
 
 **Every erasure is listed exactly once.** The list that `receipts` prints from has each number once.
 No open erasure has a receipt there, and one is only called lost if it isn't open and its receipt

@@ -208,12 +208,14 @@ fn read_batch(edit input: io.Reader) -> (List<Record>, Stop) {
 
 fn scan(path: Path, range: Scan) -> Exit {
   high = range.through.map(key => bytes_of(key))
-  var next = some(bytes_of(range.from))
+  var next = some(bytes_of(range.from)), seen: Size? = none
   while next.take() is some(low) {
     var out = List<u8>()
-    next = reads.page(store.open_to_read(path), low, high, (key, value) => {
-      lines.add_line(edit out, key, value)
-    })
+    {
+      db = store.open_to_read(path, seen)
+      seen = db.manifest.next_file
+      next = reads.page(db, low, high, (key, value) => lines.add_line(edit out, key, value))
+    }
 
     io.with_stdout(add => add(out))
   }

@@ -78,13 +78,18 @@ spec fn fits_the_folder(state: Manifest) -> Bool {
 
 // The folder's lock keeps commands apart, but readers that overlap could hold it for ever. So the
 // manifest's lock is a gate: each reader passes through it, and a waiting writer holds it shut.
-pub fn open_to_read(path: Path) -> Store {
-  claim if succeeds { fits_the_folder(result.manifest) }
+//
+// A command that opens the store again passes the `next_file` that it saw last time. While that's
+// the same, the manifest is no older than any file, and the folder needn't be listed again.
+pub fn open_to_read(path: Path, seen: Size? = none) -> Store {
+  claim if succeeds {
+    seen == result.manifest.next_file or fits_the_folder(result.manifest)
+  }
 
   folder = io.Folder.open_to_read(path)
   open_manifest(folder).lock(shared: true)
   lock = folder.lock(shared: true)
-  Store { manifest: read_manifest(folder), folder, lock }
+  Store { manifest: read_manifest(folder, seen), folder, lock }
 }
 
 pub fn open_to_change(path: Path) -> Store {
@@ -111,9 +116,9 @@ fn open_manifest(folder: io.Folder) -> io.File {
   folder.open(manifest.name) catch io.Error { reason: :missing, .. } { fail Unsuitable.no_store }
 }
 
-fn read_manifest(folder: io.Folder) -> Manifest {
+fn read_manifest(folder: io.Folder, seen: Size? = none) -> Manifest {
   state = manifest.decode(folder.read(manifest.name)) else fail Damaged { name: manifest.name }
-  refuse_if_outdated(state, folder.list_names())
+  if seen != state.next_file { refuse_if_outdated(state, folder.list_names()) }
   state
 }
 

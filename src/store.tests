@@ -1,13 +1,29 @@
 // Commands taking turns with the store.
 import clock { FakeRandom }
+import io
 import system { FakeDisk }
 import tasks
+import ./merging
 import ./policy { Policy }
 
 with Fs, Disk, FileInfo, FileControl = FakeDisk.new(), Random = FakeRandom {}
 
 fn create_store() {
   create("db", Policy { days: 30, margin_hours: 48, depth: 2, fanout: 8, file_size: 1000 })
+}
+
+test "an older manifest is noticed between the pages of a scan" {
+  create_store()
+  older = io.read("db/manifest")
+  {
+    var db = open_to_change("db")
+    merging.merge_down(edit db, 0, 0)
+    _ = db.sweep()
+  }
+
+  seen = open_to_read("db").manifest.next_file
+  io.save("db/manifest", older)
+  expect open_to_read("db", seen) fails Outdated { missing: "000001.log", newer: "000002.log" }
 }
 
 // Opens the store again and again for two minutes, as a long scan does.
