@@ -59,8 +59,8 @@ None.
 - A merge is made whole or not at all, so one that's blocked delays every marker in its file.
 - A damaged data file is never given up to meet a deadline. Erasures that need it stay late until a
   good copy is put back.
-- A damaged file blocks each merge whose range spans it, so it can delay erasures that aren't in it. `maintain`
-  names it, but unless it's unrecognized, `receipts` only lists it for the keys that it covers.
+- A damaged file blocks each merge whose range spans it, so it can delay erasures that aren't in it.
+  `maintain` names it, but unless it's unrecognized, `receipts` only lists it for the keys it covers.
 - A merge clears every marker in the file that's merged down. Files with an erasure that has reached
   its deadline go before those that have only used up a level's allowance.
 - The work that `--ahead` brings forward is called early, and comes after all that's due or overdue.
