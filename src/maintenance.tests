@@ -199,7 +199,8 @@ test "a copy over another data file withholds the receipt, until that's restored
     _ = ok("erase p-0007")
     ran = run_command("db maintain --ahead 30")
     expect lines_of(ran, "receipt").is_empty() and ran.exit_code == 3
-    why = "a data file that isn't recognized may hold a copy: {other} is damaged"
+    why =
+      "the folder has data files that aren't recognized, and may hold a copy: {other} is damaged"
     expect ran.stderr == "erasure: {why}\n"
     expect ok("receipts") == "open 1: {dates}, delayed by manifest {other}: {why}\n"
 

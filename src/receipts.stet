@@ -66,7 +66,9 @@ pub fn issue(edit db: Store) -> Issued {
   if cleared.is_empty() { return Issued {} }
 
   strangers = db.sweep()
-  var doubts = db.unrecognized().map((_, fault) => may_hold_copy(fault))
+  unrecognized = db.unrecognized()
+  var doubts = List<Text>()
+  if not unrecognized.is_empty() { doubts.push(may_hold_copy(unrecognized)) }
   if not strangers.is_empty() {
     names = strangers.join(", ")
     doubts.push("the folder has files that aren't the store's, and may hold a copy: {names}")
@@ -82,18 +84,16 @@ pub fn issue(edit db: Store) -> Issued {
   issued
 }
 
-fn may_hold_copy(fault: Str) -> Text {
-  "a data file that isn't recognized may hold a copy: {fault}"
+fn may_hold_copy(unrecognized: Map<Text, Text>) -> Text {
+  faults = unrecognized.values().join(", ")
+  "the folder has data files that aren't recognized, and may hold a copy: {faults}"
 }
 
 // What the unrecognized files, or else a search, have against each cleared erasure, by its number.
 // This changes nothing.
 pub fn objections(db: Store, unrecognized: Map<Text, Text>) -> Map<Int, Text> {
   if not unrecognized.is_empty() {
-    return withhold_all(
-      db,
-      unrecognized.map((_, fault) => may_hold_copy(fault)).join("; "),
-    ).withheld
+    return withhold_all(db, may_hold_copy(unrecognized)).withheld
   }
 
   cleared = db.manifest.cleared
