@@ -282,7 +282,11 @@ test "no receipt comes while a data file's name is on a copy of any other file" 
   with_model((edit model) => {
     earlier = all_files()
     for step in steps + [:put(who), :erase(who)] { model.take_step(step) }
-    name = pick(file_names().filter(each => each.ends_with(".data")), target)
+    data_files = file_names().filter(each => each.ends_with(".data"))
+
+    // The steps may have erased every record, and left no file to copy over.
+    if data_files.is_empty() { return }
+    name = pick(data_files, target)
     good = contents_of(name)
     (_, other) = pick((earlier + all_files()).filter(file => file.1 != good), source)
     mixed = match mixup {
