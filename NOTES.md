@@ -1,15 +1,20 @@
 # Notes
 
 ## Open questions about the spec
-None.
+- **Should a new reference be refused when damage hides whether it's a key?** It's accepted, unless
+  it's one of the keys being erased, or the manifest or a readable file has it. Otherwise a damaged log
+  would stop every new request, and a key that damage hides is to be erased.
+- **Should a lost receipt show while its request still has open erasures?** The request stays `open`
+  or `late`, and only turns `unproven` where it would have been `done`. `receipts --request` shows it.
 
 ## Rules that must always hold
 1. **A receipt is true.** When I get one, no file of the store holds that record's key or contents.
-   That includes a copy of another file that's under a data file's name.
+   That includes a copy of another file that's under a data file's name. It doesn't include what I
+   wrote in a request's reference, which is kept for good.
 2. **Nothing is late in silence.** A maintenance run finishes every erasure that's due, or tells me
    exactly which are late and why.
 3. **The promise is kept.** If I run maintenance as often as the margin asks, and nothing is in its
-   way, every receipt comes by its deadline.
+   way, every receipt comes by its deadline. That covers every request that drew no warning.
 4. **An erased record never comes back,** and every erasure ends in exactly one receipt. A lost one
    is never issued again.
 5. **Nothing else is lost.** I read back the last value that I stored, whatever was merged, erased
@@ -21,6 +26,10 @@ None.
 7. **An out-of-date manifest does no harm.** Nothing is removed or overwritten on the word of a
    manifest that the folder shows to be out of date.
 8. **Every erasure is listed exactly once,** as open, late, lost or with its receipt.
+9. **A request is only called done when every record that it matched has its receipt.** Harm to the
+   receipts never loses a request.
+10. **No erasure is due later than a request that it belongs to,** wherever its marker is.
+11. **A request is entered whole or not at all,** even in a crash, and erases only what it matched.
 
 ## Other rules
 - A store's settings are fixed by `init`. A day is 24 hours, times are in UTC, and `--days` is at most
@@ -41,14 +50,29 @@ None.
 - `receipts --open` leaves out lost receipts, like all that were issued.
 - A marker is dropped as soon as no deeper file covers its key, so a receipt may come early.
 - An erasure that's dated in the future counts as overdue, since some clock was wrong.
-- Receipts and messages never have a key, or a hash of one. `erase` prints a line for each key, in
-  order, and that's the only link between a key and its erasure's number.
-- Erasing a key again while its erasure is open gives the same number and deadline.
+- Receipts and messages never have a key, a prefix, or a hash of one. Nor does a message have a
+  reference, which may be a misplaced key. `erase` prints a line for each key, in order, and that's the
+  only link between a key and its erasure's number.
+- Erasing a key again while its erasure is open gives the same number and deadline. Only a request
+  moves a deadline, and only to an earlier time.
 - Storing a key while its erasure is open first finishes the erasure, and is refused if that can't be
   done.
 - Erasing a key that no file holds begins nothing, and exits with 1, so that a typing mistake can't
   earn a receipt. The other keys of that command are still erased. If damage hides whether the key is
   there, the erasure is begun.
+- A request's new erasures are numbered in the order of their keys' bytes. A key that's stored again
+  after its receipt, and is matched again by the same request, counts as a second erasure.
+- References are compared exactly, so `dsr-1` isn't `DSR-1`. A key that's being erased still counts as
+  a key in the store, and a new reference that's refused for being one exits with 2.
+- A request that's used again with `--received` keeps its time, even if that's later in the day.
+- The warning goes by the cut margin and the request's own deadline. A dry run doesn't give it.
+- Damage only stops a prefix if it's in the log, or in a part of a data file that may have a match.
+  It's reported ahead of any word that matches nothing.
+- A request doesn't match a record that only a torn write holds, and unlike `erase`, leaves it there.
+  It's removed by the next write or `erase`, and before any receipt.
+- `requests` prints nothing if any of the references is unknown, and prints a request once, however
+  often it's named. A late request doesn't change its exit code.
+- `maintain` prints the late requests after all of the late erasures, in the order they were entered.
 - Anything in the folder that isn't the store's withholds all receipts until it's taken away. So does
   an unreadable log. A data file that's missing, or damaged among its records, withholds those whose
   keys it may hold.
@@ -72,9 +96,10 @@ None.
   replaced. `erase` never waits for a merge.
 - If its output is lost, a command exits with 3, though a late `maintain` keeps its 4.
 - A command that fails with 3 or is killed may still have made its change. It's safe to run it again.
-- Keys and values are any bytes. In `load`, `scan` and the input of `erase`, a tab, a line feed, a
-  carriage return and a backslash are written `\t`, `\n`, `\r` and `\\`. A byte-order mark is dropped
-  from the start of the input, so one that starts a key or a value is written `\uFEFF`.
+- Keys and values are any bytes. In `load`, `scan`, a dry run and the input of `erase` and `request`,
+  a tab, a line feed, a carriage return and a backslash are written `\t`, `\n`, `\r` and `\\`. A
+  byte-order mark is dropped from the start of the input, so one that starts a key or a value is
+  written `\uFEFF`.
 - `load` commits about 2 MiB at a time, and `scan` reads about a file at a time. Other commands can
   run in between, so a scan isn't a snapshot. Otherwise commands take turns, and wait without limit.
   That includes `maintain` behind a suspended command, though it says so after 10 seconds.
