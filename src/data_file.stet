@@ -167,17 +167,50 @@ pub fn entries_in(blocks: [u8]) -> List<Entry> {
   entries.decode(blocks) else panic("bytes with a good checksum were written as entries")
 }
 
+// Whether two entries are the same, apart from a marker's time.
+spec fn is_alike(entry: Entry, other: Entry) -> Bool {
+  entry.key == other.key and match entry.body {
+    :value(_) => entry.body == other.body
+    :marker(erasure) => other.body is :marker(same) and same.number == erasure.number
+  }
+}
+
 // The entries of a whole file. A merge would misplace any that were out of order or out of range.
+// A marker gets its time from the manifest, since a request can move that, and a file never
+// changes.
 pub fn run_in(blocks: [u8], run: Run) -> List<Entry> {
-  claim if succeeds { entries.decode(blocks) == result and entries.is_run(result) }
+  claim if succeeds {
+    entries.decode(blocks) is some(written)
+      and written.size == result.size
+      and every at, entry in result { is_alike(entry, written[at]) }
+  }
+
+  claim if succeeds {
+    entries.is_run(result) and every entry in result { is_listed(entry, run.markers) }
+  }
+
   claim if succeeds {
     every entry in result { run.first[..] <= entry.key <= run.last[..] }
   }
 
-  held = entries_in(blocks)
+  var held = entries_in(blocks)
   is_as_described = held.first()?.key == run.first[..]
     and held.last()?.key == run.last[..]
     and every at in 1..held.size { held[at - 1].key < held[at].key }
   if not is_as_described { fail Damaged { name: tree.data_name(run.number) } }
+
+  var listed: [Marker] = run.markers
+  for edit entry in held {
+    :marker(written) = entry.body else continue
+    if listed.first() is some(marker)
+        and marker.key[..] == entry.key
+        and marker.erasure.number == written.number {
+      entry.body = :marker(marker.erasure)
+      listed = listed[1..]
+    } else {
+      fail Damaged { name: tree.data_name(run.number) }
+    }
+  }
+
   held
 }

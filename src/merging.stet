@@ -6,6 +6,10 @@ import ./manifest { Manifest }
 import ./store { Store }
 import ./tree { Marker, Run, Tree }
 
+spec fn were_read_from(run: Run, blocks: [u8]) -> Bool {
+  any data_file.read_all(_, file) returned contents { file == run and contents[..] == blocks }
+}
+
 // Whether `newer` is what was read from this data file. At level 0 it has to have each key's
 // marker, or else its last write in the log.
 spec fn is_source(state: Manifest, level: Size, at: Size, newer: [Entry]) -> Bool {
@@ -17,9 +21,9 @@ spec fn is_source(state: Manifest, level: Size, at: Size, newer: [Entry]) -> Boo
       }
     }
   } else {
-    any data_file.read_all(_, run) returned blocks {
+    any data_file.run_in(blocks, run) returned held {
       state.tree.levels.get(level)?.get(at) == run
-        and entries.decode(blocks) is some(held)
+        and were_read_from(run, blocks)
         and held[..] == newer
     }
   }
@@ -117,15 +121,15 @@ pub fn merge_down(edit db: Store, level: Size, at: Size) {
 
 // Whether a read of this file gave these entries.
 spec fn was_read(run: Run, entry: Entry) -> Bool {
-  any data_file.read_all(_, file) returned blocks {
-    file == run and entries.decode(blocks) is some(held) and held.has(entry)
+  any data_file.run_in(blocks, file) returned held {
+    file == run and were_read_from(run, blocks) and held.has(entry)
   }
 }
 
 // Whether this file was read, and each of its entries was replaced or is accounted for.
 spec fn was_carried_over(run: Run, newer: [Entry], output: Output, layout: Tree) -> Bool {
-  any data_file.read_all(_, file) returned blocks {
-    file == run and entries.decode(blocks) is some(held) and every entry in held {
+  any data_file.run_in(blocks, file) returned held {
+    file == run and were_read_from(run, blocks) and every entry in held {
       entries.has_key(newer, entry.key) or output.accounts_for(entry, layout)
     }
   }

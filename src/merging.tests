@@ -66,6 +66,38 @@ test "a file that isn't as the manifest describes it is never merged" {
   expect flush(edit db, "b", "") fails data_file.Damaged { name: "000002.data" }
 }
 
+// A store with b's marker in level 1, above its record.
+fn store_with_marker() -> Store {
+  var db = new_store(1000)
+  flush(edit db, "abc", "")
+  merge_down(edit db, 1, 0)
+  _ = writes.erase(edit db, ["b"])
+  merge_down(edit db, 0, 0)
+  db
+}
+
+test "a marker keeps the time that the manifest gives it, whatever its file says" {
+  var db = store_with_marker()
+  var next = copy db.manifest
+  next.tree.levels[1][0].markers[0].erasure.requested = 77
+  db.commit(next)
+
+  // Its file may be a merge's target before it's a source.
+  if each(false, true) { flush(edit db, "ac", "") }
+  expect db.manifest.tree.levels[1][0].markers.map(marker => marker.erasure.requested) == [77]
+  merge_down(edit db, 1, 0)
+  expect db.manifest.cleared.map(marker => marker.erasure.requested) == [77]
+}
+
+test "a marker never takes the time of another" {
+  var db = store_with_marker()
+  var next = copy db.manifest
+  edit marker = next.tree.levels[1][0].markers[0]
+  if each(false, true) { marker.key = "a" } else { marker.erasure.number = 2 }
+  db.commit(next)
+  expect merge_down(edit db, 1, 0) fails data_file.Damaged { .. }
+}
+
 // In order. They include the empty key, keys that start with others, and the least and most bytes.
 const awkward_keys: List<List<u8>> = [[], [0], "a", ['a', 0], "aa", "b", [255], [255, 255]]
 
@@ -92,6 +124,7 @@ fn expect_true_descriptions(db: Store) {
   for run in db.manifest.tree.levels[1..].flat_map(runs => copy runs) {
     blocks = data_file.read_all(db.folder, run)
     held = data_file.run_in(blocks, run)
+    expect held == entries_in(blocks)
     expect held.filter(entry => entry.body is :marker(_))
       == run.markers.map(marker => marker.entry())
     expect held.size == run.record_count + run.markers.size
