@@ -176,8 +176,7 @@ spec fn is_alike(entry: Entry, other: Entry) -> Bool {
 }
 
 // The entries of a whole file. A merge would misplace any that were out of order or out of range.
-// A marker gets its time from the manifest, since a request can move that, and a file never
-// changes.
+// A marker gets its time from the manifest, since a request can move it after the file is written.
 pub fn run_in(blocks: [u8], run: Run) -> List<Entry> {
   claim if succeeds {
     entries.decode(blocks) is some(written)

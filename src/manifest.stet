@@ -3,6 +3,7 @@ import bytes { Bytes }
 import crc
 import ./entries { Entry, Erasure }
 import ./policy { Instant, Policy }
+import ./requests { Request }
 import ./tree { Marker, Run, Tree }
 
 pub const name = "manifest"
@@ -19,6 +20,7 @@ pub data Manifest {
   cleared: List<Marker> = [],
   receipt_count: Size = 0,
   receipts_size: Size = 0,
+  requests: List<Request> = [],  // in the order that they were first entered
 }
 
 Manifest is Bytes { is_saved = true }
@@ -51,7 +53,8 @@ pub spec fn Manifest.is_well_formed(self) -> Bool {
     and every run in @tree.levels[@policy.depth] { run.markers.is_empty() }
 }
 
-// Whether the levels are in order, no marker is stranded at the bottom, and the erasures add up.
+// Whether the levels are in order, no marker is stranded at the bottom, the erasures add up, and
+// each request's are among them.
 pub fn Manifest.is_sound(self) -> Bool {
   claim if result { @is_well_formed() }
 
@@ -60,6 +63,7 @@ pub fn Manifest.is_sound(self) -> Bool {
     and @tree.is_sound()
     and @tree.levels[@policy.depth].all(run => run.markers.is_empty())
     and marker_count + @cleared.size + @receipt_count == @erasure_count
+    and @requests.all(request => request.is_within(@erasure_count))
 }
 
 pub fn Manifest.log_name(self) -> Text { tree.log_name(@log_number) }
@@ -158,4 +162,109 @@ pub fn Manifest.begin_erasure(edit self, key: [u8], now: Instant) -> Erasure {
   @widen_log(key)
   @tree.levels[0][0].markers.push(Marker { key, erasure })
   erasure
+}
+
+// Whether this erasure of this key has no receipt yet.
+pub spec fn Manifest.has_open(self, marker: Marker) -> Bool {
+  @cleared.has(marker) or any runs in @tree.levels {
+    any run in runs { run.markers.has(marker) }
+  }
+}
+
+// When each erasure was requested, by its number, or none unless it's open.
+pub fn Manifest.open_times(self) -> List<Instant?> {
+  claim result.size == @erasure_count + 1
+  claim every marker: Marker {
+    if @has_open(marker) { is_noted(marker.erasure, result) }
+  }
+
+  var times: List<Instant?> = List.filled(@erasure_count + 1, none)
+  note_times(@cleared, edit times)
+  for runs in @tree.levels {
+    for run in runs { note_times(run.markers, edit times) }
+  }
+
+  times
+}
+
+pub spec fn is_noted(erasure: Erasure, times: [Instant?]) -> Bool {
+  erasure.number < times.size and times[erasure.number] is some(time) and erasure.requested <= time
+}
+
+fn note_times(markers: [Marker], edit times: [Instant?]) {
+  claim every marker in markers { is_noted(marker.erasure, times) }
+  claim every erasure: Erasure {
+    if is_noted(erasure, old times) { is_noted(erasure, times) }
+  }
+
+  for marker in markers {
+    Erasure { number, requested } = marker.erasure
+    if times[number] is not none { panic("no two erasures have the same number") }
+    times[number] = requested
+  }
+}
+
+// Whether no open erasure is due later than a request that it belongs to.
+pub fn Manifest.meets_requests(self) -> Bool {
+  claim if result {
+    every request in @requests {
+      every marker: Marker {
+        if @has_open(marker) and requests.covers(request.spans, marker.erasure.number) {
+          @policy.deadline(marker.erasure.requested) <= @policy.deadline(request.received)
+        }
+      }
+    }
+  }
+
+  if @requests.is_empty() { return true }
+  times = @open_times()
+  @requests.all(request => request.spans.all(span => {
+    times[span.first..span.last + 1].all(time => time is not some(at) or at <= request.received)
+  }))
+}
+
+pub fn Manifest.find_request(self, reference: Str) -> read Request? {
+  @requests.first_where(request => request.reference == reference)
+}
+
+// Makes the erasure of each of these keys part of a request, and begins those that aren't open.
+// `received` is only used if the request is new.
+pub fn Manifest.enter(edit self, reference: Str, received: Instant, keys: [List<u8>]) -> Request {
+  // It erases these keys, and no others.
+  claim every key: List<u8> {
+    @is_being_erased(key) == (keys.has(key) or (old self).is_being_erased(key))
+  }
+
+  at = @requests.find_where(request => request.reference == reference) else {
+    @requests.push(Request { reference, received })
+    @requests.size - 1
+  }
+
+  time = @requests[at].received
+  var open = @open_erasures(), numbers = List<Size>()
+  joined = Set.of(keys.filter_map(key => open.get(key).map(erasure => erasure.number)))
+  @backdate(joined, time)
+  for key in keys {
+    if not open.has(key) { open[key] = @begin_erasure(key, time) }
+    numbers.push((open.get(key) else panic("it was open, or has just been begun")).number)
+  }
+
+  @requests[at].add(numbers)
+  @requests[at]
+}
+
+// Gives these open erasures this time if it's earlier than theirs, wherever their markers are.
+fn Manifest.backdate(edit self, numbers: Set<Size>, time: Instant) {
+  backdate_markers(edit @cleared, numbers, time)
+  for edit runs in @tree.levels {
+    for edit run in runs { backdate_markers(edit run.markers, numbers, time) }
+  }
+}
+
+fn backdate_markers(edit markers: [Marker], numbers: Set<Size>, time: Instant) {
+  for edit marker in markers {
+    if time < marker.erasure.requested and numbers.has(marker.erasure.number) {
+      marker.erasure.requested = time
+    }
+  }
 }

@@ -1,3 +1,5 @@
+import codec
+import ./requests { Span }
 import ./samples { marked, run_of }
 
 // It has one erasure of each kind: with a marker, merged away, and with a receipt.
@@ -11,7 +13,14 @@ fn sound_manifest() -> Manifest {
   }
 }
 
-type Flaw = lost_marker | second_receipt | stranded_marker | overlap | missing_level
+type Flaw =
+  | lost_marker
+  | second_receipt
+  | stranded_marker
+  | overlap
+  | missing_level
+  | empty_request
+  | unknown_erasure
 
 test "a manifest with a good checksum is still refused if it breaks a rule" {
   var state = sound_manifest()
@@ -24,6 +33,12 @@ test "a manifest with a good checksum is still refused if it breaks a rule" {
     :stranded_marker => levels.swap(1, 2)
     :overlap => levels[2].push(run_of(5, "z", "z"))
     :missing_level => levels.truncate(2)
+    :empty_request => state.requests.push(Request { reference: "A", received: 0 })
+    :unknown_erasure => state.requests.push(Request {
+      reference: "A",
+      received: 0,
+      spans: [Span { first: 3, last: 4 }],
+    })
   }
 
   expect decode(state.encode()) is none
@@ -39,4 +54,51 @@ test "every changed bit is noticed, and so is a manifest that's cut short" {
       expect decode(changed) is none
     }
   }
+}
+
+test "a manifest that was saved before there were requests still opens" {
+  saved = codec.from_hex(
+    "880333f733bf34843d5e59ef5b3c621af40201851b249f603773c5bdc7db181e041a0000201830080081ad1765a108ec05766bc090f8bbfbc9d0e35af6fcfa000143616e6e43616e6e0000a102451e79a082766bd8b7011bc4ae3f6b43616e6e0060606060000160bd15e8ba"
+  ) else panic("it's hex")
+  state = decode(saved) else panic("it opens")
+  expect state.requests.is_empty() and state.open_erasures().get("ann")?.number == 1
+}
+
+// Erasures 1 to 3, of a, b and c, were requested at 50. They're in the log, in a data file and
+// merged away.
+fn with_open_erasures() -> Manifest {
+  var state = Manifest.new(sound_manifest().policy)
+  for key in ["a", "b", "c"] { _ = state.begin_erasure(key, 50) }
+  state.cleared = state.tree.levels[0][0].markers.split_off(2)
+  markers = state.tree.levels[0][0].markers.split_off(1)
+  state.tree.levels[1].push(Run { ..run_of(2, "b", "b"), markers })
+  state
+}
+
+test "an open erasure that joins a request takes the earlier time, wherever its marker is" {
+  var state = with_open_erasures()
+  (key, number) = each(("a", 1), ("b", 2), ("c", 3))
+  received = Instant(each(49, 50, 51))
+  expect state.enter("A", received, [copy key.bytes, "d"]).numbers() == [Size(number), 4]
+
+  var expected: List<Instant?> = [none, 50, 50, 50, received]
+  expected[number] = min(received, 50)
+  expect state.open_times() == expected and state.meets_requests()
+  expect decode(state.encode()) == state
+}
+
+test "a request that's entered again keeps its place and its time" {
+  var state = with_open_erasures()
+  _ = state.enter("A", 40, ["a"])
+  _ = state.enter("B", 45, ["a", "b"])
+  expect state.enter("A", 30, ["a", "b", "d"]).numbers() == [1, 2, 4]
+  expect state.requests.map(request => "{request.reference} {request.received}") == ["A 40", "B 45"]
+  expect state.open_times() == [none, 40, 40, 50, 40]
+}
+
+test "an erasure that's due a second after its request is noticed, wherever its marker is" {
+  var state = with_open_erasures()
+  _ = state.enter("A", 50, [copy each("a", "b", "c").bytes])
+  state.requests[0].received = 49
+  expect not state.meets_requests()
 }

@@ -208,8 +208,15 @@ pub fn Store.commit(edit self, take next: Manifest) {
     }
   }
 
+  // No erasure that's saved is due later than a request that it belongs to.
+  claim before io.Folder.save(_, _, _, _, _) { (old next).meets_requests() }
+
   if not next.is_sound() {
     panic("a change would have lost or stranded an erasure, or disordered a level")
+  }
+
+  if not next.meets_requests() {
+    panic("an erasure would have been due later than its request")
   }
 
   @folder.save(manifest.name, next.encode()) catch cause {
