@@ -4,9 +4,11 @@ import cli
 import io
 import printf
 import system
+import time
 import ./data_file
 import ./delays
 import ./forecast
+import ./intake { Draft }
 import ./lines { Record }
 import ./maintenance { Request }
 import ./manifest { Manifest }
@@ -15,6 +17,7 @@ import ./policy { Policy }
 import ./reads
 import ./receipts { Readable, Standing }
 import ./reports
+import ./requests { Reference }
 import ./store { Store }
 import ./writes
 
@@ -34,6 +37,7 @@ type Command =
   | load  // store the lines of standard input, each a key, a tab and a value
   | scan(Scan)  // print the records in order of their keys, in the form for load
   | erase(keys: List<Text>)  // erase these records, or with no KEYS, those on standard input
+  | request(ref: Reference, keys: List<Text>, Intake)  // erase records as one resident's request
   | maintain(Maintain)  // make the merges that are due, and issue receipts
   | receipts(numbers: List<Int>, Listing)  // list receipts, and the files that delay the rest
   | forecast(Forecast)  // estimate the merges that daily maintenance will make
@@ -52,6 +56,12 @@ data Scan {
   from: Text = "",  // start at this key
   through: Text?,   // end with this key
 }
+
+data Intake {
+  received: time.Date?,  // count the days from the start of this one in UTC, and not from now
+}
+
+Intake is cli.Cli { received as "--received YYYY-MM-DD" }
 
 data Maintain {
   ahead: planner.DaysAhead = 0,  // also do the work that comes due in this many days
@@ -109,6 +119,7 @@ fn run(path: Path, command: Command) -> Exit {
     :load => load(path)
     :scan(range) => scan(path, range)
     :erase(keys) => erase(path, keys)
+    :request(reference, words, options) => enter_request(path, reference, words, options)
     :maintain(options) => maintain(path, Request { ahead: options.ahead, budget: options.budget })
     :receipts(numbers, listing) => list_receipts(path, numbers, listing.open)
     :forecast(options) => print_forecast(path, options.days)
@@ -223,7 +234,8 @@ fn scan(path: Path, range: Scan) -> Exit {
   :success
 }
 
-fn erase(path: Path, arguments: [Text]) -> Exit {
+// The keys on the command line, or else on standard input. Returns none after it has complained.
+fn read_keys(arguments: [Text]) -> List<List<u8>>? {
   var keys = arguments.map(key => bytes_of(key))
   if arguments.is_empty() {
     input = io.read_stdin()
@@ -231,23 +243,49 @@ fn erase(path: Path, arguments: [Text]) -> Exit {
 
     // A pipe ends the same way if its writer dies, and the start of one key may be another.
     if not input.is_empty() and not input.ends_with("\n") {
-      return complain(
-        :bad_input,
-        "line {whole.size + 1} has no line feed, so it may have been cut short. Nothing was erased",
+      print_message(
+        "line {whole.size + 1} has no line feed, so it may have been cut short. Nothing was erased"
       )
+      return none
     }
 
     for line in whole {
-      keys.push(
-        lines.parse_field(line)
-          else return complain(:bad_input, "line {keys.size + 1} isn't a key. Nothing was erased")
-      )
+      key = lines.parse_field(line) else {
+        print_message("line {keys.size + 1} isn't a key. Nothing was erased")
+        return none
+      }
+
+      keys.push(key)
     }
   }
 
+  keys
+}
+
+fn erase(path: Path, arguments: [Text]) -> Exit {
+  keys = read_keys(arguments) else return :bad_input
   (erasures, promise) = change(path, (edit db) => (writes.erase(edit db, keys), db.manifest.policy))
   for erasure in erasures { Console.print(reports.acknowledgment(promise, erasure)) }
   if erasures.has(none) { :no_record } else { :success }
+}
+
+fn enter_request(path: Path, reference: Reference, arguments: [Text], options: Intake) -> Exit {
+  words = read_keys(arguments) else return :bad_input
+  received = options.received.map(date => policy.Instant(date.start_of_day().seconds()))
+  draft = Draft { reference, words, received }
+  {
+    ((entered, is_short_of_time), promise) =
+      change(path, (edit db) => (intake.enter(edit db, draft), db.manifest.policy))
+    Console.print(reports.request_line(promise, entered))
+    if is_short_of_time {
+      print_message("warning: less than the margin is left, so run maintain now")
+    }
+
+    Exit.success
+  } catch intake.Refusal(refusal) {
+    exit: Exit = if refusal is :no_match(_) { :no_record } else { :bad_input }
+    complain(exit, "{refusal}. Nothing was erased")
+  }
 }
 
 fn maintain(path: Path, request: Request) -> Exit {

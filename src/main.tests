@@ -217,3 +217,20 @@ test "wherever a key is put on the command line, no message has it" with scenari
     }
   })
 }
+
+test "wherever a key is put in a command about requests, no message has it" with scenarios {
+  with_store("", () => {
+    _ = ok("put annabel 1")
+    for words in [
+      "request annabel",
+      "request annabel annabel",
+      "request annabel@home annabel",
+      "request A annabel annabel2",
+      "request A --received annabel",
+      "request A --annabel",
+    ] {
+      ran = run_command("db {words}")
+      expect ran.exit_code != 0 and not (ran.stdout + ran.stderr).contains("annabel")
+    }
+  })
+}

@@ -43,6 +43,14 @@ pub proof fn next_run_is_in_time(promise: Policy, requested: Instant, run: Insta
   claim next <= promise.deadline(requested)
 }
 
+// Whether less than the margin is left for a request, so that the next run may be too late for it.
+pub fn Policy.is_short_of_time(self, received: Instant, now: Instant) -> Bool {
+  // Otherwise a run that's up to a margin from now still comes by the request's deadline.
+  claim result == (now + min(@margin_hours, @days * 24) * 3600 > received + @days * 86_400)
+
+  @deadline(received) - now < @margin() * hour
+}
+
 // The seconds that an erasure may spend in all the levels above this one. Each level's allowance is
 // twice the one above, since deeper merges cost more, and so gain more from waiting for company.
 pub fn Policy.allowed_above(self, level: Int) -> Int {

@@ -59,6 +59,21 @@ pub fn page(db: Store, low: [u8], high: List<u8>?, emit: fn([u8], [u8])) -> List
   if is_last { none } else { end + [0] }
 }
 
+// Whether a file's range, or a file that can be read, has this key in an entry of any age. Unlike a
+// search, it doesn't suspect a file that can't be read.
+pub fn can_see(db: Store, key: [u8]) -> Bool {
+  for level, runs in db.manifest.tree.levels {
+    at = tree.covering(runs, key) else continue
+    if key == runs[at].first[..] or key == runs[at].last[..] { return true }
+    if level == 0 { continue }
+    blocks = data_file.read_range(db.folder, runs[at], key, key) catch _ { continue }
+    if data_file.entries_in(blocks).any(entry => entry.key == key) { return true }
+  }
+
+  log = db.read_log() catch _ { return false }
+  data_file.entries_in(log.payloads).any(entry => entry.key == key)
+}
+
 // Whether these bytes are entries, and none of them has this key.
 spec fn lacks(encoded: [u8], key: [u8]) -> Bool {
   entries.decode(encoded) is some(held) and not entries.has_key(held, key)

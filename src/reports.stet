@@ -8,6 +8,7 @@ import ./maintenance { Late, Report }
 import ./manifest { Manifest }
 import ./planner { Merge }
 import ./policy { Policy }
+import ./progress { Progress }
 import ./receipts { Receipt, Standing }
 import ./tree
 
@@ -74,6 +75,12 @@ pub fn standing_line(promise: Policy, standing: Standing, folder: Findings, now:
     :issued(receipt) => receipt_line(promise, receipt)
     :lost(number) => "lost {number}: its receipt was issued, but can't be read"
   }
+}
+
+pub fn request_line(promise: Policy, progress: Progress) -> Text {
+  Progress { reference, received, total, gone, state } = progress
+  times = "received {time_text(received)}, due by {time_text(promise.deadline(received))}"
+  "request {reference} is {state.name}: {times}, {gone} of {total} gone"
 }
 
 fn merge_text(name: Str, merge: Merge) -> Text {

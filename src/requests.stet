@@ -2,6 +2,14 @@
 // its erasures. It has nothing of the records, so it can be kept for good.
 import ./policy { Instant }
 
+pub type Reference = Text
+  where is_reference(it), "has to be 1 to 40 ASCII letters, digits, dashes, dots or slashes"
+
+pub fn is_reference(text: Str) -> Bool {
+  1 <= text.size <= 40
+    and text.bytes.all(byte => byte is 'a'..='z' | 'A'..='Z' | '0'..='9' | '-' | '.' | '/')
+}
+
 // Every command reads all requests, and new erasures are numbered in a row, so they form spans.
 pub data Span { first: Size, last: Size }
 

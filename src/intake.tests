@@ -1,0 +1,155 @@
+// Entering requests, through the real main on a simulated machine. It starts on 2027-03-01 at 9:00.
+import server/scenarios { CommandResult, move_clock, remove_file, run_command, write_file }
+import ./scenes { all_files, contents_of, damage, ok, refused, with_buried_records, with_store }
+
+const today = "received 2027-03-01T09:00:00Z, due by 2027-03-31T09:00:00Z"
+const february_20 = "2027-02-20T00:00:00Z, due by 2027-03-22T00:00:00Z"
+const warning = "erasure: warning: less than the margin is left, so run maintain now\n"
+
+fn with_records(scene: fn()) {
+  with_store("", () => {
+    _ = ok("load", "ann\t1\nbob\t2\ncy\t3\n")
+    scene()
+  })
+}
+
+// Runs a command that has to fail and change nothing, and returns its exit code and message.
+fn refusal(command: Str, input: [u8] = []) -> CommandResult {
+  files = all_files()
+  ran = run_command("db {command}", input)
+  expect ran.exit_code != 0 and ran.stdout == "" and all_files() == files
+  ran
+}
+
+test "a request erases each of its keys once, and numbers them in order" with scenarios {
+  with_records(() => {
+    (words, input) = each(("cy ann cy", ""), ("", "cy\nann\ncy\n"))
+    expect ok("request A-1 {words}", input) == "request A-1 is open: {today}, 0 of 2 gone\n"
+    expect ok("scan") == "bob\t2\n"
+    expect ok("erase ann").starts_with("erasure 1 ") and ok("erase cy").starts_with("erasure 2 ")
+  })
+}
+
+test "a word that matches nothing stops the whole request" with scenarios {
+  with_records(() => {
+    expect refusal("request A cy cy an zed")
+      == refused(1, "word 3 matches no record. Nothing was erased")
+
+    // It doesn't even cut off a torn write, as erase would.
+    _ = ok("put dee 4")
+    log = contents_of("000001.log")
+    write_file("db/000001.log", log[..log.size - 17])
+    expect refusal("request A dee").exit_code == 1
+  })
+}
+
+test "a bad request changes nothing" with scenarios {
+  with_records(() => {
+    for reference in ["''", "'A 1'", "A_1", "Ä", "A".repeat(41), "bob"] {
+      expect refusal("request {reference} ann").exit_code == 2
+    }
+
+    for date in [
+      "2027-02-29", "2027-2-1", "20270201", "1969-12-31", "0000-01-01", "2027-03-02", "9999-12-31",
+    ] {
+      expect refusal("request A ann --received {date}").exit_code == 2
+    }
+
+    for input in ["", "ann", "ann\nbob\t2\n"] { expect refusal("request A", input).exit_code == 2 }
+    expect ok("request {"aZ09-./x".repeat(5)} ann --received 2027-03-01").contains("0 of 1 gone")
+    expect run_command("db request B bob --received 1970-01-01").exit_code == 0
+  })
+}
+
+test "a new reference can't be a key, wherever the store has it" with scenarios {
+  with_store("", () => {
+    _ = ok("load", "ann\t1\nbob\t2\ncy\t3\ndee\t4\n") + ok("erase dee") + ok("maintain --ahead 30")
+    _ = ok("load", "eve\t5\nfay\t6\n") + ok("erase cy")
+    why = "the reference is a key in the store, and would be kept for good. Nothing was erased"
+    for key in ["ann", "bob", "cy", "eve"] {
+      expect refusal("request {key} fay") == refused(2, why)
+    }
+
+    // One that's gone isn't a key, and one that's already a reference isn't new.
+    _ = ok("request dee fay") + ok("put dee 7") + ok("request dee eve") + ok("request an bob")
+  })
+}
+
+test "a key that damage hides is erased, but can't be its own reference" with scenarios {
+  with_records(() => {
+    damage("000001.log")
+    expect refusal("request ann ann").exit_code == 2
+    expect ok("request A ann") == "request A is open: {today}, 0 of 1 gone\n"
+  })
+}
+
+test "the allowances and the deadline run from the day that a request was received" with scenarios {
+  with_buried_records(() => {
+    expect ok("request A person-00 --received 2027-02-20")
+      == "request A is open: received {february_20}, 0 of 1 gone\n"
+    expect ok("maintain").contains("into level 1 (overdue)")
+    expect ok("receipts").starts_with("open 1: requested {february_20}, ")
+    expect ok("receipts").ends_with("leave level 1 by 2027-03-04T00:00:00Z\n")
+  })
+}
+
+test "an open erasure joins a request, and keeps the earlier time through to its receipt"
+    with scenarios {
+  with_buried_records(() => {
+    _ = ok("erase person-01")
+
+    // Its marker is left at level 0, 1 or 2, or is merged away.
+    write_file("db/export.csv", "")
+    _ = run_command("db maintain --ahead {each(0, 4, 12, 30)}")
+    remove_file("db/export.csv")
+    _ = ok("request A person-01 person-00 --received 2027-02-20") + ok("request B person-01")
+    expect ok("erase person-01") == "erasure 1 is due by 2027-03-22T00:00:00Z\n"
+
+    move_clock(19 * 24h)
+    _ = ok("maintain")
+    ending = "requested {february_20}, gone 2027-03-20T09:00:00Z, on time\n"
+    expect ok("receipts") == "receipt 1: {ending}receipt 2: {ending}"
+  })
+}
+
+test "using a reference again adds to its request, which keeps its time" with scenarios {
+  with_records(() => {
+    _ = ok("request A ann") + ok("maintain --ahead 30")
+    move_clock(48h)
+    for date in ["2027-02-28", "2027-03-02"] {
+      expect refusal("request A bob --received {date}")
+        == refused(2, "that request was received on another day. Nothing was erased")
+    }
+
+    expect ok("request A bob") == "request A is open: {today}, 1 of 2 gone\n"
+    expect ok("request A bob cy --received 2027-03-01")
+      == "request A is open: {today}, 1 of 3 gone\n"
+    expect ok("erase cy") == "erasure 3 is due by 2027-03-31T09:00:00Z\n"
+  })
+}
+
+test "it warns once less than the margin is left, and is late from the deadline on" with scenarios {
+  with_records(() => {
+    (delay, state, stderr) = each(
+      (0s, "open", ""),
+      (1s, "open", warning),
+      (48h - 1s, "open", warning),
+      (48h, "late", warning),
+    )
+
+    move_clock(19 * 24h - 9h + delay)
+    expect run_command("db request A ann --received 2027-02-20") == CommandResult {
+      stdout: "request A is {state}: received {february_20}, 0 of 1 gone\n",
+      stderr,
+    }
+  })
+}
+
+test "a request that's received now draws no warning, even if the margin was cut" with scenarios {
+  with_store("", () => {
+    _ = run_command("one init --days 1")
+    _ = run_command("one put ann 1")
+    expect run_command("one request A ann").stderr == ""
+    expect run_command("one request B ann --received 2027-03-01").stderr == warning
+  })
+}
