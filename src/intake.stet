@@ -83,7 +83,7 @@ pub fn enter(edit db: Store, draft: Draft) -> (Progress, Bool) {
   request = next.enter(draft.reference, draft.received else now, keys)
   db.commit(next)
   (
-    progress.of(db.manifest, [request], now)[0],
+    progress.of(db.manifest, [request], [], now)[0],
     db.manifest.policy.is_short_of_time(request.received, now),
   )
 }

@@ -14,6 +14,7 @@ import ./maintenance { Request }
 import ./manifest { Manifest }
 import ./planner
 import ./policy { Policy }
+import ./progress
 import ./reads
 import ./receipts { Readable, Standing }
 import ./reports
@@ -38,6 +39,7 @@ type Command =
   | scan(Scan)  // print the records in order of their keys, in the form for load
   | erase(keys: List<Text>)  // erase these records, or with no KEYS, those on standard input
   | request(ref: Reference, keys: List<Text>, Intake)  // erase records as one resident's request
+  | requests(refs: List<Text>)  // list the requests, and how far each has got
   | maintain(Maintain)  // make the merges that are due, and issue receipts
   | receipts(numbers: List<Int>, Listing)  // list receipts, and the files that delay the rest
   | forecast(Forecast)  // estimate the merges that daily maintenance will make
@@ -120,6 +122,7 @@ fn run(path: Path, command: Command) -> Exit {
     :scan(range) => scan(path, range)
     :erase(keys) => erase(path, keys)
     :request(reference, words, options) => enter_request(path, reference, words, options)
+    :requests(references) => list_requests(path, references)
     :maintain(options) => maintain(path, Request { ahead: options.ahead, budget: options.budget })
     :receipts(numbers, listing) => list_receipts(path, numbers, listing.open)
     :forecast(options) => print_forecast(path, options.days)
@@ -285,6 +288,23 @@ fn enter_request(path: Path, reference: Reference, arguments: [Text], options: I
   } catch intake.Refusal(refusal) {
     exit: Exit = if refusal is :no_match(_) { :no_record } else { :bad_input }
     complain(exit, "{refusal}. Nothing was erased")
+  }
+}
+
+fn list_requests(path: Path, references: [Text]) -> Exit {
+  (state, readable) = inspect(path, db => (db.manifest, receipts.read_all(db)))
+  if references.any(reference => state.find_request(reference) is none) {
+    return complain(:no_record, "no such request")
+  }
+
+  named = Set.of(references)
+  chosen = state.requests.filter(request => named.is_empty() or named.has(request.reference))
+  listed = progress.of(state, chosen, readable.receipts, policy.now())
+  for each in listed { Console.print(reports.request_line(state.policy, each)) }
+  if listed.any(each => each.state is :unproven) {
+    complain(:failure, readable.fault)
+  } else {
+    :success
   }
 }
 

@@ -228,6 +228,7 @@ test "wherever a key is put in a command about requests, no message has it" with
       "request A annabel annabel2",
       "request A --received annabel",
       "request A --annabel",
+      "requests annabel",
     ] {
       ran = run_command("db {words}")
       expect ran.exit_code != 0 and not (ran.stdout + ran.stderr).contains("annabel")

@@ -7,7 +7,7 @@ import ./forecast { Step }
 import ./maintenance { Late, Report }
 import ./manifest { Manifest }
 import ./planner { Merge }
-import ./policy { Policy }
+import ./policy { Instant, Policy }
 import ./progress { Progress }
 import ./receipts { Receipt, Standing }
 import ./tree
@@ -23,6 +23,10 @@ fn dates(promise: Policy, erasure: Erasure) -> Text {
   "requested {time_text(erasure.requested)}, due by {time_text(promise.deadline(erasure.requested))}"
 }
 
+fn verdict(promise: Policy, requested: Instant, finished: Instant) -> Str {
+  if finished > promise.deadline(requested) { "after its deadline" } else { "on time" }
+}
+
 fn receipt_line(promise: Policy, receipt: Receipt) -> Text {
   // Not even one second past the promised days is called on time.
   claim if receipt.issued - receipt.erasure.requested <= promise.days * 24 * 60 * 60 {
@@ -32,13 +36,8 @@ fn receipt_line(promise: Policy, receipt: Receipt) -> Text {
   }
 
   Receipt { erasure, issued } = receipt
-  verdict = if issued > promise.deadline(erasure.requested) {
-    "after its deadline"
-  } else {
-    "on time"
-  }
-
-  "receipt {erasure.number}: {dates(promise, erasure)}, gone {time_text(issued)}, {verdict}"
+  ending = verdict(promise, erasure.requested, issued)
+  "receipt {erasure.number}: {dates(promise, erasure)}, gone {time_text(issued)}, {ending}"
 }
 
 pub data Findings {
@@ -78,9 +77,28 @@ pub fn standing_line(promise: Policy, standing: Standing, folder: Findings, now:
 }
 
 pub fn request_line(promise: Policy, progress: Progress) -> Text {
+  claim if progress.state is :done(finished) {
+    result.ends_with(
+      if finished - progress.received <= promise.days * 24 * 60 * 60 {
+        ", on time"
+      } else {
+        ", after its deadline"
+      }
+    )
+  } else {
+    result.ends_with(" gone")
+  }
+
   Progress { reference, received, total, gone, state } = progress
   times = "received {time_text(received)}, due by {time_text(promise.deadline(received))}"
-  "request {reference} is {state.name}: {times}, {gone} of {total} gone"
+  (word, ending) = match state {
+    :open => ("open", "")
+    :late => ("late", "")
+    :done(finished) => ("done", " by {time_text(finished)}, {verdict(promise, received, finished)}")
+    :unproven => ("unproven", "")
+  }
+
+  "request {reference} is {word}: {times}, {gone} of {total} gone{ending}"
 }
 
 fn merge_text(name: Str, merge: Merge) -> Text {
