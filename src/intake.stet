@@ -1,15 +1,27 @@
 // Checks a request, finds the records that it matches, and enters it.
 import ./policy { Instant, day }
+import ./prefixes
 import ./progress { Progress }
 import ./reads
 import ./requests { Reference }
 import ./store { Store }
 
 // A request as the officer gave it. `received` is the start of a day.
-pub data Draft { reference: Reference, words: List<List<u8>>, received: Instant? = none }
+pub data Draft {
+  reference: Reference,
+  words: List<List<u8>>,
+  are_prefixes: Bool,
+  received: Instant?,
+}
+
+// Whether this word stands for this key.
+fn Draft.names(self, word: [u8], key: [u8]) -> Bool {
+  if @are_prefixes { key.starts_with(word) } else { key == word }
+}
 
 pub type Refusal =
   | no_words
+  | empty_prefix(position: Size)
   | before_1970
   | in_the_future
   | another_day
@@ -20,7 +32,8 @@ pub type Refusal =
 pub Refusal is Shown {
   fn text(self) -> Text {
     match self {
-      :no_words => "a request needs at least one key"
+      :no_words => "a request needs at least one key or prefix"
+      :empty_prefix(position) => "word {position} is an empty prefix"
       :before_1970 => "--received is before 1970"
       :in_the_future => "--received is in the future"
       :another_day => "that request was received on another day"
@@ -32,12 +45,22 @@ pub Refusal is Shown {
 
 // Makes all of a request's checks, and returns the keys that it matches, each once and in order.
 pub fn matches(db: Store, draft: Draft, now: Instant) -> List<List<u8>> {
-  // It matches nothing that it wasn't given, and leaves none of that out.
-  claim if succeeds {
+  // Each key is one of the words, or with prefixes starts with one, and each word has such a key.
+  claim if succeeds and not draft.are_prefixes {
     every key: List<u8> { result.has(key) == draft.words.has(key) }
   }
 
+  claim if succeeds and draft.are_prefixes {
+    (every key in result { prefixes.has_prefix(draft.words, key) }) and every word in draft.words {
+      not word.is_empty() and any key in result { key.starts_with(word) }
+    }
+  }
+
   if draft.words.is_empty() { fail Refusal.no_words }
+  if draft.are_prefixes and draft.words.find_where(word => word.is_empty()) is some(at) {
+    fail Refusal.empty_prefix(at + 1)
+  }
+
   earlier = db.manifest.find_request(draft.reference)
   if draft.received is some(start) {
     if start < 0 { fail Refusal.before_1970 }
@@ -48,8 +71,14 @@ pub fn matches(db: Store, draft: Draft, now: Instant) -> List<List<u8>> {
   }
 
   open = db.manifest.open_erasures()
-  found = reads.search(db, draft.words)
-  var keys = draft.words.filter(key => open.has(key) or found.has(key)).sorted()
+  var keys = if draft.are_prefixes {
+    prefixes.keys_under(db, draft.words)
+  } else {
+    found = reads.search(db, draft.words)
+    draft.words.filter(key => open.has(key) or found.has(key))
+  }
+
+  keys.sort()
   keys.dedup()
 
   own_key = copy draft.reference.bytes
@@ -57,8 +86,9 @@ pub fn matches(db: Store, draft: Draft, now: Instant) -> List<List<u8>> {
     fail Refusal.reference_is_key
   }
 
-  if draft.words.find_where(word => not (open.has(word) or found.has(word))) is some(at) {
-    fail Refusal.no_match(at + 1)
+  for at, word in draft.words {
+    next = keys.partition_point(key => key < word)
+    if next == keys.size or not draft.names(word, keys[next]) { fail Refusal.no_match(at + 1) }
   }
 
   keys

@@ -1,5 +1,7 @@
 // Entering requests, through the real main on a simulated machine. It starts on 2027-03-01 at 9:00.
-import server/scenarios { CommandResult, move_clock, remove_file, run_command, write_file }
+import server/scenarios {
+  CommandResult, count_files_containing, move_clock, remove_file, run_command, write_file,
+}
 import ./scenes { all_files, contents_of, damage, ok, refused, with_buried_records, with_store }
 
 const today = "received 2027-03-01T09:00:00Z, due by 2027-03-31T09:00:00Z"
@@ -151,5 +153,39 @@ test "a request that's received now draws no warning, even if the margin was cut
     _ = run_command("one put ann 1")
     expect run_command("one request A ann").stderr == ""
     expect run_command("one request B ann --received 2027-03-01").stderr == warning
+  })
+}
+
+test "a prefix matches the keys that are there now, including those being erased" with scenarios {
+  with_buried_records(() => {
+    _ = ok("load", "person-0\t1\nperson-1\t2\nperson\t3\n") + ok("erase person-02")
+    expect refusal("request A --prefixes person-1 person-2")
+      == refused(1, "word 2 matches no record. Nothing was erased")
+    expect refusal("request A --prefixes", "person-1\n\n")
+      == refused(2, "word 2 is an empty prefix. Nothing was erased")
+    expect ok("request A --prefixes person-01 person-0")
+      == "request A is open: {today}, 0 of 5 gone\n"
+
+    _ = ok("put person-09 later") + ok("maintain --ahead 30")
+    expect ok("scan") == "person\t3\nperson-09\tlater\nperson-1\t2\n"
+    expect ok("requests").starts_with("request A is done: {today}, 5 of 5 gone ")
+  })
+}
+
+test "a prefix isn't kept" with scenarios {
+  with_buried_records(() => {
+    _ = ok("request A --prefixes person") + ok("maintain --ahead 30")
+    expect count_files_containing("person") == 0
+  })
+}
+
+test "a prefix is refused if damage hides what it matches" with scenarios {
+  with_buried_records(() => {
+    _ = ok("put ann 1")
+    name = each("000006.log", "000012.data")
+    damage(name)
+    expect refusal("request A --prefixes zed person-0") == refused(3, "{name} is damaged")
+    expect run_command("db request A --prefixes person-00 person-02").exit_code
+      == if name == "000006.log" { 3 } else { 0 }
   })
 }

@@ -60,6 +60,7 @@ data Scan {
 }
 
 data Intake {
+  prefixes: Bool,        // erase every record whose key starts with one of the KEYS
   received: time.Date?,  // count the days from the start of this one in UTC, and not from now
 }
 
@@ -275,7 +276,7 @@ fn erase(path: Path, arguments: [Text]) -> Exit {
 fn enter_request(path: Path, reference: Reference, arguments: [Text], options: Intake) -> Exit {
   words = read_keys(arguments) else return :bad_input
   received = options.received.map(date => policy.Instant(date.start_of_day().seconds()))
-  draft = Draft { reference, words, received }
+  draft = Draft { reference, words, are_prefixes: options.prefixes, received }
   {
     ((entered, is_short_of_time), promise) =
       change(path, (edit db) => (intake.enter(edit db, draft), db.manifest.policy))

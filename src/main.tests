@@ -228,6 +228,7 @@ test "wherever a key is put in a command about requests, no message has it" with
       "request A annabel annabel2",
       "request A --received annabel",
       "request A --annabel",
+      "request A --prefixes annabel annabel2",
       "requests annabel",
     ] {
       ran = run_command("db {words}")

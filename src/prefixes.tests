@@ -1,0 +1,72 @@
+import io
+import system { FakeDisk }
+import ./lines { Record }
+import ./merging
+import ./policy { Policy }
+import ./writes
+
+with Fs, Disk, FileInfo, FileControl = FakeDisk.new()
+
+fn new_store(file_size: policy.FileSize) -> Store {
+  store.create("db", Policy { days: 30, margin_hours: 48, depth: 2, fanout: 8, file_size })
+  store.open_to_change("db")
+}
+
+// A value that fills a block of a data file.
+fn put_block(edit db: Store, key: [u8]) {
+  _ = writes.put(edit db, [Record { key, value: List.filled(16_384, 0) }])
+}
+
+// Few enough that keys often start alike, with those at which a prefix's range ends.
+table Byte | value: u8 {
+  least    | 0
+  low      | 1
+  high     | 254
+  most     | 255
+}
+
+type Word = List<Byte> where it.size <= 3
+type Words = List<Word> where it.size <= 6
+
+fn bytes_of(word: Word) -> List<u8> { word.map(byte => byte.value) }
+
+test "it finds just the keys with a prefix, wherever they are" (
+  levels: (Words, Words, Words),
+  sought: Words,
+  has_large_files: Bool,
+) {
+  var db = new_store(if has_large_files { 1_000_000 } else { 30_000 })
+  for word in levels.0 { put_block(edit db, bytes_of(word)) }
+  merging.merge_down(edit db, 0, 0)
+  while not db.manifest.tree.levels[1].is_empty() { merging.merge_down(edit db, 1, 0) }
+  for word in levels.1 { put_block(edit db, bytes_of(word)) }
+  merging.merge_down(edit db, 0, 0)
+  for word in levels.2 { put_block(edit db, bytes_of(word)) }
+
+  stored = (levels.0 + levels.1 + levels.2).map(word => bytes_of(word))
+  wanted = sought.map(word => bytes_of(word))
+  for given in wanted.chunks(1).list() + [wanted[..]] {
+    expect Set.of(keys_under(db, given))
+      == Set.of(stored.filter(key => given.any(prefix => key.starts_with(prefix))))
+  }
+}
+
+test "it finds a key that only the manifest still has" {
+  var db = new_store(1_000_000)
+  for key in ["a1", "a2", "a3"] { put_block(edit db, key) }
+  db.measure_log()
+  _ = writes.erase(edit db, ["a2"])
+  io.save("db/000001.log", "")
+  expect keys_under(db, ["a"]).sorted() == [copy "a1".bytes, "a2", "a3"]
+}
+
+test "damage only matters in a block that may have a match" {
+  var db = new_store(1_000_000)
+  for key in ["a1", "b1", "c1", "d1", "e1"] { put_block(edit db, key) }
+  merging.merge_down(edit db, 0, 0)
+  var contents = io.read("db/000002.data")
+  contents[2 * 16_384 + 8000] ^= 1
+  io.save("db/000002.data", contents)
+  expect keys_under(db, ["e", "a"]) == [copy "a1".bytes, "e1"]
+  expect keys_under(db, ["a", "c", "e"]) fails data_file.Damaged { name: "000002.data" }
+}
