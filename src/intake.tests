@@ -15,10 +15,12 @@ fn with_records(scene: fn()) {
   })
 }
 
-// Runs a command that has to fail and change nothing, and returns its exit code and message.
+// Runs a request that has to fail and change nothing, just as its dry run does. Returns its exit
+// code and message.
 fn refusal(command: Str, input: [u8] = []) -> CommandResult {
   files = all_files()
   ran = run_command("db {command}", input)
+  expect run_command("db {command} --dry-run", input) == ran
   expect ran.exit_code != 0 and ran.stdout == "" and all_files() == files
   ran
 }
@@ -187,5 +189,20 @@ test "a prefix is refused if damage hides what it matches" with scenarios {
     expect refusal("request A --prefixes zed person-0") == refused(3, "{name} is damaged")
     expect run_command("db request A --prefixes person-00 person-02").exit_code
       == if name == "000006.log" { 3 } else { 0 }
+  })
+}
+
+test "a dry run prints the keys in order, in the form that erase reads" with scenarios {
+  with_store("", () => {
+    keys: List<Text> = ["", `a\t`, `a\n`, `a\r`, `a\\`, "b", `\uFEFFa`]
+    _ = ok("load", keys.map(key => "{key}\t1\n").join("") + "c\t1\n")
+    files = all_files()
+    listed = ok("request A --dry-run --received 2020-01-01", keys.reversed().join("\n") + "\nb\n")
+    expect listed == keys.join("\n") + "\n"
+    expect ok("request A --dry-run --prefixes a") == keys[1..5].join("\n") + "\n"
+    expect all_files() == files
+
+    _ = ok("erase", listed)
+    expect ok("scan") == "c\t1\n"
   })
 }

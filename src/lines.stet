@@ -16,6 +16,12 @@ pub fn add_line(edit out: List<u8>, key: [u8], value: [u8]) {
   out.push('\n')
 }
 
+// A key by itself, as the input of erase has it.
+pub fn add_key_line(edit out: List<u8>, key: [u8]) {
+  add_escaped(edit out, key)
+  out.push('\n')
+}
+
 fn add_escaped(edit out: List<u8>, field: [u8]) {
   var rest = field
   if field.strip_prefix(mark) is some(after) {

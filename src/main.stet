@@ -62,6 +62,7 @@ data Scan {
 data Intake {
   prefixes: Bool,        // erase every record whose key starts with one of the KEYS
   received: time.Date?,  // count the days from the start of this one in UTC, and not from now
+  dry_run: Bool,         // only print the keys that match
 }
 
 Intake is cli.Cli { received as "--received YYYY-MM-DD" }
@@ -122,7 +123,7 @@ fn run(path: Path, command: Command) -> Exit {
     :load => load(path)
     :scan(range) => scan(path, range)
     :erase(keys) => erase(path, keys)
-    :request(reference, words, options) => enter_request(path, reference, words, options)
+    :request(reference, words, options) => take_request(path, reference, words, options)
     :requests(references) => list_requests(path, references)
     :maintain(options) => maintain(path, Request { ahead: options.ahead, budget: options.budget })
     :receipts(numbers, listing) => list_receipts(path, numbers, listing.open)
@@ -273,22 +274,37 @@ fn erase(path: Path, arguments: [Text]) -> Exit {
   if erasures.has(none) { :no_record } else { :success }
 }
 
-fn enter_request(path: Path, reference: Reference, arguments: [Text], options: Intake) -> Exit {
+fn take_request(path: Path, reference: Reference, arguments: [Text], options: Intake) -> Exit {
+  claim if options.dry_run {
+    store.open_to_change never called and Store.commit never called
+  }
+
   words = read_keys(arguments) else return :bad_input
   received = options.received.map(date => policy.Instant(date.start_of_day().seconds()))
   draft = Draft { reference, words, are_prefixes: options.prefixes, received }
   {
-    ((entered, is_short_of_time), promise) =
-      change(path, (edit db) => (intake.enter(edit db, draft), db.manifest.policy))
-    Console.print(reports.request_line(promise, entered))
-    if is_short_of_time {
-      print_message("warning: less than the margin is left, so run maintain now")
-    }
-
-    Exit.success
+    if options.dry_run { print_matches(path, draft) } else { enter_request(path, draft) }
   } catch intake.Refusal(refusal) {
     exit: Exit = if refusal is :no_match(_) { :no_record } else { :bad_input }
-    complain(exit, "{refusal}. Nothing was erased")
+    return complain(exit, "{refusal}. Nothing was erased")
+  }
+
+  :success
+}
+
+fn print_matches(path: Path, draft: Draft) {
+  var out = List<u8>()
+  keys = inspect(path, db => intake.matches(db, draft, policy.now()))
+  for key in keys { lines.add_key_line(edit out, key) }
+  io.with_stdout(add => add(out))
+}
+
+fn enter_request(path: Path, draft: Draft) {
+  ((entered, is_short_of_time), promise) =
+    change(path, (edit db) => (intake.enter(edit db, draft), db.manifest.policy))
+  Console.print(reports.request_line(promise, entered))
+  if is_short_of_time {
+    print_message("warning: less than the margin is left, so run maintain now")
   }
 }
 

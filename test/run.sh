@@ -47,7 +47,8 @@ grep -q 'standard output' err
 
 # So is losing the output of any other command.
 expect_exit 0 "$PROGRAM" db put cy '2 Mill Road'
-for command in 'get cy' load scan 'erase cy' maintain receipts forecast files verify; do
+for command in 'get cy' load scan 'erase cy' 'request A cy --dry-run' 'request A cy' requests \
+  maintain receipts forecast files verify; do
   expect_exit 3 into_full_disk $command < /dev/null
   test "$(grep -c 'standard output' err)" -eq 1
 done
