@@ -206,3 +206,29 @@ test "a dry run prints the keys in order, in the form that erase reads" with sce
     expect ok("scan") == "c\t1\n"
   })
 }
+
+test "two letters that waited for years share an erasure" with scenarios {
+  with_store("", () => {
+    _ = ok(
+      "load",
+      "r/12/waste\tbin 7\nr/123/tax\tband C\nr/12/tax\tband A\nann\t4 Elm Street\nbob\t9 Oak Lane\n",
+    )
+    expect ok("request DSR-9 --prefixes --dry-run r/12/t r/12")
+      == "r/12/tax\nr/12/waste\nr/123/tax\n"
+    expect refusal("request DSR-1 --received 2020-01-05 bob r/12/")
+      == refused(1, "word 2 matches no record. Nothing was erased")
+
+    first = "request DSR-9 is late: received 2020-02-10T00:00:00Z, due by 2020-03-11T00:00:00Z, 0 of 2 gone\n"
+    second = "request DSR-1 is late: received 2020-02-01T00:00:00Z, due by 2020-03-02T00:00:00Z, 0 of 3 gone\n"
+    expect run_command("db request DSR-9 --received 2020-02-10 --prefixes r/12/")
+      == CommandResult { stdout: first, stderr: warning }
+    expect run_command("db request DSR-1 --received 2020-02-01", "r/12/waste\nann\nbob\nann\n")
+      == CommandResult { stdout: second, stderr: warning }
+    expect ok("receipts --request DSR-9") == """
+      late 1: requested 2020-02-10T00:00:00Z, due by 2020-03-11T00:00:00Z, delayed by 000001.log: its marker is to leave level 0 by 2020-02-11T20:48:00Z
+      late 2: requested 2020-02-01T00:00:00Z, due by 2020-03-02T00:00:00Z, delayed by 000001.log: its marker is to leave level 0 by 2020-02-02T20:48:00Z
+
+      """
+    expect ok("requests") == first + second
+  })
+}

@@ -73,8 +73,11 @@ data Maintain {
 }
 
 data Listing {
-  open: Bool,  // only the erasures that have no receipt yet
+  open: Bool,      // only the erasures that have no receipt yet
+  request: Text?,  // only the erasures of this request
 }
+
+Listing is cli.Cli { request as "--request REF" }
 
 data Forecast {
   days: planner.DaysAhead?,  // look this far ahead, and not as far as the store's promise
@@ -126,7 +129,7 @@ fn run(path: Path, command: Command) -> Exit {
     :request(reference, words, options) => take_request(path, reference, words, options)
     :requests(references) => list_requests(path, references)
     :maintain(options) => maintain(path, Request { ahead: options.ahead, budget: options.budget })
-    :receipts(numbers, listing) => list_receipts(path, numbers, listing.open)
+    :receipts(numbers, listing) => list_receipts(path, numbers, listing)
     :forecast(options) => print_forecast(path, options.days)
     :files => list_files(path)
     :verify => verify(path)
@@ -350,7 +353,7 @@ fn maintain(path: Path, request: Request) -> Exit {
   }
 }
 
-fn list_receipts(path: Path, numbers: [Int], only_open: Bool) -> Exit {
+fn list_receipts(path: Path, numbers: [Int], listing: Listing) -> Exit {
   (state, readable, folder) = inspect(path, db => {
     has_open = db.manifest.receipt_count < db.manifest.erasure_count
     unrecognized = if has_open { db.unrecognized() } else { Map<Text, Text>() }
@@ -360,15 +363,21 @@ fn list_receipts(path: Path, numbers: [Int], only_open: Bool) -> Exit {
       objections: receipts.objections(db, unrecognized),
     }
 
-    (db.manifest, if only_open { Readable {} } else { receipts.read_all(db) }, found)
+    (db.manifest, if listing.open { Readable {} } else { receipts.read_all(db) }, found)
   })
 
   if numbers.first_where(number => not (1 <= number <= state.erasure_count)) is some(unknown) {
     return complain(:no_record, "there's no erasure {unknown}")
   }
 
+  var members: Set<Size>? = none
+  if listing.request is some(reference) {
+    request = state.find_request(reference) else return complain(:no_record, "no such request")
+    members = Set.of(request.numbers())
+  }
+
   open = delays.due_by(state, Int.max_value())
-  standings = if only_open {
+  standings = if listing.open {
     open.map(waiting => Standing.waiting(waiting))
   } else {
     receipts.standings(state.erasure_count, open, readable.receipts)
@@ -379,6 +388,7 @@ fn list_receipts(path: Path, numbers: [Int], only_open: Bool) -> Exit {
   var has_lost = false
   for standing in standings {
     if not (chosen.is_empty() or chosen.has(standing.number())) { continue }
+    if members is some(own) and not own.has(standing.number()) { continue }
     Console.print(reports.standing_line(state.policy, standing, folder, now))
     if standing is :lost(_) { has_lost = true }
   }

@@ -230,6 +230,7 @@ test "wherever a key is put in a command about requests, no message has it" with
       "request A --annabel",
       "request A --prefixes annabel annabel2",
       "requests annabel",
+      "receipts --request annabel",
     ] {
       ran = run_command("db {words}")
       expect ran.exit_code != 0 and not (ran.stdout + ran.stderr).contains("annabel")

@@ -76,3 +76,43 @@ test "a lost receipt leaves just its own requests unproven, until it's restored"
     expect ok("requests") == listing
   })
 }
+
+// The first two words of each line.
+fn heads(printed: Str) -> Text {
+  printed.lines().map(line => Text(line.cut(':').0.cut_text(" is ").0)).join(", ")
+}
+
+test "receipts lists one request's erasures, with its other filters too" with scenarios {
+  with_buried_records(() => {
+    _ = ok("request A person-00") + ok("maintain --ahead 30") + ok("erase person-01")
+    _ = ok("request B person-02") + ok("request A person-02 person-03")
+    expect heads(ok("receipts --request A")) == "receipt 1, open 3, open 4"
+    expect heads(ok("receipts --request A --open")) == "open 3, open 4"
+    expect heads(ok("receipts --request A 4 2 1")) == "receipt 1, open 4"
+    expect ok("receipts --request B 1") == ""
+    expect run_command("db receipts --request C") == refused(1, "no such request")
+
+    damage("receipts")
+    ran = run_command("db receipts --request A")
+    expect ran.exit_code == 3 and heads(ran.stdout) == "lost 1, open 3, open 4"
+    expect heads(ok("receipts --request B")) == "open 3"
+  })
+}
+
+test "maintain prints the late requests after the late erasures" with scenarios {
+  with_buried_records(() => {
+    _ = ok("request B person-00 person-03") + ok("request A person-00") + ok("request C person-03")
+    move_clock(24h)
+    _ = ok("request D person-00")
+    damage("000011.data")
+    move_clock(29 * 24h)
+    ran = run_command("db maintain")
+    expect ran.exit_code == 4
+    expect ran.stdout.lines().last_items(4).join("\n") == """
+      late 1: requested 2027-03-01T09:00:00Z, due by 2027-03-31T09:00:00Z, delayed by 000017.data 000011.data: 000011.data is damaged
+      request B is late: {march_1}, 1 of 2 gone
+      request A is late: {march_1}, 0 of 1 gone
+      2027-03-31T09:00:00Z: 3 merges, 1 receipt, 1 still open, 1 late
+      """
+  })
+}

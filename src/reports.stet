@@ -76,10 +76,10 @@ pub fn standing_line(promise: Policy, standing: Standing, folder: Findings, now:
   }
 }
 
-pub fn request_line(promise: Policy, progress: Progress) -> Text {
-  claim if progress.state is :done(finished) {
+pub fn request_line(promise: Policy, request: Progress) -> Text {
+  claim if request.state is :done(finished) {
     result.ends_with(
-      if finished - progress.received <= promise.days * 24 * 60 * 60 {
+      if finished - request.received <= promise.days * 24 * 60 * 60 {
         ", on time"
       } else {
         ", after its deadline"
@@ -89,7 +89,7 @@ pub fn request_line(promise: Policy, progress: Progress) -> Text {
     result.ends_with(" gone")
   }
 
-  Progress { reference, received, total, gone, state } = progress
+  Progress { reference, received, total, gone, state } = request
   times = "received {time_text(received)}, due by {time_text(promise.deadline(received))}"
   (word, ending) = match state {
     :open => ("open", "")
@@ -119,6 +119,9 @@ fn late_line(promise: Policy, late: Late) -> Text {
 pub fn maintenance_lines(state: Manifest, report: Report) -> List<Text> {
   claim every late in report.late { result.has(late_line(state.policy, late)) }
   claim every receipt in report.receipts { result.has(receipt_line(state.policy, receipt)) }
+  claim every each in progress.of(state, state.requests, [], report.as_of) {
+    if each.state is :late { result.has(request_line(state.policy, each)) }
+  }
 
   var out = List<Text>()
   for merge in report.merges {
@@ -127,6 +130,10 @@ pub fn maintenance_lines(state: Manifest, report: Report) -> List<Text> {
 
   for receipt in report.receipts { out.push(receipt_line(state.policy, receipt)) }
   for late in report.late { out.push(late_line(state.policy, late)) }
+  for each in progress.of(state, state.requests, [], report.as_of) {
+    if each.state is :late { out.push(request_line(state.policy, each)) }
+  }
+
   if report.postponed > 0 {
     out.push("the budget put off {report.postponed.with_noun("merge", "merges")}")
   }
