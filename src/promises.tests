@@ -1,9 +1,10 @@
 // The rules in NOTES.md, tried on the whole program: against a plain model, through crashes, and
 // with commands running at once. What's on the disk is judged by searching its raw bytes.
 import server/scenarios {
-  check_concurrent, count_files_containing, move_clock, power_loss, read_file_bytes, remove_file,
-  run_command, write_file,
+  check_all_or_nothing, check_concurrent, count_files_containing, move_clock, power_loss,
+  read_file_bytes, remove_file, run_command, write_file,
 }
+import time
 import ./main
 import ./policy
 import ./scenes {
@@ -18,10 +19,16 @@ type Step =
   | load(from: Person, through: Person)
   | erase(Person)
   | erase_all(from: Person, through: Person)
+  | request(Letter)
   | wait(turns: Person)
   | maintain(budget: u8?)
 
 type Steps = List<Step> where it.size <= 30
+
+// A request for these people's records, or with none, for a prefix that they all have.
+data Letter { reference: CaseName, people: FewPeople, turns_waited: Person? }
+type CaseName = a | b | c
+type FewPeople = List<Person> where it.size <= 3
 
 // What init is told. Files are small, so that a few records reach every level.
 data Settings {
@@ -47,12 +54,14 @@ fn with_settings(settings: Settings, scene: fn()) {
 
 data Stored { value: Text? = none, versions: List<Text> = [], erasure: Int? = none }
 data Asked { person: Person, hour: Int, versions: List<Text>, has_receipt: Bool = false }
+data Case { reference: CaseName, hour: Int, erasures: Set<Int> = Set() }
 
 data Model {
   promised_hours: Int,
   margin_hours: Int,
   people: List<Stored> = List.filled(10, Stored {}),
   erasures: List<Asked> = [],
+  cases: List<Case> = [],
   hour: Int = 0,
   writes: Int = 0,
 }
@@ -78,6 +87,97 @@ fn Model.erase(edit self, who: Person) -> Text {
   }
 
   if stored.erasure is some(number) { "erasure {number}" } else { "no such record" }
+}
+
+// The model's hours are counted from 9:00 on the day that a scene starts.
+fn moment_at(hour: Int) -> Moment {
+  (time.parse("2027-03-01T09:00:00Z") else panic("it's a time")) + hour * 1h
+}
+
+// The start of a printed time. Its seconds depend on how long the simulated file calls took.
+fn hour_text(hour: Int) -> Text { time.format(moment_at(hour))[..13] }
+
+fn Model.take_request_step(edit self, letter: Letter) {
+  var words = letter.people.map(who => person(who)).join(" "), chosen = copy letter.people
+  is_there = @people.map(stored => stored.value is not none or stored.erasure is not none)
+  if chosen.is_empty() {
+    words = "--prefixes person-"
+    chosen = people(0, 9).filter(who => is_there[who])
+  }
+
+  var hour = @hour
+  if letter.turns_waited is some(turns) {
+    hour = ((@hour + 9) / 24 - turns * (@promised_hours / 24 / 7).clamp(1, 1000)) * 24 - 9
+    words += " --received {time.date(moment_at(hour))}"
+  }
+
+  ran = run_command("db request {letter.reference.name} {words}")
+  earlier = @cases.find_where(case => case.reference == letter.reference)
+  if earlier is some(known)
+      and letter.turns_waited is not none
+      and time.date(moment_at(hour)) != time.date(moment_at(@cases[known].hour)) {
+    expect ran.exit_code == 2
+    return
+  }
+
+  if chosen.is_empty() or chosen.any(who => not is_there[who]) {
+    expect ran.exit_code == 1
+    return
+  }
+
+  if earlier is none { @cases.push(Case { reference: letter.reference, hour }) }
+  at = earlier else @cases.size - 1
+  for who in chosen.sorted() {
+    is_new = @people[who].erasure is none
+    _ = @erase(who)
+    number = @people[who].erasure else panic("it's open")
+    edit asked = @erasures[number - 1]
+    if is_new or @cases[at].hour < asked.hour { asked.hour = @cases[at].hour }
+    @cases[at].erasures.add(number)
+  }
+
+  expect ran.exit_code == 0 and ran.stdout == ok("requests {letter.reference.name}")
+
+  // With just the margin left, the warning would depend on the seconds.
+  spare = @cases[at].hour + @promised_hours - @hour - min(@margin_hours, @promised_hours)
+  expect spare == 0 or ran.stderr.contains("run maintain now") == (spare < 0)
+}
+
+// The time that follows these words in a line.
+fn time_after(line: Str, words: Str) -> Text {
+  (line.cut_text(words).1 else panic("{line} lacks {words}"))[..20]
+}
+
+// `listing` has a line from `receipts` for each erasure.
+fn Model.check_requests(self, listing: [Str]) {
+  for at, asked in @erasures {
+    expect listing[at].contains("requested {hour_text(asked.hour)}")
+  }
+
+  if @cases.is_empty() { return }
+
+  printed = ok("requests")
+  expect printed.lines().size == @cases.size
+  for at, line in printed.lines() {
+    Case { reference, hour, erasures } = @cases[at]
+    (received, due) = (time_after(line, "received "), time_after(line, "due by "))
+    expect received.starts_with(hour_text(hour))
+      and due.starts_with(hour_text(hour + @promised_hours))
+
+    own = erasures.keys().sorted().map(number => listing[number - 1])
+    expect own.all(each => time_after(each, "due by ") <= due)
+
+    gone = erasures.count(number => @erasures[number - 1].has_receipt)
+    var state = if hour + @promised_hours <= @hour { "late" } else { "open" }, ending = ""
+    if gone == erasures.size {
+      last = own.map(each => time_after(each, "gone ")).max() else panic("it has an erasure")
+      state = "done"
+      ending = " by {last}, {if last <= due { "on time" } else { "after its deadline" }}"
+    }
+
+    expect line
+      == "request {reference.name} is {state}: received {received}, due by {due}, {gone} of {erasures.size} gone{ending}"
+  }
 }
 
 // The erasures that have no receipt, this many hours or more after they were asked for.
@@ -115,6 +215,7 @@ fn Model.check(edit self) {
   }
 
   expect numbers(listing, "late") == @open_after(@promised_hours)
+  @check_requests(listing.lines())
 }
 
 fn Model.take_step(edit self, step: Step) {
@@ -123,6 +224,7 @@ fn Model.take_step(edit self, step: Step) {
     :load(from, through) => _ = ok("load", people(from, through).map(who => @store(who)).join(""))
     :erase(who) => @take_erase_step([who])
     :erase_all(from, through) => @take_erase_step(people(from, through))
+    :request(letter) => @take_request_step(letter)
     // A turn is four days of a 30-day promise. Its limit keeps a scene within the simulated disk's
     // dates, which end in 2262.
     :wait(turns) => @wait(turns * min(@promised_hours * 4 / 30, 4000))
@@ -133,6 +235,8 @@ fn Model.take_step(edit self, step: Step) {
       @check()
       expect numbers(ran.stdout, "late") == @open_after(@promised_hours) and ran.stderr == ""
       expect ran.exit_code == if @open_after(@promised_hours).is_empty() { 0 } else { 4 }
+      expect ran.stdout.lines().filter(line => line.starts_with("request ")).join("\n")
+        == ok("requests").lines().filter(line => line.contains(" is late: ")).join("\n")
 
       // With no budget, a run finishes whatever is within the margin.
       if budget is none {
@@ -216,6 +320,9 @@ const every_command: List<Text> = [
   "scan",
   "erase person-03",
   "erase",
+  "request d person-03 --dry-run",
+  "request d person-03",
+  "requests",
   "maintain --ahead 30",
   "receipts",
   "receipts --open",
@@ -490,6 +597,61 @@ test "whatever fails as an erased key is stored again, the old record stays eras
   })
 }
 
+test "whatever fails, a request is entered whole or not at all" with scenarios {
+  set_time_limit(120s)
+  with_buried_records(() => {
+    _ = ok("put ann 1") + ok("request A person-01") + ok("maintain --ahead 4")
+    check_all_or_nothing(
+      "db request B --received 2027-02-20 {each("person-00 person-01", "--prefixes person-")}",
+      reads: ["db scan", "db receipts", "db requests"],
+    )
+  })
+}
+
+test "whatever fails in maintenance, a request is only done once its records are gone"
+    with scenarios {
+  set_time_limit(120s)
+  with_buried_records(() => {
+    _ = ok("erase person-00") + ok("maintain --ahead 4")
+    _ = ok("request A person-00 person-01 --received 2027-02-20")
+    _ = simulate(() => run_command("db maintain --ahead 30"))
+    is_done = ok("requests").contains(" is done: ")
+    power_loss()
+    if is_done { expect_true_receipts("receipt 1:\nreceipt 2:\n") }
+    expect ok("receipts").count("requested 2027-02-20T00:00:00Z") == 2
+
+    _ = ok("maintain --ahead 30")
+    expect ok("requests").contains(" is done: ")
+  })
+}
+
+test "a request that drew no warning is done on time, if runs are a margin apart" (
+  settings: Settings,
+  days_waited: u8,
+) with scenarios {
+  // No schedule is frequent enough for a margin of nothing.
+  margin = min(settings.margin_hours, settings.days * 24)
+  if margin == 0 { return }
+
+  with_settings(settings, () => {
+    bury_records()
+    _ = ok("erase person-00") + ok("maintain --ahead {settings.days / 4}")
+
+    // The last run was just now, and the letter has waited for about as long as it safely can.
+    days =
+      max(settings.days - (margin + 9).ceil_div(24) + 1 - Int(days_waited) % 3, 0).clamp(0, 20_000)
+    hour = -9 - 24 * days
+    ran = run_command("db request A --prefixes person- --received {time.date(moment_at(hour))}")
+    expect ran.exit_code == 0
+    if ran.stderr != "" { return }
+
+    // Only the last run before the deadline is made, a second early to leave it time to work.
+    move_clock((hour + settings.days * 24) / margin * margin * 1h - 1s)
+    _ = ok("maintain")
+    expect ok("requests").ends_with(", on time\n")
+  })
+}
+
 table Concurrent | arguments: Str {
   put_again      | "db put person-00 newcomer"
   put            | "db put person-01 newer"
@@ -505,5 +667,23 @@ test "two commands at once act as if one ran after the other" with scenarios {
     _ = ok("erase person-00")
     (first, second) = (each(Concurrent.all), each(Concurrent.all))
     check_concurrent(first.arguments, second.arguments, reads: ["db scan", "db receipts"])
+  })
+}
+
+test "a request and another command at once act as if one ran after the other" with scenarios {
+  set_time_limit(120s)
+  with_buried_records(() => {
+    _ = ok("erase person-00")
+    request = "db request A --prefixes person- --received 2027-02-20"
+    other = each(
+      "db put person-09 new",
+      "db put A new",
+      "db request A person-01",
+      "db request B person-01 --received 2027-02-19",
+      "db maintain --ahead 30",
+    )
+
+    (first, second) = each((request, other), (other, request))
+    check_concurrent(first, second, reads: ["db scan", "db receipts", "db requests"])
   })
 }

@@ -1,6 +1,6 @@
 #!/bin/sh
 # Erases 20,000 of 400,000 records with the built program, $PROGRAM, while runs are killed and a
-# reader is stalled. Then it searches the store's raw bytes for them.
+# reader is stalled. Then it searches the store's raw bytes for them, and erases the rest by request.
 set -eu
 export LC_ALL=C
 
@@ -43,3 +43,22 @@ fi
 records new | awk -F '[-\t]' '$2 % 20 != 0' | sort > expected
 "$PROGRAM" db scan | cmp - expected
 "$PROGRAM" db verify
+
+# One request names half of the rest by key, and an older one then takes them all by 40,000 prefixes.
+cut -f 1 expected > rest
+awk 'NR % 2' rest | "$PROGRAM" db request A | grep -q ' is open: .*, 0 of 190000 gone$'
+"$PROGRAM" db maintain --ahead 4 > /dev/null
+cut -c 1-14 rest | uniq > prefixes
+"$PROGRAM" db request B --prefixes --dry-run < prefixes | cmp - rest
+"$PROGRAM" db request B --prefixes --received 2020-01-01 < prefixes 2> warning \
+  | grep -q ' is late: .*, 0 of 380000 gone$'
+grep -q 'run maintain now' warning
+"$PROGRAM" db maintain > /dev/null
+"$PROGRAM" db requests > requests
+grep -q '^request A is done: .*, 190000 of 190000 gone by .*, on time$' requests
+grep -q '^request B is done: .*, 380000 of 380000 gone by .*, after its deadline$' requests
+test "$("$PROGRAM" db receipts --request B | grep -c ' requested 2020-01-01T00:00:00Z, ')" -eq 380000
+if grep -rla -e resident -e secret db; then
+  echo "those files still hold an erased record"
+  exit 1
+fi
