@@ -107,6 +107,17 @@ pub fn enter(edit db: Store, draft: Draft) -> (Progress, Bool) {
     }
   }
 
+  // The request that's saved has the erasure of each key that it matched.
+  claim if succeeds {
+    last matches returned keys and any request in db.manifest.requests {
+      request.reference == draft.reference and every key in keys {
+        any number: Size {
+          db.manifest.is_erasing(key, number) and requests.covers(request.spans, number)
+        }
+      }
+    }
+  }
+
   now = policy.now()
   keys = matches(db, draft, now)
   var next = copy db.manifest

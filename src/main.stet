@@ -32,13 +32,14 @@ claim never uses Store.append_to_log except [writes.put]
 data Options { folder: cli.File, command: Command }
 
 type Command =
-  | init(Init)  // create a store in an empty folder
+  | init(Init)                   // create a store in an empty folder
   | put(key: Text, value: Text)  // store a record
-  | get(key: Text)  // print a record's value
-  | load  // store the lines of standard input, each a key, a tab and a value
-  | scan(Scan)  // print the records in order of their keys, in the form for load
-  | erase(keys: List<Text>)  // erase these records, or with no KEYS, those on standard input
-  | request(ref: Reference, keys: List<Text>, Intake)  // erase records as one resident's request
+  | get(key: Text)               // print a record's value
+  | load                         // store the lines of standard input, each a key, a tab and a value
+  | scan(Scan)                   // print the records in order of their keys, in the form for load
+  | erase(keys: List<Text>)      // erase these records, or with no KEYS, those on standard input
+  // erase these records as one request, or with no KEYS, those on standard input
+  | request(ref: Reference, keys: List<Text>, Intake)
   | requests(refs: List<Text>)  // list the requests, and how far each has got
   | maintain(Maintain)  // make the merges that are due, and issue receipts
   | receipts(numbers: List<Int>, Listing)  // list receipts, and the files that delay the rest

@@ -130,9 +130,21 @@ pub spec fn Manifest.is_being_erased(self, key: List<u8>) -> Bool {
   }
 }
 
+spec fn lists(markers: [Marker], key: [u8], number: Int) -> Bool {
+  any marker in markers { marker.key[..] == key and marker.erasure.number == number }
+}
+
+// Whether the erasure with this number is of this key, and has no receipt yet.
+pub spec fn Manifest.is_erasing(self, key: [u8], number: Int) -> Bool {
+  lists(@cleared, key, number) or any runs in @tree.levels {
+    any run in runs { lists(run.markers, key, number) }
+  }
+}
+
 // The erasures that have no receipt yet, by key. A key never has two.
 pub fn Manifest.open_erasures(self) -> Map<List<u8>, Erasure> {
   claim every key: List<u8> { result.has(key) == @is_being_erased(key) }
+  claim every key, erasure in result { @is_erasing(key, erasure.number) }
 
   var open = Map.of(@cleared, marker => (copy marker.key, marker.erasure))
   for runs in @tree.levels {
@@ -155,6 +167,12 @@ pub fn Manifest.begin_erasure(edit self, key: [u8], now: Instant) -> Erasure {
   claim result.number == old @erasure_count + 1 and result.requested == now
   claim every other: List<u8> {
     @is_being_erased(other) == (other[..] == key or (old self).is_being_erased(other))
+  }
+
+  claim @is_erasing(key, result.number) and every other: List<u8> {
+    every number: Size {
+      if (old self).is_erasing(other, number) { @is_erasing(other, number) }
+    }
   }
 
   @erasure_count += 1
@@ -235,16 +253,45 @@ pub fn Manifest.enter(edit self, reference: Str, received: Instant, keys: [List<
     @is_being_erased(key) == (keys.has(key) or (old self).is_being_erased(key))
   }
 
+  // The request that's kept has the erasure of each one.
+  claim @requests.has(result) and result.reference == reference
+  claim every key in keys {
+    any number: Size {
+      @is_erasing(key, number) and requests.covers(result.spans, number)
+    }
+  }
+
+  // No request loses its place, its time or an erasure.
+  claim (old @requests).size <= @requests.size and every place, earlier in old @requests {
+    @requests[place].reference == earlier.reference
+      and @requests[place].received == earlier.received
+      and every number: Size {
+        if requests.covers(earlier.spans, number) {
+          requests.covers(@requests[place].spans, number)
+        }
+      }
+  }
+
   at = @requests.find_where(request => request.reference == reference) else {
     @requests.push(Request { reference, received })
     @requests.size - 1
   }
 
+  spec entered = @requests
   time = @requests[at].received
   var open = @open_erasures(), numbers = List<Size>()
   joined = Set.of(keys.filter_map(key => open.get(key).map(erasure => erasure.number)))
   @backdate(joined, time)
-  for key in keys {
+  for done, key in keys {
+    invariant @requests == entered
+    invariant every each: List<u8> { open.has(each) == @is_being_erased(each) }
+    invariant every each: List<u8> {
+      open.has(each) == (keys[..done].has(each) or (old self).is_being_erased(each))
+    }
+
+    invariant every each, erasure in open { @is_erasing(each, erasure.number) }
+    invariant numbers.size == done and every i in 0..done { @is_erasing(keys[i], numbers[i]) }
+
     if not open.has(key) { open[key] = @begin_erasure(key, time) }
     numbers.push((open.get(key) else panic("it was open, or has just been begun")).number)
   }
@@ -255,6 +302,13 @@ pub fn Manifest.enter(edit self, reference: Str, received: Instant, keys: [List<
 
 // Gives these open erasures this time if it's earlier than theirs, wherever their markers are.
 fn Manifest.backdate(edit self, numbers: Set<Size>, time: Instant) {
+  claim every key: List<u8> { @is_being_erased(key) == (old self).is_being_erased(key) }
+  claim every key: List<u8> {
+    every number: Size {
+      if (old self).is_erasing(key, number) { @is_erasing(key, number) }
+    }
+  }
+
   backdate_markers(edit @cleared, numbers, time)
   for edit runs in @tree.levels {
     for edit run in runs { backdate_markers(edit run.markers, numbers, time) }
@@ -262,6 +316,11 @@ fn Manifest.backdate(edit self, numbers: Set<Size>, time: Instant) {
 }
 
 fn backdate_markers(edit markers: [Marker], numbers: Set<Size>, time: Instant) {
+  claim every at, marker in markers {
+    marker.key == (old markers)[at].key
+      and marker.erasure.number == (old markers)[at].erasure.number
+  }
+
   for edit marker in markers {
     if time < marker.erasure.requested and numbers.has(marker.erasure.number) {
       marker.erasure.requested = time

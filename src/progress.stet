@@ -51,6 +51,10 @@ pub fn of(state: Manifest, chosen: [Request], readable: [Receipt], now: Instant)
   chosen.map(request => judge(state.policy, request, open, issued, now))
 }
 
+pub fn late(state: Manifest, now: Instant) -> List<Progress> {
+  of(state, state.requests, [], now).filter(each => each.state is :late)
+}
+
 fn judge(
   promise: Policy,
   request: Request,

@@ -119,9 +119,9 @@ fn late_line(promise: Policy, late: Late) -> Text {
 pub fn maintenance_lines(state: Manifest, report: Report) -> List<Text> {
   claim every late in report.late { result.has(late_line(state.policy, late)) }
   claim every receipt in report.receipts { result.has(receipt_line(state.policy, receipt)) }
-  claim every each in progress.of(state, state.requests, [], report.as_of) {
-    if each.state is :late { result.has(request_line(state.policy, each)) }
-  }
+  claim last progress.late(_, now) returned requests
+    and now == report.as_of
+    and every each in requests { result.has(request_line(state.policy, each)) }
 
   var out = List<Text>()
   for merge in report.merges {
@@ -130,8 +130,11 @@ pub fn maintenance_lines(state: Manifest, report: Report) -> List<Text> {
 
   for receipt in report.receipts { out.push(receipt_line(state.policy, receipt)) }
   for late in report.late { out.push(late_line(state.policy, late)) }
-  for each in progress.of(state, state.requests, [], report.as_of) {
-    if each.state is :late { out.push(request_line(state.policy, each)) }
+  late_requests = progress.late(state, report.as_of)
+  for at, each in late_requests {
+    invariant every done in late_requests[..at] { out.has(request_line(state.policy, done)) }
+
+    out.push(request_line(state.policy, each))
   }
 
   if report.postponed > 0 {
