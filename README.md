@@ -32,8 +32,8 @@ put `--` before the keys, since a key such as `-h` would only print the help.
 
 | Exit code | Meaning |
 |-|-|
-| 1 | No such record or erasure |
-| 2 | A bad command line, or a bad line of input |
+| 1 | No such record, erasure or request |
+| 2 | A bad command line, a bad line of input, or a request's reference or day that can't be used |
 | 3 | The store couldn't be opened, or a file is damaged or in the way, a receipt is lost, or the disk failed |
 | 4 | `maintain` left erasures late |
 
@@ -42,6 +42,42 @@ freed. NOTES.md has that and the other decisions.
 
 On a small test machine, 5 million records (580 MB) loaded in 29 s and 18 MB of memory, and erasing
 100,000 of them took 4 s. Every command reads the list of open erasures, at 0.15 s for a million.
+A request with a million prefixes took 1.5 s among 3 million records.
+
+## A resident's request
+`request` erases records as one case, under your own reference, and counts the days from the letter.
+
+    erasure town request DSR-9 --prefixes r/12/ --dry-run  # prints the keys, and changes nothing
+    erasure town request DSR-9 --prefixes r/12/ --received 2027-01-04
+    erasure town request DSR-9 ann bob     # adds to it. With no keys, it reads them as erase does
+    erasure town requests                  # or just some: requests DSR-9 DSR-10
+    erasure town receipts --request DSR-9
+
+**Receipts don't cover references.** A reference is kept for good, so don't put a name, a key or a
+prefix in one. It has 1 to 40 ASCII letters, digits, dashes, dots or slashes. A new one that's a key
+in the store is refused, but nothing stops one that contains a key, or that's stored as a key later.
+
+- With `--prefixes`, a word matches every key that starts with it, including those being erased, but
+  not those stored later. `r/12` also matches `r/123/tax`, so try `--dry-run` first. A prefix isn't kept.
+- If a word matches nothing, nothing changes, and it exits with 1 and gives the word's position. If
+  damage hides what a prefix matches, it exits with 3. A key that damage hides is erased.
+- `--received` is the start of that day in UTC, from 1970 to today, and is otherwise now. An erasure
+  that's already open joins the request, keeps its number, and takes the earlier time.
+- Using a reference again adds to that request and reopens it. It keeps its time, so leave out
+  `--received` or name the same day.
+- If less than the margin is left, it warns you to run `maintain` now. The promise covers every
+  request that drew no warning.
+
+`request` and `requests` print a line like this, and `maintain` prints it for each late request:
+
+    request DSR-9 is open: received 2027-01-04T00:00:00Z, due by 2027-02-03T00:00:00Z, 1 of 4 gone
+
+It's `open`, or `late` from its deadline on, until every receipt has been issued. Then it's `done`, and
+the line goes on with the latest receipt's time and `on time` or `after its deadline`. If one of those
+receipts is lost, it's `unproven` instead, and `requests` exits with 3.
+
+Older stores open as they are. Once this version has saved a store's manifest, earlier versions can't
+read it.
 
 ## When files are lost or mixed up
 **An older manifest.** If a log or data file that the manifest names is missing, and the folder also
@@ -50,7 +86,7 @@ file of each kind and exits with 3. Put the right manifest back. If it's already
 when a file was lost and a merge was killed, restore the missing file or take the newer ones away.
 
 An older manifest or backup that doesn't show both signs is trusted. Erased records can then show
-again, and `maintain` may remove newer files. Erasures made since must be made again.
+again, and `maintain` may remove newer files. Erasures and requests made since must be made again.
 
 **A data file that's been overwritten.** Before it issues receipts, a run checks each data file's size
 and index against the manifest. One that it can't recognize withholds every receipt until it's
@@ -103,7 +139,7 @@ saves and syncs, and they trust the disk to do that. None is about a crash, or t
   reads every file of the next level that has one of those keys in range.
 - Every entry goes into a new file, unless a newer one replaced it, or it's a marker whose key no deeper
   file covers. That marker's erasure then waits for its receipt. Nothing that was replaced goes into a
-  new file, and nothing is invented.
+  new file, and nothing is invented. A marker that's read from a file gets its time from the manifest.
 - The new manifest has the new files in place of just those that were read. The proof stops where an
   entry is encoded: a file's bytes, and that its number is unused, are only tested.
 - An erasure that's merged away gets its receipt and is closed, or else stays open.
@@ -121,6 +157,21 @@ what the refusal says, are only tested.
 No open erasure has a receipt there, and one is only called lost if it isn't open and its receipt
 wasn't read. Reading the receipts that survive, blanking the rest and printing the list are only tested.
 
+**A request is only called done when every record that it matched has its receipt.**
+- The request that's saved has an open erasure for each key that it matched. Entering one takes no
+  erasure from any request, and changes no request's time. That other commands leave requests alone is
+  only tested.
+- It's only done if none of its erasures is open, and each has a receipt from no later than the time
+  that it gives. That's only "on time" if it's by the request's own deadline. While an erasure is open,
+  the request is open, or late from that deadline on.
+- Its counts, the rest of its line, the warning and which requests `maintain` prints are only tested.
+
+**A request is entered in one save, and erases only what it matched.**
+- It saves the manifest at most once, and the keys being erased are then the earlier ones and those
+  that it matched. A dry run never opens the store to change it, or saves the manifest.
+- The keys that it matches are its words, or with `--prefixes` each starts with one of them. That a
+  prefix finds every such key, and which requests are refused, are only tested.
+
 **Overdue markers move first.**
 - Every file with a due or overdue marker gets a merge planned, with its true label, count of markers
   and cost. Due merges come first, then overdue ones, then those that `--ahead` brings forward, and
@@ -131,16 +182,18 @@ wasn't read. Reading the receipts that survive, blanking the rest and printing t
 ## What's checked on every call
 - Whenever a manifest is saved or read, its levels are in order, its bottom level has no marker, and
   the open erasures and receipts add up to the number that were requested.
-- A data file that's merged is in order, and has the range that the manifest gives it.
+- Whenever a manifest is saved, no open erasure is due later than a request that it belongs to.
+- A data file that's merged is in order, and has the range that the manifest gives it and no marker
+  that the manifest doesn't list.
 - Whatever is read from a file has the right checksum.
 
 ## What's only tested
 The rest, including the parts named above, the forecast and the command line.
 - The whole program is compared with a plain model under generated settings, and its receipts are
-  checked by searching the disk's raw bytes.
+  checked by searching the disk's raw bytes. The model has requests, with their days and warnings.
 - Merges are made in any order, with awkward keys and large values, and reads are compared with a list.
-- Writes and maintenance are tried with kills, power cuts and disk faults, and pairs of commands are
-  run at once. Each kind of file is damaged.
+- Writes, requests and maintenance are tried with kills, power cuts and disk faults, and pairs of
+  commands are run at once. Each kind of file is damaged.
 - Older manifests are put back, files are copied over data files, the receipts are harmed between
   runs, and the input of `erase` is cut short, each in generated ways.
 - Several readers and writers take turns, and no change waits for long.
