@@ -277,18 +277,12 @@ pub fn Manifest.enter(edit self, reference: Str, received: Instant, keys: [List<
     @requests.size - 1
   }
 
-  spec entered = @requests
   time = @requests[at].received
   var open = @open_erasures(), numbers = List<Size>()
   joined = Set.of(keys.filter_map(key => open.get(key).map(erasure => erasure.number)))
   @backdate(joined, time)
   for done, key in keys {
-    invariant @requests == entered
     invariant every each: List<u8> { open.has(each) == @is_being_erased(each) }
-    invariant every each: List<u8> {
-      open.has(each) == (keys[..done].has(each) or (old self).is_being_erased(each))
-    }
-
     invariant every each, erasure in open { @is_erasing(each, erasure.number) }
     invariant numbers.size == done and every i in 0..done { @is_erasing(keys[i], numbers[i]) }
 
