@@ -1,16 +1,15 @@
 # Notes
 
 ## Open questions about the spec
-- **Should a new reference be refused when damage hides whether it's a key?** It's accepted, unless
-  it's one of the keys being erased, or the manifest or a readable file has it. Otherwise a damaged log
-  would stop every new request, and a key that damage hides is to be erased.
-- **Should a lost receipt show while its request still has open erasures?** The request stays `open`
-  or `late`, and only turns `unproven` where it would have been `done`. `receipts --request` shows it.
+- **Should a rename go ahead when damage hides neither key, but is in a file that it has to rewrite?**
+  It's refused with 3, and names the file. That's a file that has, or may have, any version of the
+  record under OLD. A copy that was left there would outlast a receipt for NEW (rule 1). It's also
+  refused if, at every level, the file whose range covers NEW is damaged.
 
 ## Rules that must always hold
 1. **A receipt is true.** When I get one, no file of the store holds that record's key or contents.
-   That includes a copy of another file that's under a data file's name. It doesn't include what I
-   wrote in a request's reference, which is kept for good.
+   That includes what it had under an earlier key, and a copy of another file that's under a data
+   file's name. It doesn't include what I wrote in a request's reference, which is kept for good.
 2. **Nothing is late in silence.** A maintenance run finishes every erasure that's due, or tells me
    exactly which are late and why.
 3. **The promise is kept.** If I run maintenance as often as the margin asks, and nothing is in its
@@ -30,6 +29,8 @@
    receipts never loses a request.
 10. **No erasure is due later than a request that it belongs to,** wherever its marker is.
 11. **A request is entered whole or not at all,** even in a crash, and erases only what it matched.
+12. **A renamed record is under exactly one of its two keys,** with its value, even after a crash.
+13. **A rename never overwrites or changes another record.**
 
 ## Other rules
 - A store's settings are fixed by `init`. A day is 24 hours, times are in UTC, and `--days` is at most
@@ -64,6 +65,10 @@
   after its receipt, and is matched again by the same request, counts as a second erasure.
 - References are compared exactly, so `dsr-1` isn't `DSR-1`. A key that's being erased still counts as
   a key in the store, and a new reference that's refused for being one exits with 2.
+- If damage hides whether a new reference is a key, it's accepted, unless it's one of the keys being
+  erased, or the manifest or a readable file has it.
+- A request with a lost receipt stays `open` or `late`, and only turns `unproven` where it would have
+  been `done`. `receipts --request` shows the loss.
 - A request that's used again with `--received` keeps its time, even if that's later in the day.
 - The warning goes by the cut margin and the request's own deadline. A dry run doesn't give it.
 - Damage only stops a prefix if it's in the log, or in a part of a data file that may have a match.
@@ -73,6 +78,12 @@
 - `requests` prints nothing if any of the references is unknown, and prints a request once, however
   often it's named. A late request doesn't change its exit code.
 - `maintain` prints the late requests after all of the late erasures, in the order they were entered.
+- A rename takes OLD and all of its versions out of the store's files at once. So `erase` and `request`
+  no longer find OLD, and the files that `receipts` lists may have new names. If the files that it
+  replaced can't be removed, it warns, and they go at the next maintenance run, before any receipt.
+- A rename judges OLD before NEW, so it exits with 1 if OLD has no record, whatever is wrong with NEW.
+  That's also what it does when it's run again after it has worked.
+- A renamed record is in a data file, so it isn't lost with the log's end, or when the log is emptied.
 - Anything in the folder that isn't the store's withholds all receipts until it's taken away. So does
   an unreadable log. A data file that's missing, or damaged among its records, withholds those whose
   keys it may hold.
@@ -101,8 +112,9 @@
   byte-order mark is dropped from the start of the input, so one that starts a key or a value is
   written `\uFEFF`.
 - `load` commits about 2 MiB at a time, and `scan` reads about a file at a time. Other commands can
-  run in between, so a scan isn't a snapshot. Otherwise commands take turns, and wait without limit.
-  That includes `maintain` behind a suspended command, though it says so after 10 seconds.
+  run in between, so a scan isn't a snapshot, and may show a record that's renamed meanwhile under both
+  keys or neither. Otherwise commands take turns, and wait without limit. That includes `maintain`
+  behind a suspended command, though it says so after 10 seconds.
 - Reads share the store. Once a change is waiting, new reads wait behind it, so they can't keep it out.
 - A forecast supposes a run now and every 24 hours, and no more writes. Its figures are estimates.
 - A data file never changes, so it can be restored alone. The manifest can't. Emptying a damaged log
