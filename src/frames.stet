@@ -8,8 +8,8 @@ import crc
 
 const header_size = 16
 
-// `end` is where the last whole frame ends.
-pub data Contents { payloads: List<u8>, end: Size }
+// `sizes` has each payload's size, apart from the seals'. `end` is where the last whole frame ends.
+pub data Contents { payloads: List<u8>, sizes: List<Size>, end: Size }
 
 fn header_checksum(file_number: Size, at: Size, fields: [u8]) -> u32 {
   place = crc.crc32c(crc.crc32c(0, u64(file_number).le_bytes()), u64(at).le_bytes())
@@ -28,6 +28,18 @@ pub fn frame(file_number: Size, at: Size, payload: [u8]) -> List<u8> {
 
 pub fn seal(file_number: Size, at: Size) -> List<u8> { frame(file_number, at, []) }
 
+// A whole file with these payloads, each in a sealed frame. An empty one is left out.
+pub fn file_of(file_number: Size, payloads: [List<u8>]) -> List<u8> {
+  var file = List<u8>()
+  for payload in payloads {
+    if payload.is_empty() { continue }
+    file.append(frame(file_number, file.size, payload))
+    file.append(seal(file_number, file.size))
+  }
+
+  file
+}
+
 fn payload_at(file_number: Size, file: [u8], at: Size) -> [u8]? {
   if try file.le32(at + 12) != header_checksum(file_number, at, file[at..at + 12]) { return none }
   size = try Size.of(try file.le64(at))
@@ -37,9 +49,10 @@ fn payload_at(file_number: Size, file: [u8], at: Size) -> [u8]? {
 
 // Joins the payloads of a file's frames, and ignores a torn end. Returns none if it's damaged.
 pub fn read(file_number: Size, file: [u8]) -> Contents? {
-  var payloads = List<u8>(), end: Size = 0
+  var payloads = List<u8>(), sizes = List<Size>(), end: Size = 0
   while payload_at(file_number, file, end) is some(payload) {
     payloads.extend(payload)
+    if not payload.is_empty() { sizes.push(payload.size) }
     end += header_size + payload.size
   }
 
@@ -47,7 +60,18 @@ pub fn read(file_number: Size, file: [u8]) -> Contents? {
     if file.le64(at) == 0 and payload_at(file_number, file, at) is not none { return none }
   }
 
-  Contents { payloads, end }
+  Contents { payloads, sizes, end }
+}
+
+// The payloads one by one, as they were written.
+pub fn Contents.writes(self) -> List<[u8]> {
+  var found = List<[u8]>(), rest: [u8] = @payloads
+  for size in @sizes {
+    found.push(rest[..size])
+    rest = rest[size..]
+  }
+
+  found
 }
 
 // The whole frames of a file that has no seals, whatever has happened to those before them. Each is

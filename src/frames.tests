@@ -11,8 +11,18 @@ fn sealed(writes: [List<u8>]) -> List<u8> {
 test "a torn end is ignored" (writes: List<List<u8>>, torn: List<u8>, kept: u16) {
   file = sealed(writes)
   last = frame(7, file.size, torn)
-  expect read(7, file + last[..Int(kept) % last.size])
-    == Contents { payloads: writes.flat_map(payload => copy payload), end: file.size }
+  expect read(7, file + last[..Int(kept) % last.size]) == Contents {
+    payloads: writes.flat_map(payload => copy payload),
+    sizes: writes.map(payload => Size(payload.size)).filter(size => size > 0),
+    end: file.size,
+  }
+}
+
+test "a file that's made whole reads back write by write" (writes: List<List<u8>>) {
+  kept = writes.filter(payload => not payload.is_empty())
+  file = file_of(7, writes)
+  expect file == sealed(kept)
+  expect read(7, file) is some(contents) and contents.writes().map(write => copy write) == kept
 }
 
 test "a changed byte never loses a sealed write in silence" {
@@ -27,7 +37,7 @@ test "a changed byte never loses a sealed write in silence" {
 }
 
 test "the blocks of an earlier log are not replayed" {
-  expect read(8, sealed(["stale"])) == Contents { payloads: [], end: 0 }
+  expect read(8, sealed(["stale"])) == Contents { payloads: [], sizes: [], end: 0 }
 }
 
 test "a changed byte costs just its own frame, which is then blanked" {
