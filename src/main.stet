@@ -12,6 +12,7 @@ import ./intake { Draft }
 import ./lines { Record }
 import ./maintenance { Request }
 import ./manifest { Manifest }
+import ./moving
 import ./planner
 import ./policy { Policy }
 import ./progress
@@ -22,22 +23,24 @@ import ./requests { Reference }
 import ./store { Store }
 import ./writes
 
-// There's one way to remove a file, one to write a receipt and one to store a record, and each has
-// its own claim.
+// There's one way to remove a file, one to write a receipt, one to store a record and one to move
+// it, and each has its own claim.
 claim never uses io.Folder.remove except [Store.sweep]
 claim never uses receipts.record except [receipts.issue]
 claim never uses Store.append_to_log except [writes.put]
+claim never uses moving.move except [writes.rename]
 
 // A key-value store that erases records from its files by a deadline, and issues receipts.
 data Options { folder: cli.File, command: Command }
 
 type Command =
-  | init(Init)                   // create a store in an empty folder
+  | init(Init)  // create a store in an empty folder
   | put(key: Text, value: Text)  // store a record
-  | get(key: Text)               // print a record's value
-  | load                         // store the lines of standard input, each a key, a tab and a value
-  | scan(Scan)                   // print the records in order of their keys, in the form for load
-  | erase(keys: List<Text>)      // erase these records, or with no KEYS, those on standard input
+  | get(key: Text)  // print a record's value
+  | rename(old: Text, new: Text)  // move the record under the key OLD to the key NEW
+  | load  // store the lines of standard input, each a key, a tab and a value
+  | scan(Scan)  // print the records in order of their keys, in the form for load
+  | erase(keys: List<Text>)  // erase these records, or with no KEYS, those on standard input
   // erase these records as one request, or with no KEYS, those on standard input
   | request(ref: Reference, keys: List<Text>, Intake)
   | requests(refs: List<Text>)  // list the requests, and how far each has got
@@ -124,6 +127,7 @@ fn run(path: Path, command: Command) -> Exit {
     :init(options) => init(path, options)
     :put(key, value) => put(path, [Record { key: bytes_of(key), value: bytes_of(value) }])
     :get(key) => get(path, bytes_of(key))
+    :rename(from, to) => rename(path, bytes_of(from), bytes_of(to))
     :load => load(path)
     :scan(range) => scan(path, range)
     :erase(keys) => erase(path, keys)
@@ -183,6 +187,24 @@ fn get(path: Path, key: [u8]) -> Exit {
   found = reads.get(store.open_to_read(path), key)
   value = found else return complain(:no_record, "no such record")
   io.with_stdout(add => add(concat([value, "\n"])))
+  :success
+}
+
+fn rename(path: Path, from: List<u8>, to: List<u8>) -> Exit {
+  faults = change(
+    path,
+    (edit db) => writes.rename(edit db, from, to),
+  ) catch writes.NotRenamed(why) {
+    exit: Exit = match why {
+      :old_is_absent | :old_is_being_erased => :no_record
+      :new_is_taken => :bad_input
+      else => :failure
+    }
+
+    return complain(exit, "{why}. Nothing was renamed")
+  }
+
+  for fault in faults { print_message("warning: {fault}") }
   :success
 }
 

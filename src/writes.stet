@@ -1,9 +1,10 @@
-// Storing and erasing records. No write is made under a key whose erasure is open, so a marker is
-// always the newest entry for its key.
+// Storing, renaming and erasing records. No write is made under a key whose erasure is open, so a
+// marker is always the newest entry for its key.
 import ./entries { Entry, Erasure }
 import ./lines { Record }
 import ./maintenance { Request }
 import ./manifest { Manifest }
+import ./moving
 import ./policy
 import ./reads
 import ./store { Store }
@@ -28,13 +29,7 @@ pub fn put(edit db: Store, records: [Record]) -> List<Text> {
 
   wanted = erasures_of(db, records)
   var faults = List<Text>()
-  if not wanted.is_empty() or db.is_log_full() {
-    faults = maintenance.run(edit db, Request { wanted }).faults
-    if db.is_in_doubt { fail Blocked { why: faults.join("; ") } }
-    if erasures_of(db, records).keys().min() is some(number) {
-      fail Blocked { why: "erasure {number} has to finish first: {faults.join("; ")}" }
-    }
-  }
+  if not wanted.is_empty() or db.is_log_full() { faults = make_way(edit db, records, wanted) }
 
   var encoded = List<u8>()
   for record in records {
@@ -45,11 +40,80 @@ pub fn put(edit db: Store, records: [Record]) -> List<Text> {
   faults
 }
 
+// Runs maintenance, which has to finish `wanted`, the open erasures of these records' keys. Returns
+// what else went wrong.
+fn make_way(edit db: Store, records: [Record], wanted: Set<Int>) -> List<Text> {
+  faults = maintenance.run(edit db, Request { wanted }).faults
+  if db.is_in_doubt { fail Blocked { why: faults.join("; ") } }
+  if erasures_of(db, records).keys().min() is some(number) {
+    fail Blocked { why: "erasure {number} has to finish first: {faults.join("; ")}" }
+  }
+
+  faults
+}
+
 fn erasures_of(db: Store, records: [Record]) -> Set<Int> {
   claim result.is_empty() == every record in records { not db.manifest.is_being_erased(record.key) }
 
   open = db.manifest.open_erasures()
   Set.of(records.filter_map(record => open.get(record.key).map(erasure => Int(erasure.number))))
+}
+
+pub type NotRenamed =
+  | old_is_absent
+  | old_is_being_erased
+  | old_is_hidden(why: Text)
+  | old_is_stuck(why: Text)
+  | new_is_taken
+  | new_is_hidden(why: Text)
+  | new_is_being_erased(why: Text)
+  | new_is_stuck(why: Text)
+
+// It says which key is at fault by its name in the command's help, and never gives the key.
+pub NotRenamed is Shown {
+  fn text(self) -> Text {
+    match self {
+      :old_is_absent => "OLD has no record"
+      :old_is_being_erased => "OLD is being erased"
+      :old_is_hidden(why) => "OLD can't be read: {why}"
+      :old_is_stuck(why) => "OLD can't be taken out of every file: {why}"
+      :new_is_taken => "NEW already has a record"
+      :new_is_hidden(why) => "NEW can't be looked up: {why}"
+      :new_is_being_erased(why) => "NEW is being erased: {why}"
+      :new_is_stuck(why) => "NEW can't be stored: {why}"
+    }
+  }
+}
+
+// Moves a record to a key that has none, whole or not at all. Any open erasure of that key is
+// finished first. Returns what went wrong without stopping it.
+pub fn rename(edit db: Store, from: List<u8>, to: List<u8>) -> List<Text> {
+  if db.manifest.open_erasures().has(from) { fail NotRenamed.old_is_being_erased }
+  stored = reads.get(db, from) catch e { fail NotRenamed.old_is_hidden("{e}") }
+  record = Record { key: to, value: stored else fail NotRenamed.old_is_absent }
+
+  wanted = erasures_of(db, [record])
+  var faults = List<Text>()
+  if not wanted.is_empty() {
+    faults = make_way(edit db, [record], wanted) catch e {
+      fail NotRenamed.new_is_being_erased(e.why)
+    }
+  }
+
+  other = reads.get(db, to) catch e { fail NotRenamed.new_is_hidden("{e}") }
+  if other is not none { fail NotRenamed.new_is_taken }
+
+  moving.move(edit db, from, to, record.value) catch moving.Fault(fault) {
+    // Whatever this can't remove is left for maintenance, and goes before any receipt.
+    _ = db.sweep() catch _ { [] }
+    fail match fault {
+      :old_key(why) => NotRenamed.old_is_stuck(why)
+      :new_key(why) => NotRenamed.new_is_stuck(why)
+    }
+  }
+
+  _ = db.sweep() catch e { faults.push("{e}") }
+  faults
 }
 
 // Begins all of the erasures or none, and returns each key's. A key that's already being erased
