@@ -104,7 +104,12 @@ const awkward_keys: List<List<u8>> = [[], [0], "a", ['a', 0], "aa", "b", [255], 
 type Key = Int where 0 <= it < 8
 
 // Two large values fill a block of a data file.
-type Step = put(Key, is_large: Bool) | erase(Key) | merge(level: u8, at: u8) | issue_receipts
+type Step =
+  | put(Key, is_large: Bool)
+  | rename(from: Key, to: Key)
+  | erase(Key)
+  | merge(level: u8, at: u8)
+  | issue_receipts
 
 type Steps = List<Step> where it.size <= 24
 
@@ -141,6 +146,12 @@ fn take_step(edit db: Store, edit values: [List<u8>?], step: Step, value: Str) {
 
       expect writes.put(edit db, [record]).is_empty()
       values[key] = record.value
+    }
+    :rename(from, to) => {
+      if from == to or values[from] is none { return }
+      _ = writes.erase(edit db, [awkward_keys[to]])
+      expect writes.rename(edit db, awkward_keys[from], awkward_keys[to]).is_empty()
+      values[to] = values[from].take()
     }
     :erase(key) => {
       erasure = writes.erase(edit db, [awkward_keys[key]])[0]

@@ -8,7 +8,7 @@ import time
 import ./main
 import ./policy
 import ./scenes {
-  all_files, bury_records, contents_of, damage, file_names, file_with, ok, person, tiny,
+  all_files, any_layout, bury_records, contents_of, damage, file_names, file_with, ok, person, tiny,
   with_buried_records, with_store,
 }
 
@@ -17,6 +17,7 @@ type Person = Int where 0 <= it < 10
 type Step =
   | put(Person)
   | load(from: Person, through: Person)
+  | rename(from: Person, to: Person)
   | erase(Person)
   | erase_all(from: Person, through: Person)
   | request(Letter)
@@ -52,6 +53,7 @@ fn with_settings(settings: Settings, scene: fn()) {
   })
 }
 
+// `versions` has each value that the record has had, under any key.
 data Stored { value: Text? = none, versions: List<Text> = [], erasure: Int? = none }
 data Asked { person: Person, hour: Int, versions: List<Text>, has_receipt: Bool = false }
 data Case { reference: CaseName, hour: Int, erasures: Set<Int> = Set() }
@@ -87,6 +89,22 @@ fn Model.erase(edit self, who: Person) -> Text {
   }
 
   if stored.erasure is some(number) { "erasure {number}" } else { "no such record" }
+}
+
+fn Model.take_rename_step(edit self, from: Person, to: Person) {
+  files = all_files()
+  ran = run_command("db rename {person(from)} {person(to)}")
+  expect ran.stdout == "" and not ran.stderr.contains("person")
+  if @people[from].value is none {
+    expect ran.exit_code == 1 and ran.stderr.contains("OLD") and all_files() == files
+  } else if @people[to].value is not none {
+    expect ran.exit_code == 2 and ran.stderr.contains("NEW") and all_files() == files
+  } else {
+    expect ran.exit_code == 0 and ran.stderr == "" and count_files_containing(person(from)) == 0
+    Stored { value, versions, .. } = replace(edit @people[from], Stored {})
+    @people[to].value = value
+    @people[to].versions = versions
+  }
 }
 
 // The model's hours are counted from 9:00 on the day that a scene starts.
@@ -222,6 +240,7 @@ fn Model.take_step(edit self, step: Step) {
   match step {
     :put(who) => _ = ok("load", @store(who))
     :load(from, through) => _ = ok("load", people(from, through).map(who => @store(who)).join(""))
+    :rename(from, to) => @take_rename_step(from, to)
     :erase(who) => @take_erase_step([who])
     :erase_all(from, through) => @take_erase_step(people(from, through))
     :request(letter) => @take_request_step(letter)
@@ -297,6 +316,21 @@ test "it agrees with the model whatever its settings" (settings: Settings, steps
   compare_with_model(settings, steps)
 }
 
+// The steps above seldom find a free key to rename to, so these make one.
+type Renames = List<(Person, Person, Step)> where it.size <= 10
+
+test "it agrees with the model when records are often renamed" (
+  settings: Settings,
+  renames: Renames,
+) with scenarios {
+  set_time_limit(120s)
+  steps = renames.flat_map(((from, to, step)) => {
+    List<Step>() + [:put(from), :erase(to), :rename(from, to), step]
+  })
+
+  compare_with_model(settings, steps + [:erase_all(0, 4)])
+}
+
 type FewSteps = List<Step> where it.size <= 6
 
 // Runs a scene with a tiny store whose records are spread over its levels, and with their model.
@@ -316,6 +350,7 @@ const every_command: List<Text> = [
   "init --days 30",
   "put ann 1",
   "get person-03",
+  "rename person-03 zoe",
   "load",
   "scan",
   "erase person-03",
@@ -597,6 +632,44 @@ test "whatever fails as an erased key is stored again, the old record stays eras
   })
 }
 
+// person-01 has a version in the log and in two levels, and person-00 is being erased.
+fn with_versions(scene: fn()) {
+  with_buried_records(() => {
+    _ = ok("put person-01 secret-1-again") + ok("erase person-00") + ok("maintain --ahead 4")
+    _ = ok("load", "ann\t1\nperson-01\tsecret-1-last\n")
+    scene()
+  })
+}
+
+test "whatever fails, a rename is made whole or not at all" with scenarios {
+  set_time_limit(120s)
+  with_versions(() => {
+    check_all_or_nothing(
+      "db rename person-01 zoe",
+      reads: ["db scan", "db get person-01", "db get zoe", "db requests"],
+      ignored_files: any_layout(),
+    )
+  })
+}
+
+test "whatever fails in a rename, the record has one key, and its receipt is true" with scenarios {
+  set_time_limit(120s)
+  with_versions(() => {
+    to = each("person-00", "person-09")
+    before = ok("scan")
+    after = before.replace("person-01", to).lines().sorted().map(line => "{line}\n").join("")
+    ran = simulate(() => run_command("db rename person-01 {to}"))
+    power_loss()
+    records = ok("scan")
+    expect records == after or (records == before and ran.exit_code != 0)
+
+    _ = ok("erase {if records == after { to } else { "person-01" }}") + ok("maintain --ahead 30")
+    expect numbers(ok("receipts"), "receipt") == [1, 2]
+    expect_true_receipts(ok("receipts"))
+    expect count_files_containing(to) == 0 and ok("verify") == "every file is intact\n"
+  })
+}
+
 test "whatever fails, a request is entered whole or not at all" with scenarios {
   set_time_limit(120s)
   with_buried_records(() => {
@@ -685,5 +758,22 @@ test "a request and another command at once act as if one ran after the other" w
 
     (first, second) = each((request, other), (other, request))
     check_concurrent(first, second, reads: ["db scan", "db receipts", "db requests"])
+  })
+}
+
+test "a rename and another command at once act as if one ran after the other" with scenarios {
+  set_time_limit(120s)
+  with_buried_records(() => {
+    rename = "db rename person-01 zoe"
+    other = each(
+      "db put zoe new",
+      "db rename person-02 zoe",
+      "db rename person-01 ann",
+      "db erase person-01",
+      "db get zoe",
+    )
+
+    (first, second) = each((rename, other), (other, rename))
+    check_concurrent(first, second, reads: ["db scan", "db receipts"])
   })
 }

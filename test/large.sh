@@ -1,6 +1,7 @@
 #!/bin/sh
 # Erases 20,000 of 400,000 records with the built program, $PROGRAM, while runs are killed and a
-# reader is stalled. Then it searches the store's raw bytes for them, and erases the rest by request.
+# reader is stalled. Then it searches the store's raw bytes for them, renames some others while those
+# commands are killed, and erases the rest by request.
 set -eu
 export LC_ALL=C
 
@@ -44,6 +45,18 @@ records new | awk -F '[-\t]' '$2 % 20 != 0' | sort > expected
 "$PROGRAM" db scan | cmp - expected
 "$PROGRAM" db verify
 
+# Each record is renamed and then renamed back. A second try exits with 1 if the first had worked.
+for n in $(seq 1 20); do
+  key=$(printf 'resident-%06d' $((n * 19980 + 1)))
+  value=$("$PROGRAM" db get "$key")
+  timeout -s KILL "$(printf '0.%03d' "$n")" "$PROGRAM" db rename "$key" "moved-$n" || true
+  found=$(for each in "$key" "moved-$n"; do "$PROGRAM" db get "$each" 2> err || test $? -eq 1; done)
+  test "$found" = "$value"
+  "$PROGRAM" db rename "$key" "moved-$n" 2> err || test $? -eq 1
+  "$PROGRAM" db rename "moved-$n" "$key"
+done
+"$PROGRAM" db scan | cmp - expected
+
 # One request names half of the rest by key, and an older one then takes them all by 40,000 prefixes.
 cut -f 1 expected > rest
 awk 'NR % 2' rest | "$PROGRAM" db request A | grep -q ' is open: .*, 0 of 190000 gone$'
@@ -58,7 +71,7 @@ grep -q 'run maintain now' warning
 grep -q '^request A is done: .*, 190000 of 190000 gone by .*, on time$' requests
 grep -q '^request B is done: .*, 380000 of 380000 gone by .*, after its deadline$' requests
 test "$("$PROGRAM" db receipts --request B | grep -c ' requested 2020-01-01T00:00:00Z, ')" -eq 380000
-if grep -rla -e resident -e secret db; then
+if grep -rla -e resident -e moved -e secret db; then
   echo "those files still hold an erased record"
   exit 1
 fi
