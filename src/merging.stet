@@ -6,7 +6,7 @@ import ./manifest { Manifest }
 import ./store { Store }
 import ./tree { Marker, Run, Tree }
 
-spec fn were_read_from(run: Run, blocks: [u8]) -> Bool {
+pub spec fn were_read_from(run: Run, blocks: [u8]) -> Bool {
   any data_file.read_all(_, file) returned contents { file == run and contents[..] == blocks }
 }
 

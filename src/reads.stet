@@ -83,12 +83,12 @@ spec fn is_an_end(runs: [Run], key: List<u8>) -> Bool {
   any run in runs { [run.first, run.last].has(key) }
 }
 
-spec fn log_was_read_without(key: [u8]) -> Bool {
+pub spec fn log_was_read_without(key: [u8]) -> Bool {
   any Store.read_log returned log { lacks(log.payloads, key) }
 }
 
 // Whether this file's range rules the key out, or else a good read of that part of it did.
-spec fn was_ruled_out(run: Run, key: [u8]) -> Bool {
+pub spec fn was_ruled_out(run: Run, key: [u8]) -> Bool {
   key < run.first[..]
     or run.last[..] < key
     or any data_file.read_range(_, file, low, high) returned blocks {

@@ -88,6 +88,27 @@ pub NotRenamed is Shown {
 // Moves a record to a key that has none, whole or not at all. Any open erasure of that key is
 // finished first. Returns what went wrong without stopping it.
 pub fn rename(edit db: Store, from: List<u8>, to: List<u8>) -> List<Text> {
+  claim moving.move.calls.size <= 1 and succeeds == (moving.move returned _)
+
+  // It moves the value that it read under the old key, and never one that was being erased.
+  claim before moving.move(_, source, _, value) {
+    source == from[..]
+      and not (old db.manifest).is_being_erased(from)
+      and any reads.get(_, key) returned found {
+        key == source and found is some(stored) and stored[..] == value
+      }
+  }
+
+  // It never writes over a record, or over an open erasure's marker.
+  claim before moving.move(given, _, target, _) {
+    target == to[..]
+      and not given.manifest.is_being_erased(to)
+      and last reads.get(asked, key) returned found
+      and asked.manifest == given.manifest
+      and key == target
+      and found is none
+  }
+
   if db.manifest.open_erasures().has(from) { fail NotRenamed.old_is_being_erased }
   stored = reads.get(db, from) catch e { fail NotRenamed.old_is_hidden("{e}") }
   record = Record { key: to, value: stored else fail NotRenamed.old_is_absent }
