@@ -14,12 +14,13 @@ Build it with `stet build -o out/erasure`. With `out/` on your PATH:
     erasure town put ann '4 Elm Street'
     printf 'bob\t9 Oak Lane\ncy\t2 Mill Road\n' | erasure town load
     erasure town get ann
+    erasure town rename cy cyril      # corrects a key, and isn't an erasure
     erasure town erase ann            # prints the erasure's number: keep it, as receipts have no keys
     erasure town receipts             # open 1: ..., delayed by 000001.log: ...
     erasure town forecast             # the merges to come, day by day
     erasure town maintain             # run this daily. Nothing is due yet
     erasure town maintain --ahead 30  # do the next 30 days' work now: receipt 1: ..., on time
-    erasure town scan                 # bob and cy
+    erasure town scan                 # bob and cyril
     erasure town files                # the levels, with their allowances and files
     erasure town verify               # reads every file, looking for damage
 
@@ -33,7 +34,7 @@ put `--` before the keys, since a key such as `-h` would only print the help.
 | Exit code | Meaning |
 |-|-|
 | 1 | No such record, erasure or request |
-| 2 | A bad command line, a bad line of input, or a request's reference or day that can't be used |
+| 2 | A bad command line, a bad line of input, a request's reference or day that can't be used, or a rename to a key that has a record |
 | 3 | The store couldn't be opened, or a file is damaged or in the way, a receipt is lost, or the disk failed |
 | 4 | `maintain` left erasures late |
 
@@ -43,6 +44,17 @@ freed. NOTES.md has that and the other decisions.
 On a small test machine, 5 million records (580 MB) loaded in 29 s and 18 MB of memory, and erasing
 100,000 of them took 4 s. Every command reads the list of open erasures, at 0.15 s for a million.
 A request with a million prefixes took 1.5 s among 3 million records.
+
+## Correcting a key
+`rename OLD NEW` moves a record to another key in one step, and prints nothing. It takes no erasure
+number and earns no receipt, and OLD can be used again at once.
+
+- It exits with 1 if OLD has no record or is being erased, and otherwise with 2 if NEW has a record.
+- If NEW is being erased, that erasure is finished first. If it can't be, it exits with 3.
+- It rewrites each file that has a version of the record, so that a later receipt for NEW covers those
+  too. It exits with 3 if one of them is damaged, or if damage hides either key.
+
+A message says whether OLD or NEW is at fault. Among 3 million records, a rename took about 20 ms.
 
 ## A resident's request
 `request` erases records as one case, under your own reference, and counts the days from the letter.
@@ -146,7 +158,7 @@ saves and syncs, and they trust the disk to do that. None is about a crash, or t
 - `erase` only turns a key away after a search has passed it, and never begins a second erasure for a
   key that has one open. No record is stored under such a key. That it prints the right erasure's
   number for each key is only tested.
-- A write only succeeds once the log has been synced. What `get` and `scan` return is only tested.
+- A `put` only succeeds once the log has been synced. What `get` and `scan` return is only tested.
 
 **An out-of-date manifest does no harm.** A store only opens after its folder has been listed, and
 that list doesn't show both signs. Either sign alone passes that check. (Between its pages, a scan
@@ -172,6 +184,16 @@ wasn't read. Reading the receipts that survive, blanking the rest and printing t
 - The keys that it matches are its words, or with `--prefixes` each starts with one of them. That a
   prefix finds every such key, and which requests are refused, are only tested.
 
+**A rename is one save, and never overwrites or changes another record.**
+- It moves the value that a lookup gave for OLD, which wasn't being erased, and only after a lookup has
+  found no record under NEW, with no erasure of NEW open. The lookups themselves are only tested.
+- The move saves the manifest at most once, after it has dealt with the log and every level, and it
+  leaves the counts of erasures and receipts, and the requests, as they were.
+- A data file that it replaces loses OLD or gains NEW, and keeps every other entry. At each level, every
+  file is replaced or shown not to have OLD. The log is only kept if it doesn't have OLD.
+- What goes into the new log, the files' bytes, that the saved manifest is the one with the new files,
+  and which renames are refused, with their exit codes, are only tested.
+
 **Overdue markers move first.**
 - Every file with a due or overdue marker gets a merge planned, with its true label, count of markers
   and cost. Due merges come first, then overdue ones, then those that `--ahead` brings forward, and
@@ -190,10 +212,11 @@ wasn't read. Reading the receipts that survive, blanking the rest and printing t
 ## What's only tested
 The rest, including the parts named above, the forecast and the command line.
 - The whole program is compared with a plain model under generated settings, and its receipts are
-  checked by searching the disk's raw bytes. The model has requests, with their days and warnings.
+  checked by searching the disk's raw bytes. The model has renames, and requests with their days and
+  warnings.
 - Merges are made in any order, with awkward keys and large values, and reads are compared with a list.
-- Writes, requests and maintenance are tried with kills, power cuts and disk faults, and pairs of
-  commands are run at once. Each kind of file is damaged.
+- Writes, renames, requests and maintenance are tried with kills, power cuts and disk faults, and pairs
+  of commands are run at once. Each kind of file is damaged.
 - Older manifests are put back, files are copied over data files, the receipts are harmed between
   runs, and the input of `erase` is cut short, each in generated ways.
 - Several readers and writers take turns, and no change waits for long.
