@@ -114,19 +114,25 @@ the place of each, and then exits with 3. None is issued again, and `verify` goe
 **A log that has lost its end** looks like a crash, and goes unnoticed. Older values can then show again.
 
 ## What's proved
-The rules are those in NOTES.md. The proofs are about one command at a time. They say what it reads,
-saves and syncs, and they trust the disk to do that. None is about a crash, or the file formats.
+Each bold line is a rule from NOTES.md, and only the parts that are listed under it are proved. The
+proofs are about one command at a time. They say what it reads, saves and syncs, and they trust the
+disk to do that. These are only tested, for every rule:
+- what a crash leaves behind
+- the bytes of each file, and that reading them gives back all that was written
+- that looking up a key gives the right answer, as `get`, `scan` and `rename` need
 
 **A receipt is true.**
-- None is written unless the folder was swept with nothing left over, each data file was missing or
-  had the size and index checksum that the manifest gives it, the log was cut off after its last whole
-  write, and a search passed its key.
+- None is written until the folder has been swept with nothing left over, any half-finished write has
+  been cut off the log, and a search has ruled out its key. Each data file that's there must also have
+  the size and index checksum that the manifest gives it.
 - The sweep removes or reports all that the manifest doesn't name, removes nothing that it does name,
   and syncs the folder before the first removal and after the last. That it leaves other people's
   files alone is only tested.
-- The search only passes a key that isn't an end of the log's range, after reading the log and each
-  data file whose range covers it. A file that can't be read passes no key that it may hold. That a
-  read returns every entry of the log, or of the part of a file that it asks for, is only tested.
+- The search only rules out a key after reading the log and each data file whose range covers it. It
+  never rules out one that an unreadable file may hold, or that the manifest gives as the log's first
+  or last key.
+- The search is for the key, and not the contents. That a renamed record leaves nothing under its
+  earlier key is only partly proved: see the rule for renames below.
 - A receipt's time is read from the clock as it's written, and it says "on time" only if that's no
   later than the deadline. Saving it, reading it back and printing its dates are only tested.
 
@@ -142,9 +148,9 @@ saves and syncs, and they trust the disk to do that. None is about a crash, or t
 - A run that has no budget and meets no fault leaves no erasure open that's due, or within the margin
   of its deadline. It only reports a fault if something failed, a receipt was withheld, or the check
   for lost receipts didn't pass.
-- So if runs are no more than the margin apart, one that finishes the erasure comes by its deadline.
-  That leaves out the time that a run takes. That a run ends, and that merges work on a healthy disk,
-  are only tested.
+- So if such runs are no more than the margin apart, one of them finishes the erasure by its deadline.
+  That leaves out the time that a run takes, and a request that's entered with less than the margin
+  left. That a run ends, and that merges work on a healthy disk, are only tested.
 
 **An erased record never comes back, and nothing else is lost.**
 - A merge takes all of its source file, or from the log each key's marker or else its last write. It
@@ -152,17 +158,18 @@ saves and syncs, and they trust the disk to do that. None is about a crash, or t
 - Every entry goes into a new file, unless a newer one replaced it, or it's a marker whose key no deeper
   file covers. That marker's erasure then waits for its receipt. Nothing that was replaced goes into a
   new file, and nothing is invented. A marker that's read from a file gets its time from the manifest.
-- The new manifest has the new files in place of just those that were read. The proof stops where an
-  entry is encoded: a file's bytes, and that its number is unused, are only tested.
+- The new manifest has the new files in place of just those that were read. That a new file's name
+  isn't already in use is only tested.
 - An erasure that's merged away gets its receipt and is closed, or else stays open.
-- `erase` only turns a key away after a search has passed it, and never begins a second erasure for a
-  key that has one open. No record is stored under such a key. That it prints the right erasure's
-  number for each key is only tested.
-- A `put` only succeeds once the log has been synced. What `get` and `scan` return is only tested.
+- `erase` only turns a key away after a search has ruled it out, and never begins a second erasure for
+  a key that has one open. That it prints the right erasure's number for each key is only tested.
+- `put` and `load` only write when none of their keys is being erased, and only succeed once what they
+  wrote is synced. That they write the records that you gave them is only tested.
 
-**An out-of-date manifest does no harm.** A store only opens after its folder has been listed, and
-that list doesn't show both signs. Either sign alone passes that check. (Between its pages, a scan
-only lists it again if the manifest's numbering has moved.) Reading a number from a file's name, and
+**An out-of-date manifest does no harm, if the folder shows that it's out of date.** A store doesn't
+open if a file that the manifest names is missing, and another has a number that the manifest hasn't
+given out. Any other old manifest is trusted, and can bring erased records back. (Between its pages, a
+scan only checks again if the manifest's numbering has moved.) Reading a number from a file's name, and
 what the refusal says, are only tested.
 
 **Every erasure is listed exactly once.** The list that `receipts` prints from has each number once.
@@ -184,15 +191,15 @@ wasn't read. Reading the receipts that survive, blanking the rest and printing t
 - The keys that it matches are its words, or with `--prefixes` each starts with one of them. That a
   prefix finds every such key, and which requests are refused, are only tested.
 
-**A rename is one save, and never overwrites or changes another record.**
-- It moves the value that a lookup gave for OLD, which wasn't being erased, and only after a lookup has
-  found no record under NEW, with no erasure of NEW open. The lookups themselves are only tested.
-- The move saves the manifest at most once, after it has dealt with the log and every level, and it
-  leaves the counts of erasures and receipts, and the requests, as they were.
-- A data file that it replaces loses OLD or gains NEW, and keeps every other entry. At each level, every
-  file is replaced or shown not to have OLD. The log is only kept if it doesn't have OLD.
-- What goes into the new log, the files' bytes, that the saved manifest is the one with the new files,
-  and which renames are refused, with their exit codes, are only tested.
+**A renamed record is under exactly one key, and a rename never overwrites or changes another.**
+- It moves the value that it looked up under OLD, and only after a lookup has found no record under NEW.
+  It never moves a record that's being erased, or moves one to a key that's still being erased.
+- The move saves the manifest at most once, and changes no request or count of erasures or receipts.
+  Finishing an erasure of NEW is a separate step, which comes first.
+- Before that save, the log and each data file are either shown not to have OLD, or rewritten. A
+  rewritten data file loses OLD or gains NEW, and keeps every other record.
+- That a rewritten log loses OLD and keeps the other records is only tested. So is that the saved
+  manifest names the new files, and which renames are refused, with their exit codes.
 
 **Overdue markers move first.**
 - Every file with a due or overdue marker gets a merge planned, with its true label, count of markers
