@@ -1,10 +1,7 @@
 # Notes
 
 ## Open questions about the spec
-- **Should a rename go ahead when damage hides neither key, but is in a file that it has to rewrite?**
-  It's refused with 3, and names the file. That's a file that has, or may have, any version of the
-  record under OLD. A copy that was left there would outlast a receipt for NEW (rule 1). It's also
-  refused if, at every level, the file whose range covers NEW is damaged.
+None.
 
 ## Rules that must always hold
 1. **A receipt is true.** When I get one, no file of the store holds that record's key or contents.
@@ -83,6 +80,9 @@
   replaced can't be removed, it warns, and they go at the next maintenance run, before any receipt.
 - A rename judges OLD before NEW, so it exits with 1 if OLD has no record, whatever is wrong with NEW.
   That's also what it does when it's run again after it has worked.
+- A rename is refused with 3 if a file that it has to rewrite is damaged, even if that hides neither
+  key. That's a file that has, or may have, any version of the record under OLD (rule 1). It's also
+  refused if, at every level, the file whose range covers NEW is damaged.
 - A renamed record is in a data file, so it isn't lost with the log's end, or when the log is emptied.
 - Anything in the folder that isn't the store's withholds all receipts until it's taken away. So does
   an unreadable log. A data file that's missing, or damaged among its records, withholds those whose
