@@ -232,3 +232,25 @@ test "two letters that waited for years share an erasure" with scenarios {
     expect ok("requests") == first + second
   })
 }
+
+const starts_a_key =
+  "the reference is the start of a key in the store, and would be kept for good. Nothing was erased"
+
+test "a prefix isn't taken for a reference that was forgotten" with scenarios {
+  with_store("", () => {
+    kept = "r/12/tax\tband A\nr/12/waste\tbin 7\nr/13/tax\tband C\n"
+    _ = ok("load", "{kept}r/14/tax\tband B\n")
+    expect run_command("db request --prefixes r/12/ r/13/") == refused(2, starts_a_key)
+    expect run_command("db request r/15/ --prefixes r/14/ --received 2020-01-05") == CommandResult {
+      stdout: "request r/15/ is late: received 2020-01-05T00:00:00Z, due by 2020-02-04T00:00:00Z, 0 of 1 gone\n",
+      stderr: warning,
+    }
+
+    expect refusal("request r/14/ --prefixes r/13/") == refused(2, starts_a_key)
+    expect ok("scan") == kept
+
+    // One that's already in use isn't new, and without --prefixes it can't have been meant as one.
+    _ = ok("put r/15/tax 1") + ok("request r/12/ r/13/tax")
+    expect run_command("db request r/15/ --prefixes r/13/").exit_code == 0
+  })
+}
