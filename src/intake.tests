@@ -254,3 +254,42 @@ test "a prefix isn't taken for a reference that was forgotten" with scenarios {
     expect run_command("db request r/15/ --prefixes r/13/").exit_code == 0
   })
 }
+
+type Letter = a | b
+type Word = List<Letter> where 1 <= it.size <= 3
+
+// What has become of a key that was stored.
+type Fate = logged | merged | being_erased | merged_away
+type Keys = List<(Word, Fate)> where it.size <= 5
+
+fn text_of(word: Word) -> Text { word.map(letter => letter.name).join("") }
+
+test "a new reference is refused just if it would have matched a record as a word" (keys: Keys)
+    with scenarios {
+  set_time_limit(120s)
+  with_store("--file-size 100", () => {
+    // This holds up the receipts, so that an erasure that's merged away stays open.
+    write_file("db/export.csv", "")
+    stored = Map.of(keys, ((word, fate)) => (text_of(word), fate))
+    for key, fate in stored {
+      padding = if fate is :merged { "v".repeat(100) } else { "" }
+      expect run_command("db load", "A\t\n{key}\t\nz\t{padding}\n").exit_code == 0
+      if fate is :being_erased | :merged_away { _ = ok("erase {key}") }
+      if fate is :merged | :merged_away { _ = run_command("db maintain --ahead 30") }
+    }
+
+    expect run_command("db put z 1").exit_code == 0
+    for reference in ["a", "b", "aa", "ab", "ba", "bb", "aba"] {
+      for (flag, is_match) in [
+        ("", stored.has(reference)),
+        ("--prefixes", stored.any((key, _) => key.starts_with(reference))),
+      ] {
+        if is_match {
+          expect refusal("request {flag} {reference} z").exit_code == 2
+        } else {
+          expect ok("request {flag} {reference} z --dry-run") == "z\n"
+        }
+      }
+    }
+  })
+}
