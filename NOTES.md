@@ -63,7 +63,8 @@ None.
 - References are compared exactly, so `dsr-1` isn't `DSR-1`. A key that's being erased still counts as
   a key in the store, and a new reference that's refused for being one exits with 2.
 - If damage hides whether a new reference is a key, it's accepted, unless it's one of the keys being
-  erased, or the manifest or a readable file has it.
+  erased, or the manifest or a readable file has it. With `--prefixes`, the same goes for whether a
+  key starts with it.
 - A request with a lost receipt stays `open` or `late`, and only turns `unproven` where it would have
   been `done`. `receipts --request` shows the loss.
 - A request that's used again with `--received` keeps its time, even if that's later in the day.

@@ -67,7 +67,8 @@ A message says whether OLD or NEW is at fault. Among 3 million records, a rename
 
 **Receipts don't cover references.** A reference is kept for good, so don't put a name, a key or a
 prefix in one. It has 1 to 40 ASCII letters, digits, dashes, dots or slashes. A new one that's a key
-in the store is refused, but nothing stops one that contains a key, or that's stored as a key later.
+in the store is refused, and with `--prefixes` so is one that any key starts with, since the real
+reference was probably left out. Nothing stops one that contains a key, or that's stored as a key later.
 
 - With `--prefixes`, a word matches every key that starts with it, including those being erased, but
   not those stored later. `r/12` also matches `r/123/tax`, so try `--dry-run` first. A prefix isn't kept.

@@ -137,12 +137,21 @@ pub fn recognize(folder: io.Folder, run: Run) -> (io.File, List<u8>) {
   (file, saved)
 }
 
+fn open(folder: io.Folder, run: Run) -> (io.File, Index) {
+  (file, saved) = recognize(folder, run)
+  (file, bytes.try_decode<Index>(saved) else fail Damaged { name: tree.data_name(run.number) })
+}
+
+// The keys that the index has, which are the last of each block.
+pub fn indexed_keys(folder: io.Folder, run: Run) -> List<List<u8>> {
+  (_, index) = open(folder, run)
+  index.blocks.map(block => copy block.last)
+}
+
 // Reads the blocks that may hold a key from `low` through `high`, for `entries_in` to decode.
 pub fn read_range(folder: io.Folder, run: Run, low: [u8], high: [u8]) -> List<u8> {
   name = tree.data_name(run.number)
-  (file, saved) = recognize(folder, run)
-  index = bytes.try_decode<Index>(saved) else fail Damaged { name }
-
+  (file, index) = open(folder, run)
   blocks = blocks_for(index.blocks, low, high)
   if blocks.is_empty() { return [] }
 

@@ -26,6 +26,7 @@ pub type Refusal =
   | in_the_future
   | another_day
   | reference_is_key
+  | reference_is_prefix
   | no_match(position: Size)
 
 // It never gives the reference or a word, since either may be a key.
@@ -38,6 +39,8 @@ pub Refusal is Shown {
       :in_the_future => "--received is in the future"
       :another_day => "that request was received on another day"
       :reference_is_key => "the reference is a key in the store, and would be kept for good"
+      :reference_is_prefix =>
+        "the reference is the start of a key in the store, and would be kept for good"
       :no_match(position) => "word {position} matches no record"
     }
   }
@@ -84,6 +87,10 @@ pub fn matches(db: Store, draft: Draft, now: Instant) -> List<List<u8>> {
   own_key = copy draft.reference.bytes
   if earlier is none and (keys.has(own_key) or open.has(own_key) or reads.can_see(db, own_key)) {
     fail Refusal.reference_is_key
+  }
+
+  if earlier is none and draft.are_prefixes and prefixes.can_see_under(db, own_key) {
+    fail Refusal.reference_is_prefix
   }
 
   for at, word in draft.words {

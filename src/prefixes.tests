@@ -49,6 +49,10 @@ test "it finds just the keys with a prefix, wherever they are" (
     expect Set.of(keys_under(db, given))
       == Set.of(stored.filter(key => given.any(prefix => key.starts_with(prefix))))
   }
+
+  for prefix in wanted {
+    expect can_see_under(db, prefix) == stored.any(key => key.starts_with(prefix))
+  }
 }
 
 test "it finds a key that only the manifest still has" {
@@ -69,4 +73,17 @@ test "damage only matters in a block that may have a match" {
   io.save("db/000002.data", contents)
   expect keys_under(db, ["e", "a"]) == [copy "a1".bytes, "e1"]
   expect keys_under(db, ["a", "c", "e"]) fails data_file.Damaged { name: "000002.data" }
+}
+
+test "a prefix is seen past damage, unless that hides every key that has it" {
+  var db = new_store(1_000_000)
+  _ = writes.put(edit db, [Record { key: "b1", value: "" }, Record { key: "c1", value: "" }])
+  for key in ["a1", "c2", "c3", "e1"] { put_block(edit db, key) }
+  merging.merge_down(edit db, 0, 0)
+  expect can_see_under(db, "b")
+
+  var contents = io.read("db/000002.data")
+  contents[16_384 + 8000] ^= 1
+  io.save("db/000002.data", contents)
+  expect ["a", "b", "c", "d", "e"].filter(prefix => can_see_under(db, prefix)) == ["a", "c", "e"]
 }
