@@ -1,6 +1,6 @@
 // Files that are copied into the store db from the store other, through the real main.
-import server/scenarios { CommandResult, read_file_bytes, run_command, write_file }
-import ./scenes { all_files, ok, refused, with_store }
+import server/scenarios { CommandResult, move_clock, read_file_bytes, run_command, write_file }
+import ./scenes { all_files, file_names, ok, refused, with_store }
 
 fn in_other(commands: [Text]) {
   for command in commands { expect run_command("other {command}").exit_code == 0 }
@@ -46,5 +46,63 @@ test "another store's receipts can't be read, so mine are lost" with scenarios {
       == CommandResult { ..damaged, stdout: "lost 1: its receipt was issued, but can't be read\n" }
     expect run_command("db requests").stdout.starts_with("request L is unproven: ")
     expect run_command("db verify") == damaged
+  })
+}
+
+type Key = a | b | c
+type Step = put(Key) | erase(Key)
+type Steps = List<Step> where it.size <= 3
+
+table Kind | ending: Str {
+  log      | ".log"
+  records  | ".data"
+  receipts | "receipts"
+  manifest | "manifest"
+}
+
+fn commands_for(steps: [Step], value: Str) -> List<Text> {
+  var commands = List<Text>()
+  for step in steps {
+    match step {
+      :put(key) => commands.push("put {key.name} {value}")
+      :erase(key) =>
+        commands += ["put {key.name} {value}", "erase {key.name}", "maintain --ahead 30"]
+    }
+  }
+
+  commands + ["put z {value}"]
+}
+
+// The two stores share the first steps, so that their files often have the same names and sizes.
+test "whichever file comes from another store, none of it is shown, and verify objects" (
+  steps: (Steps, Steps, Steps),
+) with scenarios {
+  set_time_limit(120s)
+  with_store("", () => {
+    for command in commands_for(steps.0 + steps.1, "my-own") { _ = ok(command) }
+    move_clock(24h)
+    in_other(["init --days 30"] + commands_for(steps.0 + steps.2, "theirs"))
+    reads = ["scan", "get z", "receipts"]
+    own = reads.map(command => ok(command))
+    for kind in Kind.all {
+      theirs = file_names("other").last_where(name => name.ends_with(kind.ending)) else continue
+      mine = file_names().last_where(name => name.ends_with(kind.ending)) else theirs
+      good = read_file_bytes("db/{mine}")
+
+      // A data file that takes the place of none isn't part of the store, and is never read.
+      if good is none and kind is :records { continue }
+      copy_in(theirs, mine)
+      for at, command in reads {
+        // Only the manifest says which erasures there are, so nothing can contradict its list.
+        if kind is :manifest and command == "receipts" { continue }
+        ran = run_command("db {command}")
+        expect ran.exit_code == if ran.stdout == own[at] { 0 } else { 3 }
+        expect ran.stdout.lines()
+          .all(line => own[at].lines().has(line) or line.starts_with("lost "))
+      }
+
+      expect run_command("db verify").exit_code == 3
+      write_file("db/{mine}", good else [])
+    }
   })
 }

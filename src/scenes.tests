@@ -28,9 +28,9 @@ pub fn damage(name: Str, at: Int = 0) {
 // Options for init with which a dozen records reach the bottom level.
 pub const tiny = "--levels 3 --fanout 2 --file-size 40"
 
-pub fn file_names() -> List<Text> {
+pub fn file_names(store: Str = "db") -> List<Text> {
   paths = main_host().edit_disk((edit disk) => disk.files.keys())
-  paths.filter_map(path => path.strip_prefix("db/").map(name => Text(name))).sorted()
+  paths.filter_map(path => path.strip_prefix("{store}/").map(name => Text(name))).sorted()
 }
 
 pub fn file_with(text: Str) -> Text {
