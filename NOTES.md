@@ -28,6 +28,7 @@ None.
 11. **A request is entered whole or not at all,** even in a crash, and erases only what it matched.
 12. **A renamed record is under exactly one of its two keys,** with its value, even after a crash.
 13. **A rename never overwrites or changes another record.**
+14. **A store never shows another store's records or receipts as its own,** within README.md's limits.
 
 ## Other rules
 - A store's settings are fixed by `init`. A day is 24 hours, times are in UTC, and `--days` is at most
@@ -45,6 +46,8 @@ None.
 - Before receipts are added to that file, whatever can't be read in it is replaced with zeros, since
   it may be a copy of a record (rule 1). For the same reason, if the file is there but can't be opened
   or read at all, it withholds every receipt until that's mended or it's taken away.
+- `verify` reports another store's receipts even if this one has issued none. They can't be read here,
+  so the next run that issues a receipt overwrites them.
 - `receipts --open` leaves out lost receipts, like all that were issued.
 - A marker is dropped as soon as no deeper file covers its key, so a receipt may come early.
 - An erasure that's dated in the future counts as overdue, since some clock was wrong.

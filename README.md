@@ -112,6 +112,17 @@ The run that finds it missing or short issues its receipts and reports a fault. 
 at most one run's receipts. `receipts` prints `lost N: its receipt was issued, but can't be read` in
 the place of each, and then exits with 3. None is issued again, and `verify` goes on reporting the loss.
 
+**Another store's files.** `init` gives a store a random id, which goes into the checksums of its log
+and its receipts. Another store's log is a damaged log: reads and writes exit with 3 and name it, until
+you put the right one back or empty it. Another store's receipts can't be read, so this one's show as
+`lost N`. Its data files are damaged ones too, and `verify` reports all three. This can't be noticed:
+- between stores that an earlier version made. They still work, but never get an id.
+- between copies of one store, such as a backup, or the one pair in 4 billion that draws the same id.
+- if the other log is empty, or its first write is damaged. It then passes for a log that has lost its
+  end, and none of its records are shown.
+- if the manifest is the other store's too, since that has the id. Copied in alone, it makes this
+  store's files look damaged or missing, but its erasures and requests may be listed.
+
 **A log that has lost its end** looks like a crash, and goes unnoticed. Older values can then show again.
 
 ## What's proved
@@ -226,6 +237,7 @@ The rest, including the parts named above, the forecast and the command line.
 - Writes, renames, requests and maintenance are tried with kills, power cuts and disk faults, and pairs
   of commands are run at once. Each kind of file is damaged.
 - Older manifests are put back, files are copied over data files, the receipts are harmed between
-  runs, and the input of `erase` is cut short, each in generated ways.
+  runs, and the input of `erase` is cut short, each in generated ways. So is each kind of file copied
+  in from another store.
 - Several readers and writers take turns, and no change waits for long.
 - test/large.sh uses 400,000 records on a real disk.

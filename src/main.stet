@@ -458,6 +458,9 @@ fn faults_in(db: Store) -> List<Text> {
   readable = receipts.read_all(db) catch e { Readable { fault: "{e}" } }
   open = delays.due_by(db.manifest, Int.max_value())
   standings = receipts.standings(db.manifest.erasure_count, open, readable.receipts)
-  if standings.any(standing => standing is :lost(_)) { faults.push(readable.fault) }
+  if standings.any(standing => standing is :lost(_)) or receipts.is_foreign(db) {
+    faults.push(readable.fault)
+  }
+
   faults
 }

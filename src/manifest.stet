@@ -2,6 +2,7 @@
 import bytes { Bytes }
 import crc
 import ./entries { Entry, Erasure }
+import ./frames { Origin }
 import ./policy { Instant, Policy }
 import ./requests { Request }
 import ./tree { Marker, Run, Tree }
@@ -21,6 +22,8 @@ pub data Manifest {
   receipt_count: Size = 0,
   receipts_size: Size = 0,
   requests: List<Request> = [],  // in the order that they were first entered
+  // Ties the log and the receipts to this store. It's 0 in those made before stores had ids.
+  store_id: u32 = 0,
 }
 
 Manifest is Bytes { is_saved = true }
@@ -67,6 +70,11 @@ pub fn Manifest.is_sound(self) -> Bool {
 }
 
 pub fn Manifest.log_name(self) -> Text { tree.log_name(@log_number) }
+
+pub fn Manifest.log_origin(self) -> Origin { Origin { store_id: @store_id, number: @log_number } }
+
+// No log has this number, so the receipts' frames can't be taken for a log's.
+pub fn Manifest.receipts_origin(self) -> Origin { Origin { store_id: @store_id, number: 0 } }
 
 pub fn Manifest.live_names(self) -> Set<Text> {
   // A name that's left out would be swept away, and one too many would never be searched.

@@ -1,5 +1,8 @@
 // Files that are copied into the store db from the store other, through the real main.
-import server/scenarios { CommandResult, move_clock, read_file_bytes, run_command, write_file }
+import codec
+import server/scenarios {
+  CommandResult, move_clock, read_file_bytes, remove_file, run_command, write_file,
+}
 import ./scenes { all_files, file_names, ok, refused, with_store }
 
 fn in_other(commands: [Text]) {
@@ -104,5 +107,34 @@ test "whichever file comes from another store, none of it is shown, and verify o
       expect run_command("db verify").exit_code == 3
       write_file("db/{mine}", good else [])
     }
+  })
+}
+
+const older_store: List<(Text, Text)> = [
+  (
+    "manifest",
+    "890333f733bf347e3c843d5e59ef5b3c621af40301851b249f603773c5bdc7db181e041a00002018300860182581ad176560606060600102602ca70911",
+  ),
+  ("000002.log", "0700000000000000f7e4aa8186fa408303616e6e0001310000000000000000000000000081ce48"),
+  ("receipts", "150000000000000085187c5d526aa82482451ec38f82766bd8b7011bf9f43f6b1bf9f43f6b"),
+]
+
+test "a store that was made before stores had ids still works, and refuses a newer one's log"
+    with scenarios {
+  with_store("", () => {
+    remove_file("db/000001.log")
+    for (name, hex) in older_store {
+      write_file("db/{name}", codec.from_hex(hex) else panic("it's hex"))
+    }
+
+    _ = ok("put cy 2") + ok("erase cy") + ok("put dee 3")
+    expect ok("scan") == "ann\t1\ndee\t3\n" and ok("maintain --ahead 30").contains("receipt 2: ")
+    expect ok("receipts 1")
+      == "receipt 1: requested 2027-01-07T20:26:33Z, due by 2027-02-06T20:26:33Z, gone 2027-01-07T20:26:33Z, on time\n"
+    expect ok("verify") == "every file is intact\n"
+
+    in_other(["init --days 30", "put ann theirs"])
+    copy_in("000001.log", "000004.log")
+    expect run_command("db scan") == refused(3, "000004.log is damaged")
   })
 }

@@ -95,7 +95,7 @@ fn remove_from_log(db: Store, edit next: Manifest, key: [u8]) {
   next.log_number = next.next_file
   next.next_file += 1
   writes = log.writes().map(write => encode(without(entries_in(write), key)))
-  contents = frames.file_of(next.log_number, writes)
+  contents = frames.file_of(next.log_origin(), writes)
   db.folder.save(next.log_name(), contents)
   next.describe_log(kept, contents.size)
 }

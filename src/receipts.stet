@@ -20,9 +20,6 @@ import ./tree { Marker }
 pub data Receipt { erasure: Erasure, issued: Instant }
 Receipt is Bytes { is_saved = true }
 
-// No log has this number, so its frames can't be taken for a log's.
-const file_number = 0
-
 // `withheld` has the reason for each cleared erasure that got no receipt, by its number.
 pub data Issued { receipts: List<Receipt> = [], withheld: Map<Int, Text> = Map() }
 
@@ -158,7 +155,7 @@ fn record(edit db: Store, gone: [Marker]) -> List<Receipt> {
 
   var next = copy db.manifest, file = db.folder.open_appender(receipts_name)
   file.cut_to(next.receipts_size)
-  file.add(frames.frame(file_number, file.size, encoded))
+  file.add(frames.frame(db.manifest.receipts_origin(), file.size, encoded))
   file.sync()
 
   numbers = Set.of(gone.map(marker => marker.erasure.number))
@@ -185,7 +182,7 @@ fn read_counted(db: Store) -> List<u8> {
 fn mend(db: Store) {
   if db.manifest.receipts_size == 0 { return }
   saved = read_counted(db) catch io.Error { reason: :missing, .. } { List<u8>() }
-  mended = frames.blank_damage(file_number, saved, db.manifest.receipts_size)
+  mended = frames.blank_damage(db.manifest.receipts_origin(), saved, db.manifest.receipts_size)
   if mended != saved { db.folder.save(receipts_name, mended) }
 }
 
@@ -203,6 +200,12 @@ pub fn check_size(db: Store) {
   if size < db.manifest.receipts_size { fail CutShort {} }
 }
 
+// Whether the file is another store's, which no lost receipt shows if this one has issued none.
+pub fn is_foreign(db: Store) -> Bool {
+  saved = db.folder.read(receipts_name) catch _ { return false }
+  frames.is_foreign(db.manifest.receipts_origin(), saved)
+}
+
 // `fault` is the reason for any receipt that was issued and isn't here.
 pub data Readable {
   receipts: List<Receipt> = [],
@@ -217,7 +220,7 @@ pub fn read_all(db: Store) -> Readable {
   db.folder.sync()
   saved = read_counted(db) catch e { return Readable { fault: "{e}" } }
   var receipts = List<Receipt>()
-  for (_, payload) in frames.salvage(file_number, saved) {
+  for (_, payload) in frames.salvage(db.manifest.receipts_origin(), saved) {
     var at = 0
     while at < payload.size {
       receipts.push(bytes.try_decode_at<Receipt>(payload, edit at) else break)

@@ -42,7 +42,7 @@ pub Unsuitable is Shown {
 pub fn create(path: Path, policy: Policy) {
   folder = io.Folder.open_or_create(path)
   _lock = folder.lock()
-  first = Manifest.new(policy)
+  first = Manifest { ..Manifest.new(policy), store_id: u32(1 + Random.below(u32.max_value())) }
   for entry in folder.list() {
     is_from_failed_init = file_trees.is_unfinished(entry.name)
       or (entry.name == first.log_name() and entry.stat.size == 0)
@@ -142,7 +142,7 @@ fn refuse_if_outdated(state: Manifest, names: [Text]) {
 // The payloads are entries, in the order that they were written.
 pub fn Store.read_log(self) -> frames.Contents {
   name = @manifest.log_name()
-  frames.read(@manifest.log_number, @folder.read(name)) else fail Damaged { name }
+  frames.read(@manifest.log_origin(), @folder.read(name)) else fail Damaged { name }
 }
 
 pub fn Store.is_log_full(self) -> Bool {
@@ -177,9 +177,9 @@ pub fn Store.append_to_log(self, encoded: [u8]) {
   end = @read_log().end
   var log = @folder.open_appender(@manifest.log_name())
   log.cut_to(end)
-  log.add(frames.frame(@manifest.log_number, end, encoded))
+  log.add(frames.frame(@manifest.log_origin(), end, encoded))
   log.sync()
-  log.add(frames.seal(@manifest.log_number, log.size))
+  log.add(frames.seal(@manifest.log_origin(), log.size))
   log.sync()
 }
 
