@@ -116,3 +116,34 @@ test "maintain prints the late requests after the late erasures" with scenarios 
       """
   })
 }
+
+test "a receipt that's dated before its request says that the clock was wrong" with scenarios {
+  with_buried_records(() => {
+    _ = run_command("db request D person-00 --received 2026-01-01")
+    move_clock(-730 * 24h)
+    ran = run_command("db maintain")
+    move_clock(730 * 24h)
+
+    dates = "2026-01-01T00:00:00Z, due by 2026-01-31T00:00:00Z"
+    ending = "2025-03-01T09:00:00Z, but the clock was wrong\n"
+    receipt = "receipt 1: requested {dates}, gone {ending}"
+    expect ran.exit_code == 0 and ran.stdout.contains(receipt) and ok("receipts") == receipt
+    expect ran.stderr
+      == "erasure: warning: the clock was wrong: 1 receipt is dated before its erasure was requested\n"
+    expect ok("requests") == "request D is done: received {dates}, 1 of 1 gone by {ending}"
+    _ = ok("maintain")
+  })
+}
+
+test "one such receipt is enough for its request, unless another came after the deadline"
+    with scenarios {
+  with_buried_records(() => {
+    _ = ok("request A person-00")
+    move_clock(-1s)
+    expect run_command("db maintain").stdout.contains("08:59:59Z, but the clock was wrong\n")
+    (days, ending) = each((1, "but the clock was wrong"), (31, "after its deadline"))
+    move_clock(days * 24h)
+    _ = run_command("db request A person-01").stdout + ok("maintain --ahead 30")
+    expect ok("requests").ends_with(", {ending}\n")
+  })
+}
