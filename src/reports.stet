@@ -28,6 +28,9 @@ fn verdict(promise: Policy, requested: Instant, finished: Instant) -> Str {
 }
 
 fn receipt_line(promise: Policy, receipt: Receipt) -> Text {
+  // Nothing is called on time on a date before it was requested.
+  claim if result.ends_with(", on time") { receipt.erasure.requested <= receipt.issued }
+
   // Not even one second past the promised days is called on time.
   claim if receipt.issued - receipt.erasure.requested <= promise.days * 24 * 60 * 60 {
     result.ends_with(", on time")
@@ -77,6 +80,11 @@ pub fn standing_line(promise: Policy, standing: Standing, folder: Findings, now:
 }
 
 pub fn request_line(promise: Policy, request: Progress) -> Text {
+  // Nothing is called on time on a date before it was received.
+  claim if result.ends_with(", on time") {
+    request.state is :done(finished) and request.received <= finished
+  }
+
   claim if request.state is :done(finished) {
     result.ends_with(
       if finished - request.received <= promise.days * 24 * 60 * 60 {
