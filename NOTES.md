@@ -29,6 +29,7 @@ None.
 12. **A renamed record is under exactly one of its two keys,** with its value, even after a crash.
 13. **A rename never overwrites or changes another record.**
 14. **A store never shows another store's records or receipts as its own,** within README.md's limits.
+15. **Nothing is called "on time" on a date before it was requested.**
 
 ## Other rules
 - A store's settings are fixed by `init`. A day is 24 hours, times are in UTC, and `--days` is at most
@@ -50,7 +51,8 @@ None.
   so the next run that issues a receipt overwrites them.
 - `receipts --open` leaves out lost receipts, like all that were issued.
 - A marker is dropped as soon as no deeper file covers its key, so a receipt may come early.
-- An erasure that's dated in the future counts as overdue, since some clock was wrong.
+- An erasure that's dated in the future counts as overdue, since some clock was wrong. Its receipt
+  then says "but the clock was wrong". Only `maintain` warns of that, and not a write that issues one.
 - Receipts and messages never have a key, a prefix, or a hash of one. Nor does a message have a
   reference, which may be a misplaced key. `erase` prints a line for each key, in order, and that's the
   only link between a key and its erasure's number.

@@ -38,6 +38,10 @@ put `--` before the keys, since a key such as `-h` would only print the help.
 | 3 | The store couldn't be opened, or a file is damaged or in the way, a receipt is lost, or the disk failed |
 | 4 | `maintain` left erasures late |
 
+A receipt that's dated before its erasure was requested ends `but the clock was wrong` in place of
+`on time`, and `maintain` warns when it issues one. Other wrong clocks go unnoticed, so one that's set
+back to a time between the request and its deadline can still make a late erasure look on time.
+
 A receipt covers the store's folder. It doesn't cover backups, or blocks that the file system has
 freed. NOTES.md has that and the other decisions.
 
@@ -86,8 +90,9 @@ reference was probably left out. Nothing stops one that contains a key, or that'
     request DSR-9 is open: received 2027-01-04T00:00:00Z, due by 2027-02-03T00:00:00Z, 1 of 4 gone
 
 It's `open`, or `late` from its deadline on, until every receipt has been issued. Then it's `done`, and
-the line goes on with the latest receipt's time and `on time` or `after its deadline`. If one of those
-receipts is lost, it's `unproven` instead, and `requests` exits with 3.
+the line goes on with the latest receipt's time and `on time` or `after its deadline`. In place of
+`on time` it says `but the clock was wrong` if any of those receipts is dated before the request was
+received. If one of them is lost, it's `unproven` instead, and `requests` exits with 3.
 
 Older stores open as they are. Once this version has saved a store's manifest, earlier versions can't
 read it.
@@ -146,7 +151,8 @@ disk to do that. These are only tested, for every rule:
 - The search is for the key, and not the contents. That a renamed record leaves nothing under its
   earlier key is only partly proved: see the rule for renames below.
 - A receipt's time is read from the clock as it's written, and it says "on time" only if that's no
-  later than the deadline. Saving it, reading it back and printing its dates are only tested.
+  earlier than the request and no later than the deadline. Saving it, reading it back, printing its
+  dates and the warning about the clock are only tested.
 
 **Nothing is late in silence.**
 - The erasures that a run calls late are just those that are due and have no receipt, as of a time
@@ -193,8 +199,9 @@ wasn't read. Reading the receipts that survive, blanking the rest and printing t
   erasure from any request, and changes no request's time. That other commands leave requests alone is
   only tested.
 - It's only done if none of its erasures is open, and each has a receipt from no later than the time
-  that it gives. That's only "on time" if it's by the request's own deadline. While an erasure is open,
-  the request is open, or late from that deadline on.
+  that it gives. That's only "on time" if it's by the request's own deadline, and no receipt is from
+  before the request was received. While an erasure is open, the request is open, or late from that
+  deadline on.
 - Its counts, the rest of its line, the warning and which requests `maintain` prints are only tested.
 
 **A request is entered in one save, and erases only what it matched.**

@@ -366,6 +366,15 @@ fn maintain(path: Path, request: Request) -> Exit {
 
   (report, state) = change(path, (edit db) => (maintenance.run(edit db, request), db.manifest))
   for line in reports.maintenance_lines(state, report) { Console.print(line) }
+  misdated = report.receipts.count(receipt => receipt.issued < receipt.erasure.requested)
+  if misdated > 0 {
+    what = misdated.with_noun(
+      "receipt is dated before its erasure was",
+      "receipts are dated before their erasures were",
+    )
+    print_message("warning: the clock was wrong: {what} requested")
+  }
+
   for fault in report.faults { _ = complain(:failure, fault) }
   if not report.late.is_empty() {
     :late

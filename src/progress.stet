@@ -6,8 +6,8 @@ import ./receipts { Receipt }
 import ./requests { Request, covers }
 import ./tree { Marker }
 
-// One that's done has the time of its latest receipt.
-pub type State = open | late | done(Instant) | unproven
+// One that's done has the times of its earliest and latest receipts.
+pub type State = open | late | done(earliest: Instant, latest: Instant) | unproven
 
 pub data Progress { reference: Text, received: Instant, total: Size, gone: Size, state: State }
 
@@ -17,15 +17,15 @@ pub fn of(state: Manifest, chosen: [Request], readable: [Receipt], now: Instant)
     result[at].reference == request.reference and result[at].received == request.received
   }
 
-  // A request is only done if none of its erasures is open, and each has a receipt from by then.
+  // A request is only done if none of its erasures is open, and each has a receipt in those times.
   claim every at, request in chosen {
-    if result[at].state is :done(time) {
+    if result[at].state is :done(earliest, latest) {
       (every marker: Marker {
         not (state.has_open(marker) and covers(request.spans, marker.erasure.number))
       })
         and every number: Size {
           not covers(request.spans, number) or any receipt in readable {
-            receipt.erasure.number == number and receipt.issued <= time
+            receipt.erasure.number == number and earliest <= receipt.issued <= latest
           }
         }
     }
@@ -67,8 +67,8 @@ fn judge(
   gone = numbers.count(number => open[number] is none)
   state: State = if gone < numbers.size {
     if promise.deadline(received) <= now { :late } else { :open }
-  } else if latest(numbers, issued) is some(time) {
-    :done(time)
+  } else if time_range(numbers, issued) is some((earliest, latest)) {
+    :done(earliest, latest)
   } else {
     :unproven
   }
@@ -76,13 +76,15 @@ fn judge(
   Progress { reference, received, total: numbers.size, gone, state }
 }
 
-// The time of the latest of these receipts, or none if any is lost.
-fn latest(numbers: [Size], issued: Map<Size, Instant>) -> Instant? {
-  claim if result is some(time) {
-    every number in numbers { issued.get(number) is some(each) and each <= time }
+// The times of the earliest and the latest of these receipts, or none if any is lost.
+fn time_range(numbers: [Size], issued: Map<Size, Instant>) -> (Instant, Instant)? {
+  claim if result is some((earliest, latest)) {
+    every number in numbers {
+      issued.get(number) is some(each) and earliest <= each <= latest
+    }
   }
 
   var times = List<Instant>()
   for number in numbers { times.push(try issued.get(number)) }
-  times.max()
+  (try times.min(), try times.max())
 }

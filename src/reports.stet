@@ -23,8 +23,10 @@ fn dates(promise: Policy, erasure: Erasure) -> Text {
   "requested {time_text(erasure.requested)}, due by {time_text(promise.deadline(erasure.requested))}"
 }
 
-fn verdict(promise: Policy, requested: Instant, finished: Instant) -> Str {
-  if finished > promise.deadline(requested) { "after its deadline" } else { "on time" }
+// Judges by the times of the earliest and the latest receipt.
+fn verdict(promise: Policy, requested: Instant, earliest: Instant, latest: Instant) -> Str {
+  if latest > promise.deadline(requested) { return "after its deadline" }
+  if earliest < requested { "but the clock was wrong" } else { "on time" }
 }
 
 fn receipt_line(promise: Policy, receipt: Receipt) -> Text {
@@ -32,14 +34,16 @@ fn receipt_line(promise: Policy, receipt: Receipt) -> Text {
   claim if result.ends_with(", on time") { receipt.erasure.requested <= receipt.issued }
 
   // Not even one second past the promised days is called on time.
-  claim if receipt.issued - receipt.erasure.requested <= promise.days * 24 * 60 * 60 {
+  claim if receipt.issued < receipt.erasure.requested {
+    result.ends_with(", but the clock was wrong")
+  } else if receipt.issued - receipt.erasure.requested <= promise.days * 24 * 60 * 60 {
     result.ends_with(", on time")
   } else {
     result.ends_with(", after its deadline")
   }
 
   Receipt { erasure, issued } = receipt
-  ending = verdict(promise, erasure.requested, issued)
+  ending = verdict(promise, erasure.requested, issued, issued)
   "receipt {erasure.number}: {dates(promise, erasure)}, gone {time_text(issued)}, {ending}"
 }
 
@@ -82,15 +86,17 @@ pub fn standing_line(promise: Policy, standing: Standing, folder: Findings, now:
 pub fn request_line(promise: Policy, request: Progress) -> Text {
   // Nothing is called on time on a date before it was received.
   claim if result.ends_with(", on time") {
-    request.state is :done(finished) and request.received <= finished
+    request.state is :done(earliest, _) and request.received <= earliest
   }
 
-  claim if request.state is :done(finished) {
+  claim if request.state is :done(earliest, latest) {
     result.ends_with(
-      if finished - request.received <= promise.days * 24 * 60 * 60 {
-        ", on time"
-      } else {
+      if latest - request.received > promise.days * 24 * 60 * 60 {
         ", after its deadline"
+      } else if earliest < request.received {
+        ", but the clock was wrong"
+      } else {
+        ", on time"
       }
     )
   } else {
@@ -102,7 +108,8 @@ pub fn request_line(promise: Policy, request: Progress) -> Text {
   (word, ending) = match state {
     :open => ("open", "")
     :late => ("late", "")
-    :done(finished) => ("done", " by {time_text(finished)}, {verdict(promise, received, finished)}")
+    :done(earliest, latest) =>
+      ("done", " by {time_text(latest)}, {verdict(promise, received, earliest, latest)}")
     :unproven => ("unproven", "")
   }
 
