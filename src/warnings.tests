@@ -1,6 +1,6 @@
 // What a command says when its merges meet damage, through the real main on a simulated machine.
-import server/scenarios { CommandResult, run_command }
-import ./scenes { damage, file_with, ok, with_store }
+import server/scenarios { CommandResult, remove_file, run_command, write_file }
+import ./scenes { all_files, damage, file_names, file_with, ok, with_store }
 
 // Level 1 has room for two files, and each of these records fills one.
 const narrow = "--levels 2 --fanout 4 --file-size 100"
@@ -27,6 +27,47 @@ test "a load warns once, though each of its batches meets the file" with scenari
     expect run_command("db load", rows(["ann", "ann"], 1 << 21)) == CommandResult {
       stdout: "stored 2 records\n",
       stderr: "erasure: warning: {name} is damaged\n",
+    }
+  })
+}
+
+type Key = Int where 0 <= it < 8
+type Keys = List<Key> where 1 <= it.size <= 3
+type Loads = List<Keys> where it.size <= 3
+
+// `rehearsal` makes the same merges, and replaces no other file. k1 is being erased.
+table Command | arguments: Str        | rehearsal: Str {
+  put         | "put k9 1"            | "put k9 1"
+  put_erased  | "put k1 1"            | "put k1 1"
+  load        | "load"                | "load"
+  rename      | "rename zed k1"       | "put k1 1"
+  maintain    | "maintain"            | "maintain"
+  work_ahead  | "maintain --ahead 30" | "maintain --ahead 30"
+}
+
+// A healthy twin shows which files the command merges, since those are the ones that it replaces.
+test "any command names a harmed file once if it merges it, however it ends" (
+  loads: Loads,
+  command: Command,
+  is_missing: Bool,
+) with scenarios {
+  set_time_limit(120s)
+  with_store(narrow, () => {
+    _ = ok("load", rows(["k0", "k1"]))
+    for keys in loads { _ = ok("load", rows(keys.map(key => "k{key}"))) }
+    _ = ok("load", rows(["y", "zed"])) + ok("erase k1")
+    files = all_files()
+    for (file, contents) in files { write_file("twin/{file}", contents) }
+    expect run_command("twin {command.rehearsal}").exit_code == 0
+
+    for name in file_names().filter(file => file.ends_with(".data")) {
+      if is_missing { remove_file("db/{name}") } else { damage(name) }
+      ran = run_command("db {command.arguments}")
+      is_met = not file_names("twin").has(name) or ran.exit_code != 0
+      expect ran.stderr.count(name) == Int(is_met)
+
+      for file in file_names() { remove_file("db/{file}") }
+      for (file, contents) in files { write_file("db/{file}", contents) }
     }
   })
 }
