@@ -30,6 +30,7 @@ None.
 13. **A rename never overwrites or changes another record.**
 14. **A store never shows another store's records or receipts as its own,** within README.md's limits.
 15. **Nothing is called "on time" on a date before it was requested.**
+16. **No merge meets a damaged file in silence.**
 
 ## Other rules
 - A store's settings are fixed by `init`. A day is 24 hours, times are in UTC, and `--days` is at most
@@ -111,6 +112,9 @@ None.
 - A write that finds the log full runs maintenance first, and may issue receipts without printing
   them. If a merge fails, the write still goes ahead with a warning, unless the manifest couldn't be
   replaced. `erase` never waits for a merge.
+- A command warns of any merge that failed, even if it got by, unless that only lacked space and wasn't
+  needed in the end. It leaves out a warning that one of its other messages already has. A rename's own
+  rewriting isn't a merge, so it may put NEW beside or below a damaged file with no warning.
 - If its output is lost, a command exits with 3, though a late `maintain` keeps its 4.
 - A command that fails with 3 or is killed may still have made its change. It's safe to run it again.
 - Keys and values are any bytes. In `load`, `scan`, a dry run and the input of `erase` and `request`,

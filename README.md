@@ -106,6 +106,10 @@ when a file was lost and a merge was killed, restore the missing file or take th
 An older manifest or backup that doesn't show both signs is trusted. Erased records can then show
 again, and `maintain` may remove newer files. Erasures and requests made since must be made again.
 
+**A damaged data file.** Any command whose merge meets one names it on standard error, once for each
+file. If it gets by with other merges, that's only a warning, and the exit code is as usual. Put a good
+copy back before an erasure needs that file.
+
 **A data file that's been overwritten.** Before it issues receipts, a run checks each data file's size
 and index against the manifest. One that it can't recognize withholds every receipt until it's
 restored or taken away, and `maintain` and `receipts` name it. The records are only read where they
@@ -246,5 +250,7 @@ The rest, including the parts named above, the forecast and the command line.
 - Older manifests are put back, files are copied over data files, the receipts are harmed between
   runs, and the input of `erase` is cut short, each in generated ways. So is each kind of file copied
   in from another store.
+- Each command that merges is run with each data file damaged or missing, and has to name just those
+  that it meets, once each.
 - Several readers and writers take turns, and no change waits for long.
 - test/large.sh uses 400,000 records on a real disk.

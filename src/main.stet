@@ -125,7 +125,7 @@ fn without_key(take mistake: cli.Error) -> cli.Error {
 fn run(path: Path, command: Command) -> Exit {
   match command {
     :init(options) => init(path, options)
-    :put(key, value) => put(path, [Record { key: bytes_of(key), value: bytes_of(value) }])
+    :put(key, value) => put(path, Record { key: bytes_of(key), value: bytes_of(value) })
     :get(key) => get(path, bytes_of(key))
     :rename(from, to) => rename(path, bytes_of(from), bytes_of(to))
     :load => load(path)
@@ -154,6 +154,15 @@ fn complain(exit: Exit, message: Str) -> Exit {
   exit
 }
 
+// Prints each warning that isn't part of one of the command's messages in `said`.
+fn warn(warnings: [Text], edit said: List<Text>) {
+  for warning in warnings {
+    if said.any(message => message.contains(warning)) { continue }
+    print_message("warning: {warning}")
+    said.push(warning)
+  }
+}
+
 fn init(path: Path, options: Init) -> Exit {
   Init { days, margin_hours, levels, fanout, file_size } = options
   promise = Policy { days, margin_hours, depth: levels, fanout, file_size }
@@ -177,9 +186,33 @@ fn change<T: Owned, E>(path: Path, work: fn(edit Store) -> T fails E) -> T {
   work(edit db)
 }
 
-fn put(path: Path, records: [Record]) -> Exit {
-  faults = change(path, (edit db) => writes.put(edit db, records))
-  for fault in faults { print_message("warning: {fault}") }
+// Makes a change and then prints its warnings, even if it failed.
+fn change_and_warn<E: Shown>(
+  path: Path,
+  edit said: List<Text>,
+  work: fn(edit Store, edit List<Text>) fails E,
+) {
+  var warnings = List<Text>()
+  change(path, (edit db) => work(edit db, edit warnings)) catch e {
+    said.push("{e}")
+    warn(warnings, edit said)
+    fail e
+  }
+
+  warn(warnings, edit said)
+}
+
+fn store_records(path: Path, records: [Record], edit said: List<Text>) {
+  change_and_warn(
+    path,
+    edit said,
+    (edit db, edit warnings) => writes.put(edit db, records, edit warnings),
+  )
+}
+
+fn put(path: Path, record: Record) -> Exit {
+  var said = List<Text>()
+  store_records(path, [record], edit said)
   :success
 }
 
@@ -191,9 +224,11 @@ fn get(path: Path, key: [u8]) -> Exit {
 }
 
 fn rename(path: Path, from: List<u8>, to: List<u8>) -> Exit {
-  faults = change(
+  var said = List<Text>()
+  change_and_warn(
     path,
-    (edit db) => writes.rename(edit db, from, to),
+    edit said,
+    (edit db, edit warnings) => writes.rename(edit db, from, to, edit warnings),
   ) catch writes.NotRenamed(why) {
     exit: Exit = match why {
       :old_is_absent | :old_is_being_erased => :no_record
@@ -204,7 +239,6 @@ fn rename(path: Path, from: List<u8>, to: List<u8>) -> Exit {
     return complain(exit, "{why}. Nothing was renamed")
   }
 
-  for fault in faults { print_message("warning: {fault}") }
   :success
 }
 
@@ -212,11 +246,11 @@ const batch_bytes = 1 << 21
 
 // Stores the input a batch at a time, so that it needn't fit in memory.
 fn load(path: Path) -> Exit {
-  var input = io.stdin(), stored = 0
+  var input = io.stdin(), stored = 0, said = List<Text>()
   {
     loop {
       (batch, stop) = read_batch(edit input)
-      _ = put(path, batch)
+      store_records(path, batch, edit said)
       stored += batch.size
       match stop {
         :batch_full => {}
@@ -376,6 +410,8 @@ fn maintain(path: Path, request: Request) -> Exit {
   }
 
   for fault in report.faults { _ = complain(:failure, fault) }
+  var said = copy report.faults
+  warn(report.setbacks, edit said)
   if not report.late.is_empty() {
     :late
   } else if report.faults.is_empty() {

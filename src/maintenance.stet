@@ -1,5 +1,6 @@
 // Makes the merges that the planner asks for, issues the receipts that they earn, and explains each
 // erasure that's late. A merge that can't be made doesn't hold up the others.
+import io
 import ./delays { Waiting }
 import ./manifest { Manifest }
 import ./merging
@@ -24,6 +25,8 @@ pub data Report {
   late: List<Late> = [],
   postponed: Size = 0,  // the merges that the budget didn't allow
   faults: List<Text> = [],
+  // Why any merge failed, even if the run got by without it, unless it only lacked space.
+  setbacks: List<Text> = [],
 }
 
 // Whether something got in the run's way: a failure, a loss, or an objection to a receipt.
@@ -164,6 +167,7 @@ fn merge_all(edit db: Store, request: Request, edit report: Report) -> Map<Size,
       }
 
       failed[merge.number] = "{e}"
+      if e is not io.Error { reason: :full, .. } { _ = report.setbacks.push_unique("{e}") }
     }
 
     sweep(db, edit report)

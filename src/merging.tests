@@ -4,6 +4,7 @@ import ./lines { Record }
 import ./policy { Policy }
 import ./reads
 import ./receipts
+import ./samples
 import ./writes
 
 with Fs, Disk, FileInfo, FileControl = FakeDisk.new()
@@ -144,13 +145,15 @@ fn take_step(edit db: Store, edit values: [List<u8>?], step: Step, value: Str) {
         value: concat([value.pad_end(if is_large { 9000 } else { 0 })]),
       }
 
-      expect writes.put(edit db, [record]).is_empty()
+      samples.put(edit db, [record])
       values[key] = record.value
     }
     :rename(from, to) => {
       if from == to or values[from] is none { return }
       _ = writes.erase(edit db, [awkward_keys[to]])
-      expect writes.rename(edit db, awkward_keys[from], awkward_keys[to]).is_empty()
+      var warnings = List<Text>()
+      writes.rename(edit db, awkward_keys[from], awkward_keys[to], edit warnings)
+      expect warnings.is_empty()
       values[to] = values[from].take()
     }
     :erase(key) => {

@@ -3,6 +3,7 @@ import system { FakeDisk }
 import ./lines { Record }
 import ./merging
 import ./policy { Policy }
+import ./samples
 import ./writes
 
 with Fs, Disk, FileInfo, FileControl = FakeDisk.new()
@@ -14,7 +15,7 @@ fn new_store(file_size: policy.FileSize) -> Store {
 
 // A value that fills a block of a data file.
 fn put_block(edit db: Store, key: [u8]) {
-  _ = writes.put(edit db, [Record { key, value: List.filled(16_384, 0) }])
+  samples.put(edit db, [Record { key, value: List.filled(16_384, 0) }])
 }
 
 // Few enough that keys often start alike, with those at which a prefix's range ends.
@@ -77,7 +78,7 @@ test "damage only matters in a block that may have a match" {
 
 test "a prefix is seen past damage, unless that hides every key that has it" {
   var db = new_store(1_000_000)
-  _ = writes.put(edit db, [Record { key: "b1", value: "" }, Record { key: "c1", value: "" }])
+  samples.put(edit db, [Record { key: "b1", value: "" }, Record { key: "c1", value: "" }])
   for key in ["a1", "c2", "c3", "e1"] { put_block(edit db, key) }
   merging.merge_down(edit db, 0, 0)
   expect can_see_under(db, "b")

@@ -4,6 +4,7 @@ import ./entries { Entry }
 import ./lines { Record }
 import ./merging
 import ./policy { Policy }
+import ./samples
 import ./tree
 import ./writes
 
@@ -13,7 +14,7 @@ with Fs, Disk, FileInfo, FileControl = FakeDisk.new()
 fn cleared_store() -> Store {
   store.create("db", Policy { days: 30, margin_hours: 48, depth: 2, fanout: 8, file_size: 1000 })
   var db = store.open_to_change("db")
-  _ = writes.put(edit db, [
+  samples.put(edit db, [
     Record { key: "adam", value: "" },
     Record { key: "annabel", value: "Elm" },
     Record { key: "bob", value: "" },
@@ -76,7 +77,7 @@ test "a file that can't be read holds up the receipt for a key that it may have"
 
 test "a data file that doesn't cover the key holds up its receipt only if it isn't recognized" {
   var db = cleared_store()
-  _ = writes.put(edit db, [Record { key: "zed", value: "Oak" }])
+  samples.put(edit db, [Record { key: "zed", value: "Oak" }])
   merging.merge_down(edit db, 0, 0)
   path = "db/000006.data"
   good = io.read("db/000006.data")

@@ -1,7 +1,10 @@
-// Values that several modules' tests share.
+// Values and steps that several modules' tests share.
 import ./entries { Erasure }
+import ./lines { Record }
 import ./policy { Instant }
+import ./store { Store }
 import ./tree { Marker, Run }
+import ./writes
 
 pub fn run_of(number: Size, first: Str, last: Str, size: Size = 100) -> Run {
   Run { number, size, first: copy first.bytes, last: copy last.bytes, record_count: 1 }
@@ -15,4 +18,11 @@ pub fn marked(take run: Run, times: [Instant]) -> Run {
   }
 
   run
+}
+
+// Stores records, which has to draw no warning.
+pub fn put(edit db: Store, records: [Record]) {
+  var warnings = List<Text>()
+  writes.put(edit db, records, edit warnings)
+  expect warnings.is_empty()
 }

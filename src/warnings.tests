@@ -31,6 +31,19 @@ test "a load warns once, though each of its batches meets the file" with scenari
   })
 }
 
+test "a write that's then refused for another reason still names it" with scenarios {
+  with_store(narrow, () => {
+    _ = ok("load", rows(["ann", "bob"])) + ok("load", rows(["cy", "dee", "eve"])) + ok("erase eve")
+    name = file_with("ann")
+    damage(name)
+    write_file("db/export.csv", "")
+    ran = run_command("db {each("put eve 1", "rename bob eve")}")
+    [warning, refusal] = ran.stderr.lines() else panic("it printed {ran.stderr}")
+    expect warning == "erasure: warning: {name} is damaged"
+    expect ran.exit_code == 3 and refusal.contains("export.csv")
+  })
+}
+
 type Key = Int where 0 <= it < 8
 type Keys = List<Key> where 1 <= it.size <= 3
 type Loads = List<Keys> where it.size <= 3

@@ -2,7 +2,7 @@
 // marker is always the newest entry for its key.
 import ./entries { Entry, Erasure }
 import ./lines { Record }
-import ./maintenance { Request }
+import ./maintenance { Report, Request }
 import ./manifest { Manifest }
 import ./moving
 import ./policy
@@ -18,8 +18,8 @@ pub Blocked is Shown {
 
 // Stores all of the records or none. A receipt says that a key is gone, so any open erasure of
 // these keys is finished first. A full log is merged first too, but the write goes ahead if that
-// fails, and returns what went wrong.
-pub fn put(edit db: Store, records: [Record]) -> List<Text> {
+// fails. What went wrong is added to `warnings`, however the write ends.
+pub fn put(edit db: Store, records: [Record], edit warnings: List<Text>) {
   claim if succeeds { Store.append_to_log returned _ }
 
   // A value that's written over an open erasure's marker would hide the marker from its merges.
@@ -28,8 +28,7 @@ pub fn put(edit db: Store, records: [Record]) -> List<Text> {
   }
 
   wanted = erasures_of(db, records)
-  var faults = List<Text>()
-  if not wanted.is_empty() or db.is_log_full() { faults = make_way(edit db, records, wanted) }
+  if not wanted.is_empty() or db.is_log_full() { make_way(edit db, records, wanted, edit warnings) }
 
   var encoded = List<u8>()
   for record in records {
@@ -37,19 +36,16 @@ pub fn put(edit db: Store, records: [Record]) -> List<Text> {
   }
 
   db.append_to_log(encoded)
-  faults
 }
 
-// Runs maintenance, which has to finish `wanted`, the open erasures of these records' keys. Returns
-// what else went wrong.
-fn make_way(edit db: Store, records: [Record], wanted: Set<Int>) -> List<Text> {
-  faults = maintenance.run(edit db, Request { wanted }).faults
+// Runs maintenance, which has to finish `wanted`, the open erasures of these records' keys.
+fn make_way(edit db: Store, records: [Record], wanted: Set<Int>, edit warnings: List<Text>) {
+  Report { faults, setbacks, .. } = maintenance.run(edit db, Request { wanted })
+  warnings += faults + setbacks
   if db.is_in_doubt { fail Blocked { why: faults.join("; ") } }
   if erasures_of(db, records).keys().min() is some(number) {
     fail Blocked { why: "erasure {number} has to finish first: {faults.join("; ")}" }
   }
-
-  faults
 }
 
 fn erasures_of(db: Store, records: [Record]) -> Set<Int> {
@@ -86,8 +82,8 @@ pub NotRenamed is Shown {
 }
 
 // Moves a record to a key that has none, whole or not at all. Any open erasure of that key is
-// finished first. Returns what went wrong without stopping it.
-pub fn rename(edit db: Store, from: List<u8>, to: List<u8>) -> List<Text> {
+// finished first. What went wrong on the way is added to `warnings`.
+pub fn rename(edit db: Store, from: List<u8>, to: List<u8>, edit warnings: List<Text>) {
   claim moving.move.calls.size <= 1 and succeeds == (moving.move returned _)
 
   // It moves the value that it read under the old key, and never one that was being erased.
@@ -114,9 +110,8 @@ pub fn rename(edit db: Store, from: List<u8>, to: List<u8>) -> List<Text> {
   record = Record { key: to, value: stored else fail NotRenamed.old_is_absent }
 
   wanted = erasures_of(db, [record])
-  var faults = List<Text>()
   if not wanted.is_empty() {
-    faults = make_way(edit db, [record], wanted) catch e {
+    make_way(edit db, [record], wanted, edit warnings) catch e {
       fail NotRenamed.new_is_being_erased(e.why)
     }
   }
@@ -133,8 +128,7 @@ pub fn rename(edit db: Store, from: List<u8>, to: List<u8>) -> List<Text> {
     }
   }
 
-  _ = db.sweep() catch e { faults.push("{e}") }
-  faults
+  _ = db.sweep() catch e { warnings.push("{e}") }
 }
 
 // Begins all of the erasures or none, and returns each key's. A key that's already being erased
