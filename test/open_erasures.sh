@@ -43,3 +43,5 @@ compare() {
 records resident > residents
 records visitor > visitors
 compare '' 2 0
+compare '--file-size 524288 --fanout 4' 5 6
+compare '--file-size 1048576 --levels 2' 10 10
