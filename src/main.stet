@@ -290,7 +290,8 @@ fn scan(path: Path, range: Scan) -> Exit {
     {
       db = store.open_to_read(path, seen)
       seen = db.manifest.next_file
-      next = reads.page(db, low, high, (key, value) => lines.add_line(edit out, key, value))
+      size = db.manifest.erasures_size()
+      next = reads.page(db, low, high, size, (key, value) => lines.add_line(edit out, key, value))
     }
 
     io.with_stdout(add => add(out))

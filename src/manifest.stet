@@ -164,6 +164,16 @@ pub fn Manifest.open_erasures(self) -> Map<List<u8>, Erasure> {
   open
 }
 
+// About how many bytes the open erasures take. Every read or save of the manifest pays for them, so
+// a long command does more work between those as this grows.
+pub fn Manifest.erasures_size(self) -> Size {
+  size_of(@cleared) + @tree.levels.sum(runs => runs.sum(run => size_of(run.markers)))
+}
+
+const marker_overhead = 16
+
+fn size_of(markers: [Marker]) -> Size { markers.sum(marker => marker.key.size + marker_overhead) }
+
 // The markers of level 0, which are newer than anything in the log.
 pub fn Manifest.log_markers(self) -> [Marker] {
   claim if @has_one_log() { result == @tree.levels[0].flat_map(run => run.markers) }

@@ -114,12 +114,16 @@ type Step =
 
 type Steps = List<Step> where it.size <= 24
 
-fn scan(db: Store, low: Key, high: Key?) -> List<Record> {
+fn scan(db: Store, low: Key, high: Key?, page_size: Size) -> List<Record> {
   var found = List<Record>(), next = some(copy awkward_keys[low])
   while next.take() is some(from) {
-    next = reads.page(db, from, high.map(key => copy awkward_keys[key]), (key, value) => {
-      found.push(Record { key, value })
-    })
+    next = reads.page(
+      db,
+      from,
+      high.map(key => copy awkward_keys[key]),
+      page_size,
+      (key, value) => { found.push(Record { key, value }) },
+    )
   }
 
   found
@@ -190,6 +194,9 @@ test "merges in any order keep each key's last value, whatever its bytes" (
 
   stored =
     List.filled_by(8, key => values[key].map(value => Record { key: awkward_keys[key], value }))
-  expect scan(db, 0, none) == stored.filter_map(record => copy record)
-  expect scan(db, low, high) == stored[low..max(low, high + 1)].filter_map(record => copy record)
+  for page_size in [0, 200, 20_000, 1_000_000] {
+    expect scan(db, 0, none, page_size) == stored.filter_map(record => copy record)
+    expect scan(db, low, high, page_size)
+      == stored[low..max(low, high + 1)].filter_map(record => copy record)
+  }
 }

@@ -30,23 +30,29 @@ fn value_of(entry: Entry) -> List<u8>? {
 }
 
 // Passes on the first records from `low` through `high` in order, reading at most one file of each
-// level. Returns the key to go on from, or none if that was all.
-pub fn page(db: Store, low: [u8], high: List<u8>?, emit: fn([u8], [u8])) -> List<u8>? {
-  runs = db.manifest.tree.levels[1..].filter_map(
-    level => level.get(tree.position(level, low)).map(run => copy run)
-  )
+// level, or as many as fit in `size` bytes. Returns the key to go on from, or none if that was all.
+pub fn page(db: Store, low: [u8], high: List<u8>?, size: Size, emit: fn([u8], [u8])) -> List<u8>? {
+  var stretches = List<[Run]>()
+  for runs in db.manifest.tree.levels[1..] {
+    rest = runs[tree.position(runs, low)..]
+    if not rest.is_empty() { stretches.push(first_files(rest, size)) }
+  }
+
   log = db.read_log()
   markers = db.manifest.log_markers().map(marker => marker.entry())
   written = data_file.entries_in(log.payloads) + markers
 
-  // Past the end of one of these files, its level may have entries that weren't read.
-  var ends = runs.map(run => copy run.last)
+  // Past the end of one of these stretches, its level may have entries that weren't read.
+  var ends = stretches.map(runs => copy runs[runs.size - 1].last)
   if high is some(limit) { ends.push(limit) }
   end = ends.min() else copy (written.max_by(entry => entry.key)?.key else low)
-  is_last = runs.is_empty() or high == end
+  is_last = stretches.is_empty() or high == end
 
-  blocks =
-    runs.filter(run => run.first <= end).map(run => data_file.read_range(db.folder, run, low, end))
+  blocks = stretches.map(runs => {
+    (start, stop) = tree.overlap(runs, low, end)
+    runs[start..stop].flat_map(run => data_file.read_range(db.folder, run, low, end))
+  })
+
   var visible = entries.latest(written.filter(entry => low <= entry.key <= end[..]))
   for level in blocks {
     visible = entries.merge(visible, entries.between(data_file.entries_in(level), low, end))
@@ -57,6 +63,17 @@ pub fn page(db: Store, low: [u8], high: List<u8>?, emit: fn([u8], [u8])) -> List
   }
 
   if is_last { none } else { end + [0] }
+}
+
+// The first of these files, and as many more as fit with it in this many bytes.
+fn first_files(runs: [Run], size: Size) -> [Run] {
+  var total = 0
+  for at, run in runs {
+    total += run.size
+    if at > 0 and total > size { return runs[..at] }
+  }
+
+  runs
 }
 
 // Whether a file's range, or a file that can be read, has this key in an entry of any age. Unlike a
