@@ -14,6 +14,8 @@ pub data Request {
   ahead: DaysAhead = 0,
   budget: Size? = none,  // the most bytes to rewrite
   wanted: Set<Int> = Set(),
+  // merges share a save of the manifest until they've rewritten this much
+  bytes_per_save: Size = 0,
 }
 
 pub data Late { waiting: Waiting, why: Text }
@@ -34,6 +36,7 @@ spec fn met_a_fault() -> Bool {
   Store.measure_log failed _
     or Store.sweep failed _
     or make failed _
+    or Store.commit failed _
     or receipts.check_size failed _
     or receipts.issue failed _
     or any receipts.issue(_) returned issued { not issued.withheld.is_empty() }
@@ -98,7 +101,11 @@ spec fn is_explained(state: Manifest, time: Int, reasons: Map<Size, Text>) -> Bo
 }
 
 spec fn has_failed(number: Size) -> Bool {
-  any make(_, merge) failed _ { merge.number == number }
+  any make(_, _, merge) failed _ { merge.number == number }
+}
+
+spec fn are_merges_saved() -> Bool {
+  after make returned _ { Store.commit returned _ }
 }
 
 // Returns the reason for each merge that's still needed, by the number of its run.
@@ -123,7 +130,7 @@ fn merge_all(edit db: Store, request: Request, edit report: Report) -> Map<Size,
   }
 
   // Each merge is the best in a fresh plan, of those that haven't failed and that fit the budget.
-  claim before make(_, merge) {
+  claim before make(_, _, merge) {
     last planner.plan returned needed and any at, planned in needed {
       planned == merge and every better in needed[..at] {
         has_failed(better.number) or (request.budget is not none and better.cost > merge.cost)
@@ -131,6 +138,11 @@ fn merge_all(edit db: Store, request: Request, edit report: Report) -> Map<Size,
     }
   }
 
+  // A merge is saved before a sweep could take its files for leftovers, and before the run goes on.
+  claim before Store.sweep(_) { are_merges_saved() }
+  claim db.is_in_doubt or are_merges_saved()
+
+  var next = copy db.manifest, unsaved = List<Merge>()
   var failed = Map<Size, Text>()
   var is_worth_retrying = false
   var left: Int? = request.budget
@@ -138,48 +150,61 @@ fn merge_all(edit db: Store, request: Request, edit report: Report) -> Map<Size,
   loop {
     invariant (left is none) == (request.budget is none)
     invariant every number, _ in failed { has_failed(number) }
-    invariant is_worth_retrying or every number, _ in failed {
+    invariant next.is_well_formed() and next.policy == db.manifest.policy
+    invariant if unsaved.is_empty() { next == db.manifest and are_merges_saved() }
+    invariant is_worth_retrying or not unsaved.is_empty() or every number, _ in failed {
       after make returned _ { has_failed(number) }
     }
 
     // A long run has to see what comes due meanwhile.
     goal.now = policy.now()
     report.as_of = goal.now
-    needed = planner.plan(db.manifest.policy, db.manifest.tree, goal)
-    merge = needed.first_where(each => not failed.has(each.number) and fits(each, left)) else {
+    needed = planner.plan(next.policy, next.tree, goal)
+    if needed.first_where(each => not failed.has(each.number) and fits(each, left)) is some(merge) {
+      {
+        make(db, edit next, merge)
+        unsaved.push(merge)
+        left = left.map(bytes => bytes - merge.cost)
+        if unsaved.sum(each => each.cost) < request.bytes_per_save { continue }
+      } catch e {
+        failed[merge.number] = "{e}"
+        if e is not io.Error { reason: :full, .. } { _ = report.setbacks.push_unique("{e}") }
+      }
+    } else if unsaved.is_empty() {
       if not is_worth_retrying { return explain(needed, failed, left, edit report) }
       failed.clear()
       is_worth_retrying = false
       continue
     }
 
-    {
-      make(edit db, merge)
-      report.merges.push(merge)
-      left = left.map(bytes => bytes - merge.cost)
-
-      // This may have freed the space that an earlier merge lacked.
-      is_worth_retrying = not failed.is_empty()
-    } catch e {
-      if db.is_in_doubt {
+    if not unsaved.is_empty() {
+      db.commit(take next) catch e {
         report.note("{e}")
-        return Map.of(needed, each => (each.number, "{e}"))
+        undone = planner.plan(db.manifest.policy, db.manifest.tree, goal)
+        return Map.of(undone, each => (each.number, "{e}"))
       }
 
-      failed[merge.number] = "{e}"
-      if e is not io.Error { reason: :full, .. } { _ = report.setbacks.push_unique("{e}") }
+      next = copy db.manifest
+      report.merges.append(replace(edit unsaved, []))
+
+      // These may have freed the space that a merge lacked.
+      is_worth_retrying = not failed.is_empty()
     }
 
     sweep(db, edit report)
   }
 }
 
-fn make(edit db: Store, merge: Merge) {
+fn make(db: Store, edit next: Manifest, merge: Merge) {
+  proved require next.is_well_formed()
   claim merging.merge_down(level: merge.level, at: merge.at) called
-  claim db.manifest.policy == old db.manifest.policy
-  claim if fails { db.manifest == old db.manifest } else { not db.is_in_doubt }
+  claim next.policy == old next.policy and next.is_well_formed()
+  claim if fails { next == old next }
 
-  merging.merge_down(edit db, merge.level, merge.at)
+  merging.merge_down(db, edit next, merge.level, merge.at)
+  if not next.is_sound() {
+    panic("a merge lost or stranded an erasure, or disordered a level")
+  }
 }
 
 fn fits(merge: Merge, left: Int?) -> Bool { left is not some(bytes) or merge.cost <= bytes }

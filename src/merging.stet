@@ -36,54 +36,56 @@ spec fn is_replaced(runs: [Run], removed: [Run], added: [Run], left: [Run]) -> B
   }
 }
 
-// Merges the run at this position of a level, or at level 0 the log. Until the new manifest is
-// committed, a failure changes nothing but for leaving files to sweep.
-pub fn merge_down(edit db: Store, level: Size, at: Size) {
-  require level < db.manifest.policy.depth
-  claim db.manifest.policy == old db.manifest.policy
-  claim if fails { db.manifest == old db.manifest } else { not db.is_in_doubt }
+// Merges the run at this position of a level, or at level 0 the log, and puts the new files in
+// `next`. Until the caller commits that, nothing has changed but for leaving files to sweep.
+pub fn merge_down(db: Store, edit next: Manifest, level: Size, at: Size) {
+  require level < next.policy.depth
+  require level > 0 or next.log_number == db.manifest.log_number
+  proved require next.is_well_formed()
+  claim next.policy == old next.policy
+  claim if fails { next == old next }
 
   // It rewrites the level below with all of the source, and with each file that has one of its keys
   // in range.
-  claim before rewrite(given, below, newer, targets) {
-    given.manifest == old db.manifest
+  claim before rewrite(_, given, below, newer, targets) {
+    given == old next
       and below == level + 1
-      and is_source(old db.manifest, level, at, newer)
-      and every run in (old db.manifest).tree.levels[level + 1] {
+      and is_source(old next, level, at, newer)
+      and every run in (old next).tree.levels[level + 1] {
         targets.has(run) or every entry in newer { not tree.intersects(run, entry.key, entry.key) }
       }
   }
 
   // The new files and the cleared erasures take the place of just those files and the source.
   claim if succeeds {
-    last rewrite(_, _, _, targets) returned output
+    last rewrite(_, _, _, _, targets) returned output
       and is_replaced(
-        (old db.manifest).tree.levels[level + 1],
+        (old next).tree.levels[level + 1],
         targets,
         output.runs,
-        db.manifest.tree.levels[level + 1],
+        next.tree.levels[level + 1],
       )
-      and db.manifest.cleared == old db.manifest.cleared + output.cleared
+      and next.cleared == old next.cleared + output.cleared
   }
 
   claim if succeeds {
-    db.manifest.tree.levels[level]
-      == if level == 0 { [] } else { (old db.manifest).tree.levels[level].without(at) }
+    next.tree.levels[level]
+      == if level == 0 { [] } else { (old next).tree.levels[level].without(at) }
   }
 
-  claim every other, runs in db.manifest.tree.levels {
-    other == level or other == level + 1 or runs == (old db.manifest).tree.levels[other]
+  claim every other, runs in next.tree.levels {
+    other == level or other == level + 1 or runs == (old next).tree.levels[other]
   }
 
   // The log is only given up when it's been merged, for a new one that's empty.
-  claim if succeeds and level > 0 { db.manifest.log_number == old db.manifest.log_number }
-  claim before Store.commit(_, next) {
-    level > 0 or any io.Folder.save(_, name, contents, _, durable) returned _ {
+  claim if succeeds and level > 0 { next.log_number == old next.log_number }
+  claim if succeeds and level == 0 {
+    any io.Folder.save(_, name, contents, _, durable) returned _ {
       name == next.log_name() and contents.is_empty() and durable
     }
   }
 
-  levels = db.manifest.tree.levels
+  levels = next.tree.levels
   source = if level == 0 {
     db.read_log().payloads
   } else {
@@ -91,7 +93,7 @@ pub fn merge_down(edit db: Store, level: Size, at: Size) {
   }
 
   newer = if level == 0 {
-    entries.latest(entries_in(source) + db.manifest.log_markers().map(marker => marker.entry()))
+    entries.latest(entries_in(source) + next.log_markers().map(marker => marker.entry()))
   } else {
     data_file.run_in(source, levels[level][at])
   }
@@ -102,8 +104,9 @@ pub fn merge_down(edit db: Store, level: Size, at: Size) {
     tree.overlap(levels[level + 1], newer[0].key, newer[newer.size - 1].key)
   }
 
-  output = rewrite(db, level + 1, newer, levels[level + 1][start..end])
-  var next = copy db.manifest
+  output = rewrite(db.folder, next, level + 1, newer, levels[level + 1][start..end])
+  if level == 0 { db.folder.save(tree.log_name(output.next_file), []) }
+
   next.next_file = output.next_file
   next.cleared.append(take output.cleared)
   next.tree.splice(level + 1, start, end, take output.runs)
@@ -111,12 +114,9 @@ pub fn merge_down(edit db: Store, level: Size, at: Size) {
     next.tree.levels[0].clear()
     next.log_number = next.next_file
     next.next_file += 1
-    db.folder.save(next.log_name(), [])
   } else {
     next.tree.splice(level, at, at + 1, [])
   }
-
-  db.commit(next)
 }
 
 // Whether a read of this file gave these entries.
@@ -136,17 +136,23 @@ spec fn was_carried_over(run: Run, newer: [Entry], output: Output, layout: Tree)
 }
 
 // Saves new files for a level, with the newer entries and those of the files that they overlap.
-fn rewrite(db: Store, level: Size, newer: [Entry], targets: [Run]) -> Output {
+fn rewrite(
+  folder: io.Folder,
+  state: Manifest,
+  level: Size,
+  newer: [Entry],
+  targets: [Run],
+) -> Output {
   proved require entries.is_run(newer) and tree.is_ordered(targets)
   claim if succeeds { result.level == level and result.kept() == result.saved }
 
   // Nothing is lost but for the older entries that are replaced, and markers that are spent.
   claim if succeeds {
-    every entry in newer { result.accounts_for(entry, db.manifest.tree) }
+    every entry in newer { result.accounts_for(entry, state.tree) }
   }
 
   claim if succeeds {
-    every target in targets { was_carried_over(target, newer, result, db.manifest.tree) }
+    every target in targets { was_carried_over(target, newer, result, state.tree) }
   }
 
   // Nothing is invented, and nothing survives that a newer value or a marker replaced.
@@ -158,14 +164,14 @@ fn rewrite(db: Store, level: Size, newer: [Entry], targets: [Run]) -> Output {
     }
   }
 
-  var output = Output { level, next_file: db.manifest.next_file }
+  var output = Output { level, next_file: state.next_file }
   var done: Size = 0
   for at, target in targets {
     invariant output.level == level and done <= newer.size
-    invariant every entry in newer[..done] { output.accounts_for(entry, db.manifest.tree) }
+    invariant every entry in newer[..done] { output.accounts_for(entry, state.tree) }
     invariant every entry in newer[..done] { at > 0 and entry.key <= targets[at - 1].last[..] }
     invariant every earlier in targets[..at] {
-      was_carried_over(earlier, newer, output, db.manifest.tree)
+      was_carried_over(earlier, newer, output, state.tree)
     }
 
     invariant every entry in output.kept() {
@@ -174,7 +180,7 @@ fn rewrite(db: Store, level: Size, newer: [Entry], targets: [Run]) -> Output {
     }
 
     count = newer[done..].partition_point(entry => entry.key <= target.last[..])
-    blocks = data_file.read_all(db.folder, target)
+    blocks = data_file.read_all(folder, target)
     older = data_file.run_in(blocks, target)
     share = newer[done..done + count]
     prove every entry in older {
@@ -186,12 +192,12 @@ fn rewrite(db: Store, level: Size, newer: [Entry], targets: [Run]) -> Output {
       share.has(entry) or (older.has(entry) and not entries.has_key(share, entry.key))
     }
 
-    output.add(db, merged)
+    output.add(folder, state, merged)
     done += count
   }
 
-  output.add(db, newer[done..])
-  output.end_file(db)
+  output.add(folder, state, newer[done..])
+  output.end_file(folder)
   output
 }
 
@@ -227,10 +233,10 @@ spec fn Output.accounts_for(self, entry: Entry, layout: Tree) -> Bool {
   @kept().has(entry) or (is_spent(entry, layout, @level) and data_file.is_listed(entry, @cleared))
 }
 
-fn Output.add(edit self, db: Store, merged: [Entry]) {
+fn Output.add(edit self, folder: io.Folder, state: Manifest, merged: [Entry]) {
   claim @level == old @level
   claim if succeeds {
-    every entry in merged { @accounts_for(entry, db.manifest.tree) }
+    every entry in merged { @accounts_for(entry, state.tree) }
   }
 
   claim if succeeds {
@@ -245,13 +251,13 @@ fn Output.add(edit self, db: Store, merged: [Entry]) {
     every entry in @kept() { (old self).kept().has(entry) or merged.has(entry) }
   }
 
-  policy = db.manifest.policy
-  below: [Run] = if @level < policy.depth { db.manifest.tree.levels[@level + 1] } else { [] }
+  policy = state.policy
+  below: [Run] = if @level < policy.depth { state.tree.levels[@level + 1] } else { [] }
   for at, entry in merged {
-    invariant every done in merged[..at] { @accounts_for(done, db.manifest.tree) }
+    invariant every done in merged[..at] { @accounts_for(done, state.tree) }
     invariant every each in (old self).kept() { @kept().has(each) }
 
-    if entry.body is :marker(erasure) and db.manifest.tree.is_clear_below(@level, entry.key) {
+    if entry.body is :marker(erasure) and state.tree.is_clear_below(@level, entry.key) {
       @cleared.push(Marker { key: entry.key, erasure })
       continue
     }
@@ -262,7 +268,7 @@ fn Output.add(edit self, db: Store, merged: [Entry]) {
     // Merging a file down rewrites all that it spans. So it ends before it would span a whole file
     // that it has no key for, or too many files, and a few markers never cost a whole level.
     is_too_wide = position - @last_position > 1 or position - @first_position >= 2 * policy.fanout
-    if is_too_wide or @builder.size() >= policy.file_size { @end_file(db) }
+    if is_too_wide or @builder.size() >= policy.file_size { @end_file(folder) }
     if @builder.size() == 0 { @first_position = position }
     @last_position = position
 
@@ -271,7 +277,7 @@ fn Output.add(edit self, db: Store, merged: [Entry]) {
   }
 }
 
-fn Output.end_file(edit self, db: Store) {
+fn Output.end_file(edit self, folder: io.Folder) {
   claim @level == old @level and @cleared == old @cleared
   claim if succeeds { @saved == (old self).kept() and @builder.added.is_empty() }
 
@@ -293,7 +299,7 @@ fn Output.end_file(edit self, db: Store) {
   if @builder.size() == 0 { return }
   spec added = @builder.added
   (run, contents) = replace(edit @builder, Builder.new()).finish(@next_file)
-  db.folder.save(tree.data_name(run.number), contents)
+  folder.save(tree.data_name(run.number), contents)
   @saved = proof_only(@saved + added)
   @runs.push(run)
   @next_file += 1

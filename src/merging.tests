@@ -19,7 +19,7 @@ fn flush(edit db: Store, keys: Str, value: Str) {
   var encoded = List<u8>()
   for key in keys.bytes.chunks(1) { Entry { key, body: :value(value) }.encode_to(edit encoded) }
   db.append_to_log(encoded)
-  merge_down(edit db, 0, 0)
+  samples.merge(edit db, 0, 0)
 }
 
 fn ranges(db: Store, level: Size) -> Text {
@@ -29,11 +29,11 @@ fn ranges(db: Store, level: Size) -> Text {
 test "a merge keeps the newest values, and a sweep removes just what it replaced" {
   var db = new_store(1000)
   flush(edit db, "ace", "old")
-  merge_down(edit db, 1, 0)
+  samples.merge(edit db, 1, 0)
   flush(edit db, "cd", "new")
   io.save("db/1.data", "not the store's")
   for is_merged in [false, true] {
-    if is_merged { merge_down(edit db, 1, 0) }
+    if is_merged { samples.merge(edit db, 1, 0) }
     expect ["a", "b", "c", "d"].map(key => reads.get(db, key)?.utf8_lossy() else "-")
       == ["old", "-", "new", "new"]
   }
@@ -46,7 +46,7 @@ test "a file ends when it's full, or before it would span a file that it has no 
   var db = new_store(20)
   flush(edit db, "abcdefgh", "0123456789")
   expect ranges(db, 1) == "ab cd ef gh"
-  for _ in 0..4 { merge_down(edit db, 1, 0) }
+  for _ in 0..4 { samples.merge(edit db, 1, 0) }
   flush(edit db, "ach", "")
   expect ranges(db, 1) == "ac hh"
   expect ranges(db, 2) == "ab cd ef gh"
@@ -63,7 +63,7 @@ test "a file that isn't as the manifest describes it is never merged" {
   }
 
   db.commit(next)
-  expect merge_down(edit db, 1, 0) fails data_file.Damaged { name: "000002.data" }
+  expect samples.merge(edit db, 1, 0) fails data_file.Damaged { name: "000002.data" }
   expect flush(edit db, "b", "") fails data_file.Damaged { name: "000002.data" }
 }
 
@@ -71,9 +71,9 @@ test "a file that isn't as the manifest describes it is never merged" {
 fn store_with_marker() -> Store {
   var db = new_store(1000)
   flush(edit db, "abc", "")
-  merge_down(edit db, 1, 0)
+  samples.merge(edit db, 1, 0)
   _ = writes.erase(edit db, ["b"])
-  merge_down(edit db, 0, 0)
+  samples.merge(edit db, 0, 0)
   db
 }
 
@@ -86,7 +86,7 @@ test "a marker keeps the time that the manifest gives it, whatever its file says
   // Its file may be a merge's target before it's a source.
   if each(false, true) { flush(edit db, "ac", "") }
   expect db.manifest.tree.levels[1][0].markers.map(marker => marker.erasure.requested) == [77]
-  merge_down(edit db, 1, 0)
+  samples.merge(edit db, 1, 0)
   expect db.manifest.cleared.map(marker => marker.erasure.requested) == [77]
 }
 
@@ -96,7 +96,7 @@ test "a marker never takes the time of another" {
   edit marker = next.tree.levels[1][0].markers[0]
   if each(false, true) { marker.key = "a" } else { marker.erasure.number = 2 }
   db.commit(next)
-  expect merge_down(edit db, 1, 0) fails data_file.Damaged { .. }
+  expect samples.merge(edit db, 1, 0) fails data_file.Damaged { .. }
 }
 
 // In order. They include the empty key, keys that start with others, and the least and most bytes.
@@ -167,7 +167,7 @@ fn take_step(edit db: Store, edit values: [List<u8>?], step: Step, value: Str) {
     :merge(choice, at) => {
       level = Int(choice) % db.manifest.policy.depth
       count = if level == 0 { 1 } else { db.manifest.tree.levels[level].size }
-      if count > 0 { merge_down(edit db, level, Int(at) % count) }
+      if count > 0 { samples.merge(edit db, level, Int(at) % count) }
     }
     :issue_receipts => expect receipts.issue(edit db).withheld.is_empty()
   }

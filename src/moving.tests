@@ -1,6 +1,5 @@
 import system { FakeDisk }
 import ./lines { Record }
-import ./merging
 import ./policy { Policy }
 import ./reads
 import ./samples
@@ -16,7 +15,7 @@ fn new_store(file_size: policy.FileSize = 1_000_000) -> Store {
 // Stores these records, and merges them down to this level.
 fn put_at(edit db: Store, level: Size, keys: [Text], value: Str) {
   samples.put(edit db, keys.map(key => Record { key: copy key.bytes, value: copy value.bytes }))
-  for above in 0..level { merging.merge_down(edit db, above, 0) }
+  for above in 0..level { samples.merge(edit db, above, 0) }
 }
 
 fn copies(text: Str) -> Int { Fs.files.count((_, contents) => contents.contains(text)) }

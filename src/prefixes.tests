@@ -1,7 +1,6 @@
 import io
 import system { FakeDisk }
 import ./lines { Record }
-import ./merging
 import ./policy { Policy }
 import ./samples
 import ./writes
@@ -38,10 +37,10 @@ test "it finds just the keys with a prefix, wherever they are" (
 ) {
   var db = new_store(if has_large_files { 1_000_000 } else { 30_000 })
   for word in levels.0 { put_block(edit db, bytes_of(word)) }
-  merging.merge_down(edit db, 0, 0)
-  while not db.manifest.tree.levels[1].is_empty() { merging.merge_down(edit db, 1, 0) }
+  samples.merge(edit db, 0, 0)
+  while not db.manifest.tree.levels[1].is_empty() { samples.merge(edit db, 1, 0) }
   for word in levels.1 { put_block(edit db, bytes_of(word)) }
-  merging.merge_down(edit db, 0, 0)
+  samples.merge(edit db, 0, 0)
   for word in levels.2 { put_block(edit db, bytes_of(word)) }
 
   stored = (levels.0 + levels.1 + levels.2).map(word => bytes_of(word))
@@ -68,7 +67,7 @@ test "it finds a key that only the manifest still has" {
 test "damage only matters in a block that may have a match" {
   var db = new_store(1_000_000)
   for key in ["a1", "b1", "c1", "d1", "e1"] { put_block(edit db, key) }
-  merging.merge_down(edit db, 0, 0)
+  samples.merge(edit db, 0, 0)
   var contents = io.read("db/000002.data")
   contents[2 * 16_384 + 8000] ^= 1
   io.save("db/000002.data", contents)
@@ -80,7 +79,7 @@ test "a prefix is seen past damage, unless that hides every key that has it" {
   var db = new_store(1_000_000)
   samples.put(edit db, [Record { key: "b1", value: "" }, Record { key: "c1", value: "" }])
   for key in ["a1", "c2", "c3", "e1"] { put_block(edit db, key) }
-  merging.merge_down(edit db, 0, 0)
+  samples.merge(edit db, 0, 0)
   expect can_see_under(db, "b")
 
   var contents = io.read("db/000002.data")

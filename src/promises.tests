@@ -632,6 +632,29 @@ test "whatever fails as an erased key is stored again, the old record stays eras
   })
 }
 
+test "whatever fails in merges that share a save, no record or erasure is lost" with scenarios {
+  set_time_limit(120s)
+  with_buried_records(() => {
+    // This key stays in the manifest, and makes the open erasures outweigh all of the merges.
+    long_key = "z".repeat(1000)
+    _ = ok("put {long_key} 1") + ok("erase {long_key}")
+    write_file("db/export.csv", "")
+    _ = run_command("db maintain --ahead 30")
+    remove_file("db/export.csv")
+    _ = ok("erase person-00") + ok("put person-01 {"v".repeat(200)}")
+
+    before = ok("scan")
+    ran = simulate(() => run_command("db put ann 1"))
+    power_loss()
+    records = ok("scan")
+    expect records == "ann\t1\n{before}" or (records == before and ran.exit_code != 0)
+
+    _ = ok("maintain --ahead 30")
+    expect numbers(ok("receipts"), "receipt") == [1, 2] and count_files_containing("secret-0") == 0
+    expect ok("scan") == records and ok("verify") == "every file is intact\n"
+  })
+}
+
 // person-01 has a version in the log and in two levels, and person-00 is being erased.
 fn with_versions(scene: fn()) {
   with_buried_records(() => {

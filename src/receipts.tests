@@ -2,7 +2,6 @@ import io
 import system { FakeDisk }
 import ./entries { Entry }
 import ./lines { Record }
-import ./merging
 import ./policy { Policy }
 import ./samples
 import ./tree
@@ -19,9 +18,9 @@ fn cleared_store() -> Store {
     Record { key: "annabel", value: "Elm" },
     Record { key: "bob", value: "" },
   ])
-  merging.merge_down(edit db, 0, 0)
+  samples.merge(edit db, 0, 0)
   _ = writes.erase(edit db, ["annabel"])
-  merging.merge_down(edit db, 0, 0)
+  samples.merge(edit db, 0, 0)
   db
 }
 
@@ -78,7 +77,7 @@ test "a file that can't be read holds up the receipt for a key that it may have"
 test "a data file that doesn't cover the key holds up its receipt only if it isn't recognized" {
   var db = cleared_store()
   samples.put(edit db, [Record { key: "zed", value: "Oak" }])
-  merging.merge_down(edit db, 0, 0)
+  samples.merge(edit db, 0, 0)
   path = "db/000006.data"
   good = io.read("db/000006.data")
   trouble = each(Trouble.all)
@@ -199,7 +198,7 @@ test "a receipt that's added to a short file leaves room for a good copy of the 
   var db = cleared_store()
   _ = issue(edit db)
   _ = writes.erase(edit db, ["bob"])
-  merging.merge_down(edit db, 0, 0)
+  samples.merge(edit db, 0, 0)
   good = io.read("db/receipts")
   io.save("db/receipts", good[..each(0, good.size - 1)])
   expect check_size(db) fails CutShort {}
@@ -213,7 +212,7 @@ test "a receipts file that can't be read holds up new ones, and is left as it is
   var db = cleared_store()
   _ = issue(edit db)
   _ = writes.erase(edit db, ["bob"])
-  merging.merge_down(edit db, 0, 0)
+  samples.merge(edit db, 0, 0)
   Fs.denied = ["db/receipts"]
   expect read_all(db).receipts.is_empty() and read_all(db).fault.contains("db/receipts")
   expect issue(edit db) fails io.Error { reason: :denied, .. }

@@ -1,6 +1,7 @@
 // Values and steps that several modules' tests share.
 import ./entries { Erasure }
 import ./lines { Record }
+import ./merging
 import ./policy { Instant }
 import ./store { Store }
 import ./tree { Marker, Run }
@@ -25,4 +26,11 @@ pub fn put(edit db: Store, records: [Record]) {
   var warnings = List<Text>()
   writes.put(edit db, records, edit warnings)
   expect warnings.is_empty()
+}
+
+// Makes one merge, and commits it.
+pub fn merge(edit db: Store, level: Size, at: Size) {
+  var next = copy db.manifest
+  merging.merge_down(db, edit next, level, at)
+  db.commit(next)
 }

@@ -3,8 +3,8 @@ import clock { FakeRandom }
 import io
 import system { FakeDisk }
 import tasks
-import ./merging
 import ./policy { Policy }
+import ./samples
 
 with Fs, Disk, FileInfo, FileControl = FakeDisk.new(), Random = FakeRandom {}
 
@@ -17,7 +17,7 @@ test "an older manifest is noticed between the pages of a scan" {
   older = io.read("db/manifest")
   {
     var db = open_to_change("db")
-    merging.merge_down(edit db, 0, 0)
+    samples.merge(edit db, 0, 0)
     _ = db.sweep()
   }
 

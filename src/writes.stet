@@ -40,7 +40,9 @@ pub fn put(edit db: Store, records: [Record], edit warnings: List<Text>) {
 
 // Runs maintenance, which has to finish `wanted`, the open erasures of these records' keys.
 fn make_way(edit db: Store, records: [Record], wanted: Set<Int>, edit warnings: List<Text>) {
-  Report { faults, setbacks, .. } = maintenance.run(edit db, Request { wanted })
+  // This keeps the saves to a small share of what a long load writes.
+  request = Request { wanted, bytes_per_save: 4 * db.manifest.erasures_size() }
+  Report { faults, setbacks, .. } = maintenance.run(edit db, request)
   warnings += faults + setbacks
   if db.is_in_doubt { fail Blocked { why: faults.join("; ") } }
   if erasures_of(db, records).keys().min() is some(number) {
