@@ -121,10 +121,13 @@ None.
   a tab, a line feed, a carriage return and a backslash are written `\t`, `\n`, `\r` and `\\`. A
   byte-order mark is dropped from the start of the input, so one that starts a key or a value is
   written `\uFEFF`.
-- `load` commits about 2 MiB at a time, and `scan` reads about a file at a time. Other commands can
-  run in between, so a scan isn't a snapshot, and may show a record that's renamed meanwhile under both
-  keys or neither. Otherwise commands take turns, and wait without limit. That includes `maintain`
-  behind a suspended command, though it says so after 10 seconds.
+- `load` commits about 2 MiB at a time, and `scan` reads about a file at a time. If the list of open
+  erasures is larger than that, they take about its size at a time. Other commands can run in between,
+  so a scan isn't a snapshot, and may show a record that's renamed meanwhile under both keys or neither.
+  Otherwise commands take turns, and wait without limit. That includes `maintain` behind a suspended
+  command, though it says so after 10 seconds.
+- While erasures are open, a write saves its merges several at a time, so it needs spare disk of about
+  four times that list's size. `maintain` saves each merge, and frees its files, before the next.
 - Reads share the store. Once a change is waiting, new reads wait behind it, so they can't keep it out.
 - A forecast supposes a run now and every 24 hours, and no more writes. Its figures are estimates.
 - A data file never changes, so it can be restored alone. The manifest can't. Emptying a damaged log

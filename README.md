@@ -47,6 +47,9 @@ freed. NOTES.md has that and the other decisions.
 
 On a small test machine, 5 million records (580 MB) loaded in 29 s and 18 MB of memory, and erasing
 100,000 of them took 4 s. Every command reads the list of open erasures, at 0.15 s for a million.
+With a million open among those records, `scan` took 2 s and 200 MB, against 0.2 s with none. Loading
+5 million more took 16 s and 310 MB, against 14 s. Its merges finished most of those erasures. In a
+store where most stayed open throughout, it took 19 s against 12 s.
 A request with a million prefixes took 1.5 s among 3 million records.
 
 ## Correcting a key
@@ -253,4 +256,5 @@ The rest, including the parts named above, the forecast and the command line.
 - Each command that merges is run with each data file damaged or missing, and has to name just those
   that it meets, once each.
 - Several readers and writers take turns, and no change waits for long.
-- test/large.sh uses 400,000 records on a real disk.
+- test/large.sh uses 400,000 records on a real disk, and test/open_erasures.sh checks that open
+  erasures at most double the bytes that `load` reads and writes, and triple those of `scan`.

@@ -202,17 +202,20 @@ fn change_and_warn<E: Shown>(
   warn(warnings, edit said)
 }
 
-fn store_records(path: Path, records: [Record], edit said: List<Text>) {
-  change_and_warn(
-    path,
-    edit said,
-    (edit db, edit warnings) => writes.put(edit db, records, edit warnings),
-  )
+// Returns the size of the erasures that are still open.
+fn store_records(path: Path, records: [Record], edit said: List<Text>) -> Size {
+  var open_size: Size = 0
+  change_and_warn(path, edit said, (edit db, edit warnings) => {
+    writes.put(edit db, records, edit warnings)
+    open_size = db.manifest.erasures_size()
+  })
+
+  open_size
 }
 
 fn put(path: Path, record: Record) -> Exit {
   var said = List<Text>()
-  store_records(path, [record], edit said)
+  _ = store_records(path, [record], edit said)
   :success
 }
 
@@ -244,14 +247,22 @@ fn rename(path: Path, from: List<u8>, to: List<u8>) -> Exit {
 
 const batch_bytes = 1 << 21
 
-// Stores the input a batch at a time, so that it needn't fit in memory.
+// Stores the input a batch at a time, so that it needn't fit in memory. Each batch reads and saves
+// the open erasures, so it's never smaller than they are.
 fn load(path: Path) -> Exit {
-  var input = io.stdin(), stored = 0, said = List<Text>()
+  var input = io.stdin(), stored = 0, said = List<Text>(), batch_size = batch_bytes
   {
     loop {
-      (batch, stop) = read_batch(edit input)
-      store_records(path, batch, edit said)
+      (batch, stop) = read_batch(edit input, batch_size)
+      open_size = store_records(path, batch, edit said)
       stored += batch.size
+
+      // Every read takes in the whole log, so a last write of nothing merges a large batch away.
+      if stop is not :batch_full and batch_size > batch_bytes {
+        _ = store_records(path, [], edit said)
+      }
+
+      batch_size = max(batch_bytes, open_size)
       match stop {
         :batch_full => {}
         :end_of_input => break
@@ -271,9 +282,9 @@ fn load(path: Path) -> Exit {
 
 type Stop = batch_full | end_of_input | bad_line
 
-fn read_batch(edit input: io.Reader) -> (List<Record>, Stop) {
+fn read_batch(edit input: io.Reader, full_size: Int) -> (List<Record>, Stop) {
   var batch = List<Record>(), size = 0
-  while size < batch_bytes {
+  while size < full_size {
     line = input.read_line() else return (batch, :end_of_input)
     batch.push(lines.parse_record(line) else return (batch, :bad_line))
     size += line.size

@@ -36,8 +36,14 @@ compare() {
     usual=$(bytes_moved finished $command)
     cmp open.out finished.out
     echo "$command ($*): $cost bytes, against $usual"
-    test "$cost" -le $((2 * usual))
+
+    # A scan also has to read the erased records, which the finished store no longer has.
+    if [ $command = scan ]; then factor=3; else factor=2; fi
+    test "$cost" -le $((factor * usual))
   done
+
+  # However large its batches were, the load leaves no more than a usual one in the log.
+  test "$(cat open/*.log | wc -c)" -lt 2200000
 }
 
 records resident > residents
