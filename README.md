@@ -185,6 +185,8 @@ disk to do that. These are only tested, for every rule:
   new file, and nothing is invented. A marker that's read from a file gets its time from the manifest.
 - The new manifest has the new files in place of just those that were read. That a new file's name
   isn't already in use is only tested.
+- A run saves the manifest that its last merge made before it removes any file, and before it ends,
+  unless that save fails.
 - An erasure that's merged away gets its receipt and is closed, or else stays open.
 - `erase` only turns a key away after a search has ruled it out, and never begins a second erasure for
   a key that has one open. That it prints the right erasure's number for each key is only tested.

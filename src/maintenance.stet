@@ -108,6 +108,12 @@ spec fn are_merges_saved() -> Bool {
   after make returned _ { Store.commit returned _ }
 }
 
+spec fn is_left_by_last_merge(state: Manifest) -> Bool {
+  after merging.merge_down(_, made, _, _) returned _ {
+    made == state or merging.merge_down returned _
+  }
+}
+
 // Returns the reason for each merge that's still needed, by the number of its run.
 fn merge_all(edit db: Store, request: Request, edit report: Report) -> Map<Size, Text> {
   proved require not db.is_in_doubt
@@ -141,6 +147,7 @@ fn merge_all(edit db: Store, request: Request, edit report: Report) -> Map<Size,
   // A merge is saved before a sweep could take its files for leftovers, and before the run goes on.
   claim before Store.sweep(_) { are_merges_saved() }
   claim db.is_in_doubt or are_merges_saved()
+  claim before Store.commit(_, saved) { is_left_by_last_merge(saved) }
 
   var next = copy db.manifest, unsaved = List<Merge>()
   var failed = Map<Size, Text>()
@@ -151,6 +158,7 @@ fn merge_all(edit db: Store, request: Request, edit report: Report) -> Map<Size,
     invariant (left is none) == (request.budget is none)
     invariant every number, _ in failed { has_failed(number) }
     invariant next.is_well_formed() and next.policy == db.manifest.policy
+    invariant is_left_by_last_merge(next)
     invariant if unsaved.is_empty() { next == db.manifest and are_merges_saved() }
     invariant is_worth_retrying or not unsaved.is_empty() or every number, _ in failed {
       after make returned _ { has_failed(number) }

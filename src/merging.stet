@@ -143,7 +143,7 @@ fn rewrite(
   newer: [Entry],
   targets: [Run],
 ) -> Output {
-  proved require entries.is_run(newer) and tree.is_ordered(targets)
+  proved require state.is_well_formed() and entries.is_run(newer) and tree.is_ordered(targets)
   claim if succeeds { result.level == level and result.kept() == result.saved }
 
   // Nothing is lost but for the older entries that are replaced, and markers that are spent.
@@ -234,6 +234,7 @@ spec fn Output.accounts_for(self, entry: Entry, layout: Tree) -> Bool {
 }
 
 fn Output.add(edit self, folder: io.Folder, state: Manifest, merged: [Entry]) {
+  proved require state.is_well_formed()
   claim @level == old @level
   claim if succeeds {
     every entry in merged { @accounts_for(entry, state.tree) }
