@@ -133,7 +133,8 @@ you put the right one back or empty it. Another store's receipts can't be read, 
 - if the other log is empty, or its first write is damaged. It then passes for a log that has lost its
   end, and none of its records are shown.
 - if the manifest is the other store's too, since that has the id. Copied in alone, it makes this
-  store's files look damaged or missing, but its erasures and requests may be listed.
+  store's files look damaged or missing, but its erasures and requests may be listed, and `maintain`
+  may remove files that it doesn't name.
 
 **A log that has lost its end** looks like a crash, and goes unnoticed. Older values can then show again.
 
@@ -185,7 +186,7 @@ disk to do that. These are only tested, for every rule:
   new file, and nothing is invented. A marker that's read from a file gets its time from the manifest.
 - The new manifest has the new files in place of just those that were read. That a new file's name
   isn't already in use is only tested.
-- A run saves the manifest that its last merge made before it removes any file, and before it ends,
+- After a merge, a run saves the newest manifest before it next removes a file, and before it ends,
   unless that save fails.
 - An erasure that's merged away gets its receipt and is closed, or else stays open.
 - `erase` only turns a key away after a search has ruled it out, and never begins a second erasure for
