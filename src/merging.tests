@@ -4,15 +4,10 @@ import ./lines { Record }
 import ./policy { Policy }
 import ./reads
 import ./receipts
-import ./samples
+import ./samples { new_store, ranges }
 import ./writes
 
 with Fs, Disk, FileInfo, FileControl = FakeDisk.new()
-
-fn new_store(file_size: policy.FileSize) -> Store {
-  store.create("db", Policy { days: 30, margin_hours: 48, depth: 2, fanout: 8, file_size })
-  store.open_to_change("db")
-}
 
 // Stores a record for each letter, and merges the log into level 1.
 fn flush(edit db: Store, keys: Str, value: Str) {
@@ -20,10 +15,6 @@ fn flush(edit db: Store, keys: Str, value: Str) {
   for key in keys.bytes.chunks(1) { Entry { key, body: :value(value) }.encode_to(edit encoded) }
   db.append_to_log(encoded)
   samples.merge(edit db, 0, 0)
-}
-
-fn ranges(db: Store, level: Size) -> Text {
-  db.manifest.tree.levels[level].map(run => concat([run.first, run.last]).utf8_lossy()).join(" ")
 }
 
 test "a merge keeps the newest values, and a sweep removes just what it replaced" {

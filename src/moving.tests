@@ -1,27 +1,15 @@
 import system { FakeDisk }
 import ./lines { Record }
-import ./policy { Policy }
 import ./reads
-import ./samples
+import ./samples { copies, new_store, ranges }
 import ./writes
 
 with Fs, Disk, FileInfo, FileControl = FakeDisk.new()
-
-fn new_store(file_size: policy.FileSize = 1_000_000) -> Store {
-  store.create("db", Policy { days: 30, margin_hours: 48, depth: 2, fanout: 8, file_size })
-  store.open_to_change("db")
-}
 
 // Stores these records, and merges them down to this level.
 fn put_at(edit db: Store, level: Size, keys: [Text], value: Str) {
   samples.put(edit db, keys.map(key => Record { key: copy key.bytes, value: copy value.bytes }))
   for above in 0..level { samples.merge(edit db, above, 0) }
-}
-
-fn copies(text: Str) -> Int { Fs.files.count((_, contents) => contents.contains(text)) }
-
-fn ranges(db: Store, level: Size) -> Text {
-  db.manifest.tree.levels[level].map(run => concat([run.first, run.last]).utf8_lossy()).join(" ")
 }
 
 // Flips a bit of the second record of a level's first file, whose records each fill a block.

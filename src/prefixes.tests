@@ -1,16 +1,10 @@
 import io
 import system { FakeDisk }
 import ./lines { Record }
-import ./policy { Policy }
-import ./samples
+import ./samples { new_store }
 import ./writes
 
 with Fs, Disk, FileInfo, FileControl = FakeDisk.new()
-
-fn new_store(file_size: policy.FileSize) -> Store {
-  store.create("db", Policy { days: 30, margin_hours: 48, depth: 2, fanout: 8, file_size })
-  store.open_to_change("db")
-}
 
 // A value that fills a block of a data file.
 fn put_block(edit db: Store, key: [u8]) {
@@ -56,7 +50,7 @@ test "it finds just the keys with a prefix, wherever they are" (
 }
 
 test "it finds a key that only the manifest still has" {
-  var db = new_store(1_000_000)
+  var db = new_store()
   for key in ["a1", "a2", "a3"] { put_block(edit db, key) }
   db.measure_log()
   _ = writes.erase(edit db, ["a2"])
@@ -65,7 +59,7 @@ test "it finds a key that only the manifest still has" {
 }
 
 test "damage only matters in a block that may have a match" {
-  var db = new_store(1_000_000)
+  var db = new_store()
   for key in ["a1", "b1", "c1", "d1", "e1"] { put_block(edit db, key) }
   samples.merge(edit db, 0, 0)
   var contents = io.read("db/000002.data")
@@ -76,7 +70,7 @@ test "damage only matters in a block that may have a match" {
 }
 
 test "a prefix is seen past damage, unless that hides every key that has it" {
-  var db = new_store(1_000_000)
+  var db = new_store()
   samples.put(edit db, [Record { key: "b1", value: "" }, Record { key: "c1", value: "" }])
   for key in ["a1", "c2", "c3", "e1"] { put_block(edit db, key) }
   samples.merge(edit db, 0, 0)

@@ -2,8 +2,7 @@ import io
 import system { FakeDisk }
 import ./entries { Entry }
 import ./lines { Record }
-import ./policy { Policy }
-import ./samples
+import ./samples { copies, new_store }
 import ./tree
 import ./writes
 
@@ -11,8 +10,7 @@ with Fs, Disk, FileInfo, FileControl = FakeDisk.new()
 
 // A store in which annabel's erasure has been merged away, and 000004.data has adam and bob.
 fn cleared_store() -> Store {
-  store.create("db", Policy { days: 30, margin_hours: 48, depth: 2, fanout: 8, file_size: 1000 })
-  var db = store.open_to_change("db")
+  var db = new_store(1000)
   samples.put(edit db, [
     Record { key: "adam", value: "" },
     Record { key: "annabel", value: "Elm" },
@@ -24,15 +22,11 @@ fn cleared_store() -> Store {
   db
 }
 
-fn copies() -> Int {
-  Fs.files.count((_, contents) => contents.contains("annabel"))
-}
-
 test "a receipt comes once, when the old files and the manifest have lost the key" {
   var db = cleared_store()
-  expect copies() == 3 and read_all(db).receipts.is_empty()
+  expect copies("annabel") == 3 and read_all(db).receipts.is_empty()
   receipts = issue(edit db).receipts
-  expect copies() == 0 and receipts.map(receipt => receipt.erasure.number) == [1]
+  expect copies("annabel") == 0 and receipts.map(receipt => receipt.erasure.number) == [1]
   expect issue(edit db) == Issued {} and read_all(db).receipts == receipts
 }
 
@@ -120,7 +114,7 @@ test "a key that's left at either end of the log's range, or in the log, gets no
 test "an earlier log's blocks that a crash left after the log's end don't outlast the receipt" {
   var db = cleared_store()
   io.save("db/000005.log", io.read("db/000001.log"))
-  expect issue(edit db).receipts.size == 1 and copies() == 0
+  expect issue(edit db).receipts.size == 1 and copies("annabel") == 0
 }
 
 test "a damaged receipt is never read" {
@@ -183,7 +177,7 @@ test "wherever the power is cut, no receipt is left beside a copy of its key" {
   }
 
   Disk.restart(each(0..10))
-  expect read_all(store.open_to_read("db")).receipts.is_empty() != (copies() == 0)
+  expect read_all(store.open_to_read("db")).receipts.is_empty() != (copies("annabel") == 0)
 }
 
 test "a leftover that can't be removed holds up the receipt" {

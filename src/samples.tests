@@ -1,11 +1,14 @@
 // Values and steps that several modules' tests share.
+import system { FakeDisk }
 import ./entries { Erasure }
 import ./lines { Record }
 import ./merging
-import ./policy { Instant }
+import ./policy { Instant, Policy }
 import ./store { Store }
 import ./tree { Marker, Run }
 import ./writes
+
+with Fs, Disk, FileInfo, FileControl = FakeDisk.new()
 
 pub fn run_of(number: Size, first: Str, last: Str, size: Size = 100) -> Run {
   Run { number, size, first: copy first.bytes, last: copy last.bytes, record_count: 1 }
@@ -20,6 +23,20 @@ pub fn marked(take run: Run, times: [Instant]) -> Run {
 
   run
 }
+
+// Creates a store with two levels in the folder db, and opens it.
+pub fn new_store(file_size: policy.FileSize = 1_000_000) -> Store {
+  store.create("db", Policy { days: 30, margin_hours: 48, depth: 2, fanout: 8, file_size })
+  store.open_to_change("db")
+}
+
+// The first and last keys of each file in a level, as in "ac df".
+pub fn ranges(db: Store, level: Size) -> Text {
+  db.manifest.tree.levels[level].map(run => concat([run.first, run.last]).utf8_lossy()).join(" ")
+}
+
+// How many files on the disk have this text.
+pub fn copies(text: Str) -> Int { Fs.files.count((_, contents) => contents.contains(text)) }
 
 // Stores records, which has to draw no warning.
 pub fn put(edit db: Store, records: [Record]) {
