@@ -1,10 +1,12 @@
 // Entering requests, through the real main on a simulated machine. It starts on 2027-03-01 at 9:00.
 import server/scenarios {
-  CommandResult, count_files_containing, move_clock, remove_file, run_command, write_file,
+  CommandResult, count_files_containing, move_clock, run_command, write_file,
 }
-import ./scenes { all_files, contents_of, damage, ok, refused, with_buried_records, with_store }
+import ./scenes {
+  all_files, contents_of, damage, hold_receipts_back, let_receipts_through, ok, received_march_1,
+  refused, with_buried_records, with_store,
+}
 
-const today = "received 2027-03-01T09:00:00Z, due by 2027-03-31T09:00:00Z"
 const february_20 = "2027-02-20T00:00:00Z, due by 2027-03-22T00:00:00Z"
 const warning = "erasure: warning: less than the margin is left, so run maintain now\n"
 
@@ -28,7 +30,8 @@ fn refusal(command: Str, input: [u8] = []) -> CommandResult {
 test "a request erases each of its keys once, and numbers them in order" with scenarios {
   with_records(() => {
     (words, input) = each(("cy ann cy", ""), ("", "cy\nann\ncy\n"))
-    expect ok("request A-1 {words}", input) == "request A-1 is open: {today}, 0 of 2 gone\n"
+    expect ok("request A-1 {words}", input)
+      == "request A-1 is open: {received_march_1}, 0 of 2 gone\n"
     expect ok("scan") == "bob\t2\n"
     expect ok("erase ann").starts_with("erasure 1 ") and ok("erase cy").starts_with("erasure 2 ")
   })
@@ -83,7 +86,7 @@ test "a key that damage hides is erased, but can't be its own reference" with sc
   with_records(() => {
     damage("000001.log")
     expect refusal("request ann ann").exit_code == 2
-    expect ok("request A ann") == "request A is open: {today}, 0 of 1 gone\n"
+    expect ok("request A ann") == "request A is open: {received_march_1}, 0 of 1 gone\n"
   })
 }
 
@@ -103,9 +106,9 @@ test "an open erasure joins a request, and keeps the earlier time through to its
     _ = ok("erase person-01")
 
     // Its marker is left at level 0, 1 or 2, or is merged away.
-    write_file("db/export.csv", "")
+    hold_receipts_back()
     _ = run_command("db maintain --ahead {each(0, 4, 12, 30)}")
-    remove_file("db/export.csv")
+    let_receipts_through()
     _ = ok("request A person-01 person-00 --received 2027-02-20") + ok("request B person-01")
     expect ok("erase person-01") == "erasure 1 is due by 2027-03-22T00:00:00Z\n"
 
@@ -125,9 +128,9 @@ test "using a reference again adds to its request, which keeps its time" with sc
         == refused(2, "that request was received on another day. Nothing was erased")
     }
 
-    expect ok("request A bob") == "request A is open: {today}, 1 of 2 gone\n"
+    expect ok("request A bob") == "request A is open: {received_march_1}, 1 of 2 gone\n"
     expect ok("request A bob cy --received 2027-03-01")
-      == "request A is open: {today}, 1 of 3 gone\n"
+      == "request A is open: {received_march_1}, 1 of 3 gone\n"
     expect ok("erase cy") == "erasure 3 is due by 2027-03-31T09:00:00Z\n"
   })
 }
@@ -166,11 +169,11 @@ test "a prefix matches the keys that are there now, including those being erased
     expect refusal("request A --prefixes", "person-1\n\n")
       == refused(2, "word 2 is an empty prefix. Nothing was erased")
     expect ok("request A --prefixes person-01 person-0")
-      == "request A is open: {today}, 0 of 5 gone\n"
+      == "request A is open: {received_march_1}, 0 of 5 gone\n"
 
     _ = ok("put person-09 later") + ok("maintain --ahead 30")
     expect ok("scan") == "person\t3\nperson-09\tlater\nperson-1\t2\n"
-    expect ok("requests").starts_with("request A is done: {today}, 5 of 5 gone ")
+    expect ok("requests").starts_with("request A is done: {received_march_1}, 5 of 5 gone ")
   })
 }
 
@@ -268,8 +271,7 @@ test "a new reference is refused just if it would have matched a record as a wor
     with scenarios {
   set_time_limit(120s)
   with_store("--file-size 100", () => {
-    // This holds up the receipts, so that an erasure that's merged away stays open.
-    write_file("db/export.csv", "")
+    hold_receipts_back()
     stored = Map.of(keys, ((word, fate)) => (text_of(word), fate))
     for key, fate in stored {
       padding = if fate is :merged { "v".repeat(100) } else { "" }

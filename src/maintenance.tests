@@ -5,13 +5,8 @@ import server/scenarios {
 }
 import sim
 import ./scenes {
-  bury_records, contents_of, damage, file_with, ok, tiny, with_buried_records, with_store,
-}
-
-const dates = "requested 2027-03-01T09:00:00Z, due by 2027-03-31T09:00:00Z"
-
-fn lines_of(ran: CommandResult, word: Str) -> List<Text> {
-  ran.stdout.lines().filter(line => line.starts_with(word)).map(line => Text(line))
+  bury_records, contents_of, damage, file_with, lines_of, ok, requested_march_1, stranger, tiny,
+  with_buried_records, with_store,
 }
 
 test "with daily runs, markers move as their allowances end, and receipts come early"
@@ -35,8 +30,8 @@ test "with daily runs, markers move as their allowances end, and receipts come e
       2027-03-13T09:00:00Z: 1 merge, 0 receipts, 2 still open, 0 late
       merged 000017.data into level 3 (overdue): 1 marker, 299 bytes
       merged 000018.data into level 3 (overdue): 1 marker, 299 bytes
-      receipt 1: {dates}, gone 2027-03-29T09:00:00Z, on time
-      receipt 2: {dates}, gone 2027-03-29T09:00:00Z, on time
+      receipt 1: {requested_march_1}, gone 2027-03-29T09:00:00Z, on time
+      receipt 2: {requested_march_1}, gone 2027-03-29T09:00:00Z, on time
       2027-03-29T09:00:00Z: 2 merges, 2 receipts, 0 still open, 0 late
 
       """
@@ -49,8 +44,8 @@ test "one run after the deadline finishes the erasure, and the receipt owns up" 
   with_buried_records(() => {
     _ = ok("erase person-01")
     move_clock(31 * 24h)
-    expect lines_of(run_command("db maintain"), "receipt")
-      == ["receipt 1: {dates}, gone 2027-04-01T09:00:00Z, after its deadline"]
+    expect lines_of(run_command("db maintain").stdout, "receipt")
+      == ["receipt 1: {requested_march_1}, gone 2027-04-01T09:00:00Z, after its deadline"]
   })
 }
 
@@ -60,14 +55,15 @@ test "a damaged file makes just its own erasures late, until it's restored" with
     damage("000011.data")
     early = run_command("db maintain --ahead 30")
     expect early.exit_code == 3 and early.stderr == "erasure: 000011.data is damaged\n"
-    expect lines_of(early, "late").is_empty()
-    expect lines_of(early, "receipt") == ["receipt 2: {dates}, gone 2027-03-01T09:00:00Z, on time"]
+    expect lines_of(early.stdout, "late").is_empty()
+    expect lines_of(early.stdout, "receipt")
+      == ["receipt 2: {requested_march_1}, gone 2027-03-01T09:00:00Z, on time"]
 
     move_clock(30 * 24h)
     ran = run_command("db maintain")
     expect ran.exit_code == 4
-    expect lines_of(ran, "late")
-      == ["late 1: {dates}, delayed by 000017.data 000011.data: 000011.data is damaged"]
+    expect lines_of(ran.stdout, "late")
+      == ["late 1: {requested_march_1}, delayed by 000017.data 000011.data: 000011.data is damaged"]
     damage("000011.data")
     expect ok("maintain").contains("receipt 1:")
   })
@@ -96,9 +92,9 @@ test "a budget names what it left late" with scenarios {
     _ = ok("erase person-00 person-03")
     move_clock(30 * 24h)
     ran = run_command("db maintain --budget 400")
-    expect ran.exit_code == 4 and ran.stderr == "" and lines_of(ran, "receipt").size == 1
-    expect lines_of(ran, "late") == [
-      "late 2: {dates}, delayed by 000018.data 000014.data: merging 000018.data takes 299 bytes, and the budget has 36 left",
+    expect ran.exit_code == 4 and ran.stderr == "" and lines_of(ran.stdout, "receipt").size == 1
+    expect lines_of(ran.stdout, "late") == [
+      "late 2: {requested_march_1}, delayed by 000018.data 000014.data: merging 000018.data takes 299 bytes, and the budget has 36 left",
     ]
   })
 }
@@ -107,7 +103,7 @@ test "a budget can be spent to the last byte, and no further" with scenarios {
   with_buried_records(() => {
     _ = ok("erase person-00 person-03") + ok("maintain --ahead 12")
     (budget, count) = each((298, 0), (299, 1), (597, 1), (598, 2))
-    expect lines_of(run_command("db maintain --ahead 30 --budget {budget}"), "receipt").size
+    expect lines_of(run_command("db maintain --ahead 30 --budget {budget}").stdout, "receipt").size
       == count
   })
 }
@@ -118,8 +114,9 @@ test "working ahead doesn't spend the budget that a due erasure needs" with scen
     move_clock(30 * 24h)
     _ = ok("erase person-03")
     ran = run_command("db maintain --budget 299 --ahead {each(0, 30)}")
-    expect lines_of(ran, "late").is_empty()
-    expect lines_of(ran, "receipt") == ["receipt 1: {dates}, gone 2027-03-31T09:00:00Z, on time"]
+    expect lines_of(ran.stdout, "late").is_empty()
+    expect lines_of(ran.stdout, "receipt")
+      == ["receipt 1: {requested_march_1}, gone 2027-03-31T09:00:00Z, on time"]
   })
 }
 
@@ -140,7 +137,8 @@ test "a full disk makes erasures late, and says so" with scenarios {
     ran = run_command("db maintain")
     expect ran.exit_code == 4
     why = `"db/000015.data": the disk is full`
-    expect lines_of(ran, "late") == ["late 1: {dates}, delayed by 000006.log 000011.data: {why}"]
+    expect lines_of(ran.stdout, "late")
+      == ["late 1: {requested_march_1}, delayed by 000006.log 000011.data: {why}"]
     set_disk_fault(:ok)
     expect ok("maintain").contains("receipt 1:")
   })
@@ -154,8 +152,8 @@ test "a merge that lacked space is tried again once another has freed some" with
     move_clock(30 * 24h)
     main_host().edit_disk((edit disk) => disk.free_bytes = 1000)
     ran = run_command("db maintain")
-    expect ran.exit_code == 0 and lines_of(ran, "receipt").size == 2
-    expect lines_of(ran, "merged") == [
+    expect ran.exit_code == 0 and lines_of(ran.stdout, "receipt").size == 2
+    expect lines_of(ran.stdout, "merged") == [
       "merged 000025.data into level 3 (due): 1 marker, 9068 bytes",
       "merged 000024.data into level 3 (due): 1 marker, 2075 bytes",
     ]
@@ -177,13 +175,13 @@ test "a slow run also finishes what comes due while it works" with scenarios {
 test "a stranger's file makes an erasure late, and is left alone" with scenarios {
   with_buried_records(() => {
     _ = ok("erase person-00")
-    write_file("db/export.csv", "person-00")
+    write_file("db/{stranger}", "person-00")
     move_clock(30 * 24h)
-    expect lines_of(run_command("db maintain"), "late") == [
-      "late 1: {dates}, delayed by manifest: the folder has files that aren't the store's, and may hold a copy: export.csv",
+    expect lines_of(run_command("db maintain").stdout, "late") == [
+      "late 1: {requested_march_1}, delayed by manifest: the folder has files that aren't the store's, and may hold a copy: {stranger}",
     ]
 
-    remove_file("db/export.csv")
+    remove_file("db/{stranger}")
     expect ok("maintain").contains("receipt 1:") and count_files_containing("person-00") == 0
   })
 }
@@ -198,11 +196,11 @@ test "a copy over another data file withholds the receipt, until that's restored
     write_file("db/{other}", contents_of(original))
     _ = ok("erase p-0007")
     ran = run_command("db maintain --ahead 30")
-    expect lines_of(ran, "receipt").is_empty() and ran.exit_code == 3
+    expect lines_of(ran.stdout, "receipt").is_empty() and ran.exit_code == 3
     why =
       "the folder has data files that aren't recognized, and may hold a copy: {other} is damaged"
     expect ran.stderr == "erasure: {why}\n"
-    expect ok("receipts") == "open 1: {dates}, delayed by manifest {other}: {why}\n"
+    expect ok("receipts") == "open 1: {requested_march_1}, delayed by manifest {other}: {why}\n"
 
     if each(false, true) { write_file("db/{other}", good) } else { remove_file("db/{other}") }
     expect ok("maintain").contains("receipt 1:") and count_files_containing("p-0007") == 0
@@ -223,7 +221,7 @@ test "a stranger's file name can't pass for a receipt" with scenarios {
     write_file("db/x\nreceipt 1: on time", "")
     move_clock(30 * 24h)
     for ran in [run_command("db maintain"), run_command("db receipts")] {
-      expect lines_of(ran, "receipt").is_empty() and lines_of(ran, "late").size == 1
+      expect lines_of(ran.stdout, "receipt").is_empty() and lines_of(ran.stdout, "late").size == 1
       expect not ran.stderr.contains("\nreceipt")
     }
   })
@@ -234,8 +232,8 @@ test "emptying a damaged log gives up its writes, but none of the erasures" with
     _ = ok("put ann 1") + ok("erase person-00")
     damage("000006.log")
     move_clock(30 * 24h)
-    expect lines_of(run_command("db maintain"), "late")
-      == ["late 1: {dates}, delayed by 000006.log 000011.data: 000006.log is damaged"]
+    expect lines_of(run_command("db maintain").stdout, "late")
+      == ["late 1: {requested_march_1}, delayed by 000006.log 000011.data: 000006.log is damaged"]
     write_file("db/000006.log", "")
     expect ok("maintain").contains("receipt 1:") and ok("scan").lines().size == 3
   })

@@ -1,17 +1,15 @@
 // Following requests, through the real main on a simulated machine.
 import server/scenarios { CommandResult, move_clock, remove_file, run_command, write_file }
-import ./scenes { contents_of, damage, ok, refused, with_buried_records }
-
-const march_1 = "received 2027-03-01T09:00:00Z, due by 2027-03-31T09:00:00Z"
+import ./scenes { contents_of, damage, ok, received_march_1, refused, with_buried_records }
 
 test "requests are listed in the order that they were first entered" with scenarios {
   with_buried_records(() => {
     expect ok("requests") == ""
     _ = ok("request Z person-00") + ok("request A person-01") + ok("request M person-01")
     _ = ok("request Z person-02")
-    z = "request Z is open: {march_1}, 0 of 2 gone\n"
-    a = "request A is open: {march_1}, 0 of 1 gone\n"
-    m = "request M is open: {march_1}, 0 of 1 gone\n"
+    z = "request Z is open: {received_march_1}, 0 of 2 gone\n"
+    a = "request A is open: {received_march_1}, 0 of 1 gone\n"
+    m = "request M is open: {received_march_1}, 0 of 1 gone\n"
     expect ok("requests") == z + a + m and ok("requests M Z M") == z + m
     expect run_command("db requests A {each("B", "a", "A_")}") == refused(1, "no such request")
   })
@@ -28,13 +26,13 @@ test "a request is done with its last receipt, and on time up to its deadline" w
     )
 
     move_clock(30 * 24h + delay)
-    expect ok("requests") == "request A is {word}: {march_1}, 1 of 2 gone\n"
+    expect ok("requests") == "request A is {word}: {received_march_1}, 1 of 2 gone\n"
     _ = ok("maintain")
     move_clock(24h)
-    expect ok("requests") == "request A is done: {march_1}, 2 of 2 gone by {ending}\n"
+    expect ok("requests") == "request A is done: {received_march_1}, 2 of 2 gone by {ending}\n"
 
     _ = run_command("db request A person-03")
-    expect ok("requests") == "request A is late: {march_1}, 2 of 3 gone\n"
+    expect ok("requests") == "request A is late: {received_march_1}, 2 of 3 gone\n"
   })
 }
 
@@ -45,7 +43,7 @@ test "requests that share an erasure are each judged by their own deadline" with
     _ = ok("maintain")
     gone = "1 of 1 gone by 2027-03-01T09:00:00Z"
     expect ok("requests") == """
-      request A is done: {march_1}, {gone}, on time
+      request A is done: {received_march_1}, {gone}, on time
       request B is done: received 2027-01-01T00:00:00Z, due by 2027-01-31T00:00:00Z, {gone}, after its deadline
 
       """
@@ -58,9 +56,9 @@ test "a lost receipt leaves just its own requests unproven, until it's restored"
     _ = ok("request A person-01") + ok("request C person-01") + ok("maintain --ahead 30")
     _ = ok("request B person-02")
     (good, listing) = (contents_of("receipts"), ok("requests"))
-    a = "request A is unproven: {march_1}, 2 of 2 gone\n"
-    b = "request B is open: {march_1}, 1 of 2 gone\n"
-    c = "request C is done: {march_1}, 1 of 1 gone by 2027-03-01T09:00:00Z, on time\n"
+    a = "request A is unproven: {received_march_1}, 2 of 2 gone\n"
+    b = "request B is open: {received_march_1}, 1 of 2 gone\n"
+    c = "request C is done: {received_march_1}, 1 of 1 gone by 2027-03-01T09:00:00Z, on time\n"
 
     damage("receipts")
     expect run_command("db requests")
@@ -70,7 +68,7 @@ test "a lost receipt leaves just its own requests unproven, until it's restored"
     remove_file("db/receipts")
     ran = run_command("db requests")
     expect ran.exit_code == 3
-    expect ran.stdout == "{a}{b}request C is unproven: {march_1}, 1 of 1 gone\n"
+    expect ran.stdout == "{a}{b}request C is unproven: {received_march_1}, 1 of 1 gone\n"
 
     write_file("db/receipts", good)
     expect ok("requests") == listing
@@ -110,8 +108,8 @@ test "maintain prints the late requests after the late erasures" with scenarios 
     expect ran.exit_code == 4
     expect ran.stdout.lines().last_items(4).join("\n") == """
       late 1: requested 2027-03-01T09:00:00Z, due by 2027-03-31T09:00:00Z, delayed by 000017.data 000011.data: 000011.data is damaged
-      request B is late: {march_1}, 1 of 2 gone
-      request A is late: {march_1}, 0 of 1 gone
+      request B is late: {received_march_1}, 1 of 2 gone
+      request A is late: {received_march_1}, 0 of 1 gone
       2027-03-31T09:00:00Z: 3 merges, 1 receipt, 1 still open, 1 late
       """
   })

@@ -8,7 +8,8 @@ import time
 import ./main
 import ./policy
 import ./scenes {
-  all_files, any_layout, bury_records, contents_of, damage, file_names, file_with, ok, person, tiny,
+  all_files, any_layout, bury_records, contents_of, damage, file_names, file_with,
+  hold_receipts_back, let_receipts_through, lines_of, numbers, ok, person, tiny,
   with_buried_records, with_store,
 }
 
@@ -66,11 +67,6 @@ data Model {
   cases: List<Case> = [],
   hour: Int = 0,
   writes: Int = 0,
-}
-
-// The erasure numbers on the lines that start with this word.
-fn numbers(output: Str, word: Str) -> List<Int> {
-  output.lines().filter_map(line => (try line.strip_prefix("{word} ")).cut(':').0.to_int())
 }
 
 fn Model.store(edit self, who: Person) -> Text {
@@ -254,7 +250,7 @@ fn Model.take_step(edit self, step: Step) {
       @check()
       expect numbers(ran.stdout, "late") == @open_after(@promised_hours) and ran.stderr == ""
       expect ran.exit_code == if @open_after(@promised_hours).is_empty() { 0 } else { 4 }
-      expect ran.stdout.lines().filter(line => line.starts_with("request ")).join("\n")
+      expect lines_of(ran.stdout, "request").join("\n")
         == ok("requests").lines().filter(line => line.contains(" is late: ")).join("\n")
 
       // With no budget, a run finishes whatever is within the margin.
@@ -548,17 +544,13 @@ test "whatever happens to earlier receipts, erasures finish, and each is listed 
       expect keys.all(key => count_files_containing(key) == 0)
 
       file = contents_of("receipts")
-      lines = receipt_lines(ran.stdout).lines().map(line => Text(line))
+      lines = lines_of(ran.stdout, "receipt")
       batches.push(Batch { start: end, saved: copy file[end..], lines })
       (count, end) = (count + keys.size, file.size)
       copies.push(file)
       expect_listing(batches, 0)
     }
   })
-}
-
-fn receipt_lines(printed: Str) -> Text {
-  printed.lines().filter(line => line.starts_with("receipt")).join("\n")
 }
 
 fn expect_true_receipts(printed: Str) {
@@ -584,7 +576,8 @@ test "whatever fails in maintenance, receipts are true and come once, and the la
     listing = ok("receipts")
     expect_true_receipts(listing)
     power_loss()
-    expect receipt_lines(ok("receipts")) == receipt_lines(listing) and ok("scan") == records
+    expect lines_of(ok("receipts"), "receipt") == lines_of(listing, "receipt")
+    expect ok("scan") == records
 
     _ = ok("maintain")
     expect numbers(ok("receipts"), "receipt") == [1, 2] and ok("scan") == records
@@ -638,9 +631,9 @@ test "whatever fails in merges that share a save, no record or erasure is lost" 
     // This key stays in the manifest, and makes the open erasures outweigh all of the merges.
     long_key = "z".repeat(1000)
     _ = ok("put {long_key} 1") + ok("erase {long_key}")
-    write_file("db/export.csv", "")
+    hold_receipts_back()
     _ = run_command("db maintain --ahead 30")
-    remove_file("db/export.csv")
+    let_receipts_through()
     _ = ok("erase person-00") + ok("put person-01 {"v".repeat(200)}")
 
     before = ok("scan")

@@ -2,9 +2,8 @@
 import server/scenarios {
   CommandResult, count_files_containing, move_clock, remove_file, run_command, write_file,
 }
-import ./scenes { contents_of, damage, ok, refused, with_buried_records }
+import ./scenes { contents_of, damage, ok, refused, requested_march_1, with_buried_records }
 
-const march_1 = "requested 2027-03-01T09:00:00Z, due by 2027-03-31T09:00:00Z"
 const march_29 = "requested 2027-03-29T09:00:00Z, due by 2027-04-28T09:00:00Z"
 
 test "receipts lists what's gone, and the files that delay the rest" with scenarios {
@@ -13,7 +12,7 @@ test "receipts lists what's gone, and the files that delay the rest" with scenar
     _ = ok("erase person-00")
     move_clock(28 * 24h)
     _ = ok("maintain") + ok("erase person-02")
-    first = "receipt 1: {march_1}, gone 2027-03-29T09:00:00Z, on time\n"
+    first = "receipt 1: {requested_march_1}, gone 2027-03-29T09:00:00Z, on time\n"
     second = "2: {march_29}, delayed by 000016.log 000013.data: its marker is to leave level 0 by 2027-04-02T09:00:00Z\n"
     expect ok("receipts") == "{first}open {second}"
     expect ok("receipts 1") == first
@@ -34,7 +33,7 @@ test "a receipt is on time up to its deadline, and not a second later" with scen
 
     move_clock(30 * 24h + delay)
     expect ok("receipts").starts_with("{word} 1: ")
-    line = "receipt 1: {march_1}, gone {ending}\n"
+    line = "receipt 1: {requested_march_1}, gone {ending}\n"
     expect ok("maintain").contains(line) and ok("receipts") == line
   })
 }
@@ -44,17 +43,19 @@ test "receipts names a leftover or unreadable file that's in the way" with scena
     _ = ok("erase person-00")
     write_file("db/manifest.bak", "")
     expect run_command("db maintain --ahead 30").exit_code == 3
-    expect ok("receipts").starts_with("open 1: {march_1}, delayed by manifest manifest.bak: ")
+    expect ok("receipts")
+      .starts_with("open 1: {requested_march_1}, delayed by manifest manifest.bak: ")
 
     remove_file("db/manifest.bak")
     _ = ok("put ann 1")
     damage("000016.log")
-    expect ok("receipts") == "open 1: {march_1}, delayed by manifest: 000016.log is damaged\n"
+    expect ok("receipts")
+      == "open 1: {requested_march_1}, delayed by manifest: 000016.log is damaged\n"
   })
 }
 
 const lost_1 = "lost 1: its receipt was issued, but can't be read\n"
-const receipt_2 = "receipt 2: {march_1}, gone 2027-03-01T09:00:00Z, on time\n"
+const receipt_2 = "receipt 2: {requested_march_1}, gone 2027-03-01T09:00:00Z, on time\n"
 
 test "the run that finds the receipts missing or short reports it, and issues its own"
     with scenarios {

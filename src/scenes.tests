@@ -1,5 +1,7 @@
 // Helpers for tests that run the real main on a simulated machine, with a store in the folder db.
-import server/scenarios { CommandResult, main_host, read_file_bytes, run_command, write_file }
+import server/scenarios {
+  CommandResult, main_host, read_file_bytes, remove_file, run_command, write_file,
+}
 import ./main
 import ./tree
 
@@ -13,6 +15,28 @@ pub fn ok(command: Str, input: [u8] = []) -> Text {
 pub fn refused(exit_code: Int, message: Str) -> CommandResult {
   CommandResult { exit_code, stderr: "erasure: {message}\n" }
 }
+
+// The lines of a command's output that start with this word.
+pub fn lines_of(output: Str, word: Str) -> List<Text> {
+  output.lines().filter(line => line.starts_with(word)).map(line => Text(line))
+}
+
+// The erasure numbers on those lines.
+pub fn numbers(output: Str, word: Str) -> List<Int> {
+  lines_of(output, word).filter_map(line => line.trim_prefix("{word} ").cut(':').0.to_int())
+}
+
+// The dates of an erasure and of a request that are made as a scene starts.
+const march_1 = "2027-03-01T09:00:00Z, due by 2027-03-31T09:00:00Z"
+pub const requested_march_1 = "requested {march_1}"
+pub const received_march_1 = "received {march_1}"
+
+// A file that isn't the store's withholds every receipt, so an erasure stays open even once its
+// marker is merged away.
+pub const stranger = "export.csv"
+
+pub fn hold_receipts_back() { write_file("db/{stranger}", "") }
+pub fn let_receipts_through() { remove_file("db/{stranger}") }
 
 pub fn contents_of(name: Str) -> List<u8> {
   read_file_bytes("db/{name}") else panic("there's no {name}")

@@ -1,6 +1,8 @@
 // What a command says when its merges meet damage, through the real main on a simulated machine.
 import server/scenarios { CommandResult, remove_file, run_command, write_file }
-import ./scenes { all_files, damage, file_names, file_with, ok, with_store }
+import ./scenes {
+  all_files, damage, file_names, file_with, hold_receipts_back, ok, stranger, with_store,
+}
 
 // Level 1 has room for two files, and each of these records fills one.
 const narrow = "--levels 2 --fanout 4 --file-size 100"
@@ -36,11 +38,11 @@ test "a write that's then refused for another reason still names it" with scenar
     _ = ok("load", rows(["ann", "bob"])) + ok("load", rows(["cy", "dee", "eve"])) + ok("erase eve")
     name = file_with("ann")
     damage(name)
-    write_file("db/export.csv", "")
+    hold_receipts_back()
     ran = run_command("db {each("put eve 1", "rename bob eve")}")
     [warning, refusal] = ran.stderr.lines() else panic("it printed {ran.stderr}")
     expect warning == "erasure: warning: {name} is damaged"
-    expect ran.exit_code == 3 and refusal.contains("export.csv")
+    expect ran.exit_code == 3 and refusal.contains(stranger)
   })
 }
 

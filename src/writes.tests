@@ -3,7 +3,10 @@ import server/scenarios {
   CommandResult, check_all_or_nothing, count_files_containing, move_clock, read_file_bytes,
   run_command, write_file,
 }
-import ./scenes { all_files, damage, file_with, ok, refused, tiny, with_buried_records, with_store }
+import ./scenes {
+  all_files, damage, file_with, hold_receipts_back, ok, refused, tiny, with_buried_records,
+  with_store,
+}
 
 test "an erased record is hidden at once, and asking again changes nothing" with scenarios {
   with_store("", () => {
@@ -26,7 +29,7 @@ test "an erased record is hidden at once, and asking again changes nothing" with
 test "asking again changes nothing once the marker is merged away, either" with scenarios {
   with_buried_records(() => {
     first = ok("erase person-00")
-    write_file("db/export.csv", "")
+    hold_receipts_back()
     expect run_command("db maintain --ahead 30").exit_code == 3
     move_clock(24h)
     expect ok("erase person-00") == first and ok("receipts").lines().size == 1
