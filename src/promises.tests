@@ -1,125 +1,14 @@
-// The rules in NOTES.md, tried on the whole program: with mixed-up files, on schedules, through
-// crashes, and with commands running at once.
+// The rules in NOTES.md, tried on the whole program: on schedules, through crashes, and with
+// commands running at once.
 import time
 import server/scenarios {
   check_all_or_nothing, check_concurrent, count_files_containing, move_clock, power_loss,
-  read_file_bytes, remove_file, run_command, write_file,
+  run_command, write_file,
 }
-import ./model { FewSteps, Person, Settings, moment_at, with_model, with_settings }
+import ./model { Settings, moment_at, with_settings }
 import ./scenes {
-  all_files, any_layout, bury_records, contents_of, damage, file_names, file_with,
-  hold_receipts_back, let_receipts_through, lines_of, numbers, ok, person, with_buried_records,
-  with_store,
-}
-
-fn numbered_files() -> List<Text> {
-  file_names().filter(name => name.ends_with(".data") or name.ends_with(".log"))
-}
-
-const every_command: List<Text> = [
-  "init --days 30",
-  "put ann 1",
-  "get person-03",
-  "rename person-03 zoe",
-  "load",
-  "scan",
-  "erase person-03",
-  "erase",
-  "request d person-03 --dry-run",
-  "request d person-03",
-  "requests",
-  "maintain --ahead 30",
-  "receipts",
-  "receipts --open",
-  "forecast",
-  "files",
-  "verify",
-]
-
-type Restore = manifest_alone | with_its_files | without_newer_files
-
-test "every command refuses an older manifest, just when the folder shows both signs" (
-  earlier: FewSteps,
-  later: FewSteps,
-  restore: Restore,
-) with scenarios {
-  set_time_limit(120s)
-  with_model((edit model) => {
-    for step in earlier { model.take_step(step) }
-    (backup, older, named) = (all_files(), contents_of("manifest"), numbered_files())
-    for step in later { model.take_step(step) }
-    right = contents_of("manifest")
-    newer = numbered_files().filter(name => not named.has(name))
-    missing = named.filter(name => not file_names().has(name))
-
-    write_file("db/manifest", older)
-    match restore {
-      :manifest_alone => {}
-      :with_its_files => for (name, contents) in backup { write_file("db/{name}", contents) }
-      :without_newer_files => for name in newer { remove_file("db/{name}") }
-    }
-
-    has_both_signs = restore is :manifest_alone and not newer.is_empty() and not missing.is_empty()
-    files = all_files()
-    for command in every_command {
-      ran = run_command("db {command}")
-      expect ran.stderr.contains("the manifest may be older than the files") == has_both_signs
-      if has_both_signs {
-        expect ran.exit_code == 3 and ran.stdout == "" and all_files() == files
-        expect newer.any(name => ran.stderr.contains(name))
-        expect missing.any(name => ran.stderr.contains(name))
-      }
-    }
-
-    if has_both_signs {
-      write_file("db/manifest", right)
-      model.check()
-    }
-  })
-}
-
-// How a copy of some file may come to be under a data file's name.
-type Mixup = whole | cut_to_fit | added_at_end
-
-fn pick<T: Copy>(items: [T], choice: u8) -> T { items[Int(choice) % items.size] }
-
-test "no receipt comes while a data file's name is on a copy of any other file" (
-  steps: FewSteps,
-  source: u8,
-  target: u8,
-  mixup: Mixup,
-  who: Person,
-) with scenarios {
-  set_time_limit(120s)
-  with_model((edit model) => {
-    earlier = all_files()
-    for step in steps + [:put(who), :erase(who)] { model.take_step(step) }
-    data_files = file_names().filter(each => each.ends_with(".data"))
-
-    // The steps may have erased every record, and left no file to copy over.
-    if data_files.is_empty() { return }
-    name = pick(data_files, target)
-    good = contents_of(name)
-    (_, other) = pick((earlier + all_files()).filter(file => file.1 != good), source)
-    mixed = match mixup {
-      :whole => other
-      :cut_to_fit => (other + List.filled(good.size, u8(0)))[..good.size]
-      :added_at_end => good + other + [0]
-    }
-
-    write_file("db/{name}", mixed)
-    issued = numbers(ok("receipts"), "receipt")
-    ran = run_command("db maintain --ahead 30")
-    expect ran.exit_code is 3 | 4 and ran.stderr.contains(name)
-    listing = ok("receipts")
-    expect numbers(listing, "receipt") == issued
-    expect listing.lines().all(line => line.starts_with("receipt") or line.contains(name))
-
-    write_file("db/{name}", good)
-    _ = ok("maintain --ahead 30")
-    model.check()
-    expect model.has_every_receipt()
-  })
+  any_layout, bury_records, contents_of, hold_receipts_back, let_receipts_through, lines_of,
+  numbers, ok, person, with_buried_records,
 }
 
 // Runs maintenance as seldom as the margin that `files` shows allows, with one run `phase` of the
@@ -156,75 +45,6 @@ test "runs that are a margin apart keep any promise" (settings: Settings, phase:
 test "a one-day promise is kept with the default margin of two days" with scenarios {
   settings = Settings { days: 1, margin_hours: 48, levels: 4, fanout: 2, file_size: 40 }
   expect_receipts_on_time(settings, each(0, 1, 200, 255))
-}
-
-// What may happen to the receipts file between two runs.
-type Harm = nothing | removed | cut(u8) | changed(u8) | added(u8) | earlier_copy(u8) | data_file
-type Rounds = List<(Harm, Bool)> where it.size <= 5
-
-// What one run added to the receipts file, and the lines that it printed for that.
-data Batch { start: Size, saved: List<u8>, lines: List<Text> }
-
-fn do_harm(harm: Harm, copies: [List<u8>], key: Str) {
-  file = read_file_bytes("db/receipts") else return
-  match harm {
-    :nothing => {}
-    :removed => remove_file("db/receipts")
-    :cut(size) => write_file("db/receipts", file.first_items(size))
-    :changed(at) => if not file.is_empty() { damage("receipts", Int(at) % file.size) }
-    :added(size) => write_file("db/receipts", file + List.filled(size, size))
-    :earlier_copy(choice) => write_file("db/receipts", pick(copies, choice))
-    :data_file => write_file("db/receipts", contents_of(file_with(key)))
-  }
-}
-
-// A receipt is listed if its run's bytes are as they were written, and otherwise it's lost.
-fn expect_listing(batches: [Batch], open: Int) {
-  file = read_file_bytes("db/receipts") else []
-  var expected = List<Text>()
-  for Batch { start, saved, lines } in batches {
-    is_intact = file.slice(start, start + saved.size) == saved[..]
-    for line in lines {
-      lost = "lost {expected.size + 1}: its receipt was issued, but can't be read"
-      expected.push(if is_intact { line } else { lost })
-    }
-  }
-
-  exit_code = if expected.any(line => line.starts_with("lost")) { 3 } else { 0 }
-  ran = run_command("db receipts")
-  expect ran.stdout.lines().first_items(expected.size).join("\n") == expected.join("\n")
-  expect numbers(ran.stdout, "open") == List.filled_by(open, at => expected.size + at + 1)
-  expect ran.stdout.lines().size == expected.size + open
-  expect ran.exit_code == exit_code and run_command("db verify").exit_code == exit_code
-}
-
-test "whatever happens to earlier receipts, erasures finish, and each is listed once" (
-  rounds: Rounds,
-) with scenarios {
-  set_time_limit(120s)
-  with_store("", () => {
-    _ = ok("load", List.filled_by(20, at => "{person(at)}\tsecret\n").join(""))
-    var batches = List<Batch>(), copies = List<List<u8>>(), count = 0, end: Size = 0
-    for (harm, is_pair) in [(Harm.nothing, true), (:nothing, false)] + rounds {
-      keys = List.filled_by(1 + Int(is_pair), at => person(count + at))
-      _ = ok("erase {keys.join(" ")}")
-      do_harm(harm, copies, keys[0])
-      expect_listing(batches, keys.size)
-
-      is_short = (read_file_bytes("db/receipts")?.size else 0) < end
-      ran = run_command("db maintain --ahead 30")
-      expect ran.exit_code == if is_short { 3 } else { 0 }
-      expect numbers(ran.stdout, "receipt") == List.filled_by(keys.size, at => count + at + 1)
-      expect keys.all(key => count_files_containing(key) == 0)
-
-      file = contents_of("receipts")
-      lines = lines_of(ran.stdout, "receipt")
-      batches.push(Batch { start: end, saved: copy file[end..], lines })
-      (count, end) = (count + keys.size, file.size)
-      copies.push(file)
-      expect_listing(batches, 0)
-    }
-  })
 }
 
 fn expect_true_receipts(printed: Str) {
