@@ -1,50 +1,11 @@
-// The rules in NOTES.md, tried on the whole program: on schedules, through crashes, and with
-// commands running at once.
-import time
+// The whole program through kills, power cuts and disk faults. What's on the disk is judged by
+// searching its raw bytes.
 import server/scenarios {
-  check_all_or_nothing, check_concurrent, count_files_containing, move_clock, power_loss,
-  run_command, write_file,
+  check_all_or_nothing, count_files_containing, move_clock, power_loss, run_command, write_file,
 }
-import ./model { Settings, moment_at, with_settings }
 import ./scenes {
-  any_layout, bury_records, contents_of, hold_receipts_back, let_receipts_through, lines_of,
-  numbers, ok, person, with_buried_records,
-}
-
-// Runs maintenance as seldom as the margin that `files` shows allows, with one run `phase` of the
-// way through that interval before the deadline. Only the last three runs before it are made.
-fn expect_receipts_on_time(settings: Settings, phase: u8) {
-  with_settings(settings, () => {
-    bury_records()
-    _ = ok("erase person-00 person-03")
-    margin = ok("files").cut_text("margin of ").1?.cut(' ').0.to_int() else panic("no margin")
-    expect margin == min(settings.margin_hours, settings.days * 24)
-
-    // No schedule is frequent enough for a margin of nothing.
-    if margin == 0 { return }
-    interval = margin * 3600
-    last_run = settings.days * 86_400 - interval * phase / 256
-    var now = 0
-    for time in [last_run - 2 * interval, last_run - interval, last_run] {
-      if time < 0 { continue }
-      move_clock((time - now) * 1s)
-      now = time
-      _ = ok("maintain")
-    }
-
-    expect ok("receipts").lines().count(line => line.ends_with(", on time")) == 2
-    expect count_files_containing("secret-0") + count_files_containing("secret-3") == 0
-  })
-}
-
-test "runs that are a margin apart keep any promise" (settings: Settings, phase: u8)
-    with scenarios {
-  expect_receipts_on_time(settings, phase)
-}
-
-test "a one-day promise is kept with the default margin of two days" with scenarios {
-  settings = Settings { days: 1, margin_hours: 48, levels: 4, fanout: 2, file_size: 40 }
-  expect_receipts_on_time(settings, each(0, 1, 200, 255))
+  any_layout, contents_of, hold_receipts_back, let_receipts_through, lines_of, numbers, ok, person,
+  with_buried_records,
 }
 
 fn expect_true_receipts(printed: Str) {
@@ -52,6 +13,15 @@ fn expect_true_receipts(printed: Str) {
     expect count_files_containing(person(number - 1)) == 0
     expect count_files_containing("secret-{number - 1}") == 0
   }
+}
+
+// person-01 has a version in the log and in two levels, and person-00 is being erased.
+fn with_versions(scene: fn()) {
+  with_buried_records(() => {
+    _ = ok("put person-01 secret-1-again") + ok("erase person-00") + ok("maintain --ahead 4")
+    _ = ok("load", "ann\t1\nperson-01\tsecret-1-last\n")
+    scene()
+  })
 }
 
 test "whatever fails in maintenance, receipts are true and come once, and the late are named"
@@ -142,15 +112,6 @@ test "whatever fails in merges that share a save, no record or erasure is lost" 
   })
 }
 
-// person-01 has a version in the log and in two levels, and person-00 is being erased.
-fn with_versions(scene: fn()) {
-  with_buried_records(() => {
-    _ = ok("put person-01 secret-1-again") + ok("erase person-00") + ok("maintain --ahead 4")
-    _ = ok("load", "ann\t1\nperson-01\tsecret-1-last\n")
-    scene()
-  })
-}
-
 test "whatever fails, a rename is made whole or not at all" with scenarios {
   set_time_limit(120s)
   with_versions(() => {
@@ -205,85 +166,5 @@ test "whatever fails in maintenance, a request is only done once its records are
 
     _ = ok("maintain --ahead 30")
     expect ok("requests").contains(" is done: ")
-  })
-}
-
-test "a request that drew no warning is done on time, if runs are a margin apart" (
-  settings: Settings,
-  days_waited: u8,
-) with scenarios {
-  // No schedule is frequent enough for a margin of nothing.
-  margin = min(settings.margin_hours, settings.days * 24)
-  if margin == 0 { return }
-
-  with_settings(settings, () => {
-    bury_records()
-    _ = ok("erase person-00") + ok("maintain --ahead {settings.days / 4}")
-
-    // The last run was just now, and the letter has waited for about as long as it safely can.
-    days =
-      max(settings.days - (margin + 9).ceil_div(24) + 1 - Int(days_waited) % 3, 0).clamp(0, 20_000)
-    hour = -9 - 24 * days
-    ran = run_command("db request A --prefixes person- --received {time.date(moment_at(hour))}")
-    expect ran.exit_code == 0
-    if ran.stderr != "" { return }
-
-    // Only the last run before the deadline is made, a second early to leave it time to work.
-    move_clock((hour + settings.days * 24) / margin * margin * 1h - 1s)
-    _ = ok("maintain")
-    expect ok("requests").ends_with(", on time\n")
-  })
-}
-
-table Concurrent | arguments: Str {
-  put_again      | "db put person-00 newcomer"
-  put            | "db put person-01 newer"
-  erase          | "db erase person-01"
-  maintain       | "db maintain --ahead 30"
-  get            | "db get person-01"
-  receipts       | "db receipts"
-}
-
-test "two commands at once act as if one ran after the other" with scenarios {
-  set_time_limit(120s)
-  with_buried_records(() => {
-    _ = ok("erase person-00")
-    (first, second) = (each(Concurrent.all), each(Concurrent.all))
-    check_concurrent(first.arguments, second.arguments, reads: ["db scan", "db receipts"])
-  })
-}
-
-test "a request and another command at once act as if one ran after the other" with scenarios {
-  set_time_limit(120s)
-  with_buried_records(() => {
-    _ = ok("erase person-00")
-    request = "db request A --prefixes person- --received 2027-02-20"
-    other = each(
-      "db put person-09 new",
-      "db put A new",
-      "db request A person-01",
-      "db request B person-01 --received 2027-02-19",
-      "db maintain --ahead 30",
-    )
-
-    (first, second) = each((request, other), (other, request))
-    check_concurrent(first, second, reads: ["db scan", "db receipts", "db requests"])
-  })
-}
-
-test "a rename and another command at once act as if one ran after the other" with scenarios {
-  set_time_limit(120s)
-  with_buried_records(() => {
-    rename = "db rename person-01 zoe"
-    other = each(
-      "db put zoe new",
-      "db rename person-02 zoe",
-      "db rename person-01 ann",
-      "db erase person-01",
-      "db get zoe",
-    )
-
-    (first, second) = each((rename, other), (other, rename))
-    check_concurrent(first, second, reads: ["db scan", "db receipts"])
   })
 }
