@@ -135,6 +135,17 @@ test "using a reference again adds to its request, which keeps its time" with sc
   })
 }
 
+test "a reference that was received at the start of a day is refused with the day before"
+    with scenarios {
+  with_records(() => {
+    _ = ok("request A ann --received 2027-02-20")
+    expect refusal("request A ann --received 2027-02-19")
+      == refused(2, "that request was received on another day. Nothing was erased")
+    expect ok("request A bob --received 2027-02-20")
+      == "request A is open: received {february_20}, 0 of 2 gone\n"
+  })
+}
+
 test "it warns once less than the margin is left, and is late from the deadline on" with scenarios {
   with_records(() => {
     (delay, state, stderr) = each(

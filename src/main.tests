@@ -3,7 +3,8 @@ import server/scenarios {
   CommandResult, check_all_or_nothing, read_file_bytes, run_command, write_file,
 }
 import ./scenes {
-  all_files, contents_of, any_layout, damage, file_names, ok, refused, tiny, with_store,
+  all_files, any_layout, contents_of, damage, file_names, hold_receipts_back, numbers, ok, refused,
+  tiny, with_store,
 }
 
 test "the last value that was stored is read back" with scenarios {
@@ -136,6 +137,26 @@ test "load stops at a bad line, and keeps those before it" with scenarios {
 test "an empty load leaves the log alone" with scenarios {
   with_store("", () => {
     expect ok("load") == "stored 0 records\n" and read_file_bytes("db/000001.log")?.size == 0
+  })
+}
+
+test "a load that ends in an enlarged batch leaves no oversized log" with scenarios {
+  set_time_limit(120s)
+  with_store("", () => {
+    // Long keys make the open erasures take 3 MB, which enlarges each batch after the first.
+    filler = "x".repeat(100_000)
+    keys = List.filled_by(30, at => "{at}{filler}")
+    _ = ok("load", keys.map(key => "{key}\t\n").join("")) + ok("erase", keys.join("\n") + "\n")
+    hold_receipts_back()
+
+    // The first batch takes 21 of these, and leaves more than the log's 2 MiB for the last.
+    rows = List.filled_by(46, at => "k{at.zero_pad(2)}\t{filler}\n").join("")
+    (ending, exit_code) = each(("", 0), ("no tab\n", 2))
+    expect run_command("db load", rows + ending).exit_code == exit_code
+    expect numbers(ok("receipts"), "open").size == keys.size and ok("scan") == rows
+
+    logs = file_names().filter(name => name.ends_with(".log"))
+    expect logs.sum(name => contents_of(name).size) <= 2_097_152
   })
 }
 

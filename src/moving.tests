@@ -40,6 +40,19 @@ test "no file keeps the old key or an older version, wherever they were" {
   expect keys[1..].map(key => reads.get(db, key)) == others
 }
 
+test "the old key leaves the manifest's range for the log, even if the log has been emptied" {
+  var db = new_store()
+  put_at(edit db, 1, ["annabel"], "1")
+  put_at(edit db, 0, ["annabel", each("adam", "bob")], "2")
+  db.measure_log()
+  db.commit(db.manifest)
+  io.save("db/{db.manifest.log_name()}", "")
+  expect ranges(db, 0).contains("annabel")
+
+  move(edit db, "annabel", "zoe", "1")
+  expect db.sweep().is_empty() and copies("annabel") == 0
+}
+
 test "the log's other writes keep their frames" {
   var db = new_store()
   for keys in [List<Text>() + ["a", "b"], ["b"], ["c"]] { put_at(edit db, 0, keys, "1") }

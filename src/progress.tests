@@ -1,6 +1,9 @@
 // Following requests, through the real main on a simulated machine.
 import server/scenarios { CommandResult, move_clock, remove_file, run_command, write_file }
-import ./scenes { contents_of, damage, ok, received_march_1, refused, with_buried_records }
+import ./scenes { contents_of, damage, numbers, ok, received_march_1, refused, with_buried_records }
+
+const wrong_clock =
+  "erasure: warning: the clock was wrong: 1 receipt is dated before its erasure was requested\n"
 
 test "requests are listed in the order that they were first entered" with scenarios {
   with_buried_records(() => {
@@ -126,10 +129,19 @@ test "a receipt that's dated before its request says that the clock was wrong" w
     ending = "2025-03-01T09:00:00Z, but the clock was wrong\n"
     receipt = "receipt 1: requested {dates}, gone {ending}"
     expect ran.exit_code == 0 and ran.stdout.contains(receipt) and ok("receipts") == receipt
-    expect ran.stderr
-      == "erasure: warning: the clock was wrong: 1 receipt is dated before its erasure was requested\n"
+    expect ran.stderr == wrong_clock
     expect ok("requests") == "request D is done: received {dates}, 1 of 1 gone by {ending}"
     _ = ok("maintain")
+  })
+}
+
+test "maintain warns of a receipt that's dated even a second before its request" with scenarios {
+  with_buried_records(() => {
+    _ = ok("request A person-00")
+    (delay, stderr) = each((-1s, wrong_clock), (0s, ""))
+    move_clock(delay)
+    ran = run_command("db maintain --ahead 30")
+    expect ran.exit_code == 0 and numbers(ran.stdout, "receipt") == [1] and ran.stderr == stderr
   })
 }
 

@@ -21,6 +21,23 @@ test "a command that gets by with other merges still names the damaged file" wit
   })
 }
 
+test "a put whose merges get past two damaged files names both" with scenarios {
+  with_store(narrow, () => {
+    _ = ok("load", rows(["ann", "bob"])) + ok("load", rows(["cyril", "della"]))
+    names = [file_with("ann"), file_with("bob")]
+    for name in names { write_file("db/{name}", "spoiled") }
+    expect run_command("db put eve 1") == CommandResult {
+      stderr: names.map(name => "erasure: warning: {name} is damaged\n").join(""),
+    }
+
+    expect ok("scan --from d --through eve") == rows(["della"]) + "eve\t1\n"
+    expect run_command("db verify") == CommandResult {
+      exit_code: 3,
+      stderr: names.map(name => "erasure: {name} is damaged\n").join(""),
+    }
+  })
+}
+
 test "a load warns once, though each of its batches meets the file" with scenarios {
   with_store(narrow, () => {
     _ = ok("load", rows(["ann"])) + ok("maintain")
