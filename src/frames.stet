@@ -14,6 +14,8 @@ pub data Origin { store_id: u32, number: Size }
 // `sizes` has each payload's size, apart from the seals'. `end` is where the last whole frame ends.
 pub data Contents { payloads: List<u8>, sizes: List<Size>, end: Size }
 
+// The id is XORed in, and not hashed with the rest, so that an id of 0 leaves the checksum alone.
+// Stores that were made before there were ids have 0, and their frames would otherwise not be read.
 fn header_checksum(origin: Origin, at: Size, fields: [u8]) -> u32 {
   place = crc.crc32c(crc.crc32c(0, u64(origin.number).le_bytes()), u64(at).le_bytes())
   crc.crc32c(place, fields) ^ origin.store_id

@@ -10,7 +10,7 @@ import ./delays
 import ./forecast
 import ./intake { Draft }
 import ./lines { Record }
-import ./maintenance { Request }
+import ./maintenance
 import ./manifest { Manifest }
 import ./moving
 import ./planner
@@ -133,7 +133,7 @@ fn run(path: Path, command: Command) -> Exit {
     :erase(keys) => erase(path, keys)
     :request(reference, words, options) => take_request(path, reference, words, options)
     :requests(references) => list_requests(path, references)
-    :maintain(options) => maintain(path, Request { ahead: options.ahead, budget: options.budget })
+    :maintain(options) => maintain(path, options)
     :receipts(numbers, listing) => list_receipts(path, numbers, listing)
     :forecast(options) => print_forecast(path, options.days)
     :files => list_files(path)
@@ -397,7 +397,7 @@ fn list_requests(path: Path, references: [Text]) -> Exit {
   }
 }
 
-fn maintain(path: Path, request: Request) -> Exit {
+fn maintain(path: Path, options: Maintain) -> Exit {
   // It prints the whole report, and its exit code never hides a late erasure or a fault.
   claim if succeeds {
     last reports.maintenance_lines returned printed
@@ -410,7 +410,8 @@ fn maintain(path: Path, request: Request) -> Exit {
       and (result is :success) == (outcome.late.is_empty() and outcome.faults.is_empty())
   }
 
-  (report, state) = change(path, (edit db) => (maintenance.run(edit db, request), db.manifest))
+  scope = maintenance.Options { ahead: options.ahead, budget: options.budget }
+  (report, state) = change(path, (edit db) => (maintenance.run(edit db, scope), db.manifest))
   for line in reports.maintenance_lines(state, report) { Console.print(line) }
   misdated = report.receipts.count(receipt => receipt.issued < receipt.erasure.requested)
   if misdated > 0 {

@@ -10,10 +10,10 @@ import ./receipts { Receipt }
 import ./store { Store }
 import ./tree
 
-pub data Request {
+pub data Options {
   ahead: DaysAhead = 0,
-  budget: Size? = none,  // the most bytes to rewrite
-  wanted: Set<Int> = Set(),
+  budget: Size? = none,      // the most bytes to rewrite
+  wanted: Set<Int> = Set(),  // erasures to finish now, whatever their deadlines
   // merges share a save of the manifest until they've rewritten this much
   bytes_per_save: Size = 0,
 }
@@ -49,14 +49,14 @@ spec fn is_caught_up(state: Manifest, time: Int) -> Bool {
   }
 }
 
-pub fn run(edit db: Store, request: Request) -> Report {
+pub fn run(edit db: Store, options: Options) -> Report {
   require not db.is_in_doubt
 
   // The erasures that it calls late are just those that are due and still have no receipt.
   claim result.late.map(late => late.waiting) == delays.due_by(db.manifest, result.as_of)
 
   // With no budget and no fault, it leaves no erasure that's due or within the margin of it.
-  claim if request.budget is none and result.faults.is_empty() {
+  claim if options.budget is none and result.faults.is_empty() {
     is_caught_up(db.manifest, result.as_of)
       and db.manifest.cleared.is_empty()
       and result.late.is_empty()
@@ -73,7 +73,7 @@ pub fn run(edit db: Store, request: Request) -> Report {
   var report = Report { as_of: policy.now() }
   db.measure_log() catch e { report.note("{e}") }
   sweep(db, edit report)
-  unmerged = merge_all(edit db, request, edit report)
+  unmerged = merge_all(edit db, options, edit report)
   withheld = issue_receipts(edit db, edit report)
 
   report.late = delays.due_by(db.manifest, report.as_of).map(waiting => {
@@ -115,10 +115,10 @@ spec fn is_left_by_last_merge(state: Manifest) -> Bool {
 }
 
 // Returns the reason for each merge that's still needed, by the number of its run.
-fn merge_all(edit db: Store, request: Request, edit report: Report) -> Map<Size, Text> {
+fn merge_all(edit db: Store, options: Options, edit report: Report) -> Map<Size, Text> {
   proved require not db.is_in_doubt
   claim is_explained(db.manifest, report.as_of, result)
-  claim if request.budget is none and report.faults.is_empty() { result.is_empty() }
+  claim if options.budget is none and report.faults.is_empty() { result.is_empty() }
   claim db.manifest.policy == old db.manifest.policy
   claim report.faults == old report.faults or met_a_fault()
   claim if db.is_in_doubt { met_a_fault() }
@@ -129,7 +129,7 @@ fn merge_all(edit db: Store, request: Request, edit report: Report) -> Map<Size,
   claim db.is_in_doubt or after make failed _ { policy.now returned _ }
 
   // It only gives up on a merge that has failed since the last one that worked.
-  claim if request.budget is none and not db.is_in_doubt {
+  claim if options.budget is none and not db.is_in_doubt {
     every number, _ in result {
       has_failed(number) and after make returned _ { has_failed(number) }
     }
@@ -139,7 +139,7 @@ fn merge_all(edit db: Store, request: Request, edit report: Report) -> Map<Size,
   claim before make(_, _, merge) {
     last planner.plan returned needed and any at, planned in needed {
       planned == merge and every better in needed[..at] {
-        has_failed(better.number) or (request.budget is not none and better.cost > merge.cost)
+        has_failed(better.number) or (options.budget is not none and better.cost > merge.cost)
       }
     }
   }
@@ -152,10 +152,10 @@ fn merge_all(edit db: Store, request: Request, edit report: Report) -> Map<Size,
   var next = copy db.manifest, unsaved = List<Merge>()
   var failed = Map<Size, Text>()
   var is_worth_retrying = false
-  var left: Int? = request.budget
-  var goal = Goal { now: report.as_of, ahead: request.ahead, wanted: request.wanted }
+  var left: Int? = options.budget
+  var goal = Goal { now: report.as_of, ahead: options.ahead, wanted: options.wanted }
   loop {
-    invariant (left is none) == (request.budget is none)
+    invariant (left is none) == (options.budget is none)
     invariant every number, _ in failed { has_failed(number) }
     invariant next.is_well_formed() and next.policy == db.manifest.policy
     invariant is_left_by_last_merge(next)
@@ -173,7 +173,7 @@ fn merge_all(edit db: Store, request: Request, edit report: Report) -> Map<Size,
         make(db, edit next, merge)
         unsaved.push(merge)
         left = left.map(bytes => bytes - merge.cost)
-        if unsaved.sum(each => each.cost) < request.bytes_per_save { continue }
+        if unsaved.sum(each => each.cost) < options.bytes_per_save { continue }
       } catch e {
         failed[merge.number] = "{e}"
         if e is not io.Error { reason: :full, .. } { _ = report.setbacks.push_unique("{e}") }

@@ -44,7 +44,7 @@ fn is_due(promise: Policy, erasure: Erasure, goal: Goal) -> Bool {
   promise.deadline(erasure.requested) <= goal.now or goal.wanted.has(erasure.number)
 }
 
-// A request that seems to come from the future was dated by a wrong clock, or is being judged by
+// An erasure that seems to come from the future was dated by a wrong clock, or is being judged by
 // one. Its true age is unknown, so it doesn't wait.
 fn is_overdue(promise: Policy, level: Size, erasure: Erasure, goal: Goal) -> Bool {
   require level < promise.depth

@@ -36,7 +36,7 @@ pub fn Policy.deadline(self, requested: Instant) -> Int {
 pub fn Policy.margin(self) -> Hours { min(@margin_hours, @days * 24) }
 
 // A run that meets no fault finishes each erasure that's within `margin_hours` of its deadline. So
-// if one run leaves an erasure open, or comes before its request, the next one is still in time.
+// if one run leaves an erasure open, or comes before it begins, the next one is still in time.
 pub proof fn next_run_is_in_time(promise: Policy, requested: Instant, run: Instant, next: Instant) {
   require run <= requested or run < requested + promise.days * 86_400 - promise.margin_hours * 3600
   require next - run <= promise.margin() * 3600

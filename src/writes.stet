@@ -2,7 +2,7 @@
 // marker is always the newest entry for its key.
 import ./entries { Entry, Erasure }
 import ./lines { Record }
-import ./maintenance { Report, Request }
+import ./maintenance { Report }
 import ./manifest { Manifest }
 import ./moving
 import ./policy
@@ -41,8 +41,8 @@ pub fn put(edit db: Store, records: [Record], edit warnings: List<Text>) {
 // Runs maintenance, which has to finish `wanted`, the open erasures of these records' keys.
 fn make_way(edit db: Store, records: [Record], wanted: Set<Int>, edit warnings: List<Text>) {
   // This keeps the saves to a small share of what a long load writes.
-  request = Request { wanted, bytes_per_save: 4 * db.manifest.erasures_size() }
-  Report { faults, setbacks, .. } = maintenance.run(edit db, request)
+  options = maintenance.Options { wanted, bytes_per_save: 4 * db.manifest.erasures_size() }
+  Report { faults, setbacks, .. } = maintenance.run(edit db, options)
   warnings += faults + setbacks
   if db.is_in_doubt { fail Blocked { why: faults.join("; ") } }
   if erasures_of(db, records).keys().min() is some(number) {
@@ -136,7 +136,7 @@ pub fn rename(edit db: Store, from: List<u8>, to: List<u8>, edit warnings: List<
 // Begins all of the erasures or none, and returns each key's. A key that's already being erased
 // keeps its erasure and its deadline, and one that the store doesn't have gets none.
 pub fn erase(edit db: Store, keys: [List<u8>]) -> List<Erasure?> {
-  // A request is only turned away after a search that found the key in no file.
+  // A key is only turned away after a search that found it in no file.
   claim if succeeds {
     result.size == keys.size
       and last reads.search(_, sought) returned found
