@@ -73,7 +73,7 @@ fn Builder.end_block(edit self) {
 }
 
 // Returns the file's description for the manifest, and its contents.
-pub fn Builder.finish(take self, number: Size) -> (Run, List<u8>) {
+fn Builder.finish(take self, number: Size) -> (Run, List<u8>) {
   require @size() > 0
 
   // Reads, searches and merges go by the range, and the planner by the list of markers.
@@ -98,6 +98,17 @@ pub fn Builder.finish(take self, number: Size) -> (Run, List<u8>) {
   }
 
   (run, take @body)
+}
+
+// Saves the file under the number `next_file`, which is only used up if that works. Returns its
+// description for the manifest.
+pub fn Builder.save(take self, folder: io.Folder, edit next_file: Size) -> Run {
+  require @size() > 0
+
+  (run, contents) = @finish(next_file)
+  folder.save(tree.data_name(run.number), contents)
+  next_file += 1
+  run
 }
 
 spec fn is_ascending(blocks: [Block]) -> Bool {

@@ -32,6 +32,12 @@ pub fn Entry.encode_to(self, edit out: List<u8>) {
   }
 }
 
+pub fn encode(written: [Entry]) -> List<u8> {
+  var encoded = List<u8>()
+  for entry in written { entry.encode_to(edit encoded) }
+  encoded
+}
+
 // Returns none unless the bytes are a whole number of entries.
 pub fn decode(encoded: [u8]) -> List<Entry>? {
   var input = cursor.new(encoded), found = List<Entry>()

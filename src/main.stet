@@ -436,8 +436,7 @@ fn maintain(path: Path, options: Maintain) -> Exit {
 
 fn list_receipts(path: Path, numbers: [Int], listing: Listing) -> Exit {
   (state, readable, folder) = inspect(path, db => {
-    has_open = db.manifest.receipt_count < db.manifest.erasure_count
-    unrecognized = if has_open { db.unrecognized() } else { Map<Text, Text>() }
+    unrecognized = if db.manifest.open_count() > 0 { db.unrecognized() } else { Map<Text, Text>() }
     found = reports.Findings {
       leftovers: db.leftovers(),
       unrecognized: unrecognized.keys(),

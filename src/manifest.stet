@@ -164,6 +164,9 @@ pub fn Manifest.open_erasures(self) -> Map<List<u8>, Erasure> {
   open
 }
 
+// How many erasures have no receipt yet.
+pub fn Manifest.open_count(self) -> Int { @erasure_count - @receipt_count }
+
 // About how many bytes the open erasures take. Every read or save of the manifest pays for them, so
 // a long command does more work between those as this grows.
 pub fn Manifest.erasures_size(self) -> Size {

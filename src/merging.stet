@@ -299,9 +299,7 @@ fn Output.end_file(edit self, folder: io.Folder) {
 
   if @builder.size() == 0 { return }
   spec added = @builder.added
-  (run, contents) = replace(edit @builder, Builder.new()).finish(@next_file)
-  folder.save(tree.data_name(run.number), contents)
+  run = replace(edit @builder, Builder.new()).save(folder, edit @next_file)
   @saved = proof_only(@saved + added)
   @runs.push(run)
-  @next_file += 1
 }

@@ -94,16 +94,10 @@ fn remove_from_log(db: Store, edit next: Manifest, key: [u8]) {
 
   next.log_number = next.next_file
   next.next_file += 1
-  writes = log.writes().map(write => encode(without(entries_in(write), key)))
+  writes = log.writes().map(write => entries.encode(without(entries_in(write), key)))
   contents = frames.file_of(next.log_origin(), writes)
   db.folder.save(next.log_name(), contents)
   next.describe_log(kept, contents.size)
-}
-
-fn encode(written: [Entry]) -> List<u8> {
-  var encoded = List<u8>()
-  for entry in written { entry.encode_to(edit encoded) }
-  encoded
 }
 
 fn remove_from_level(folder: io.Folder, edit next: Manifest, level: Size, key: [u8]) {
@@ -228,10 +222,7 @@ fn save_file(folder: io.Folder, edit next: Manifest, place: Place, held: [Entry]
 
     // allow(slow-guard): comparing two keys is cheap, and keeps a disordered file off the disk.
     for entry in held { builder.add(entry) }
-    (run, contents) = builder.finish(next.next_file)
-    folder.save(tree.data_name(run.number), contents)
-    next.next_file += 1
-    runs.push(run)
+    runs.push(builder.save(folder, edit next.next_file))
   }
 
   next.tree.splice(place.level, place.start, place.end, runs)

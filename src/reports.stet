@@ -158,7 +158,7 @@ pub fn maintenance_lines(state: Manifest, report: Report) -> List<Text> {
 
   merges = report.merges.size.with_noun("merge", "merges")
   issued = report.receipts.size.with_noun("receipt", "receipts")
-  open = state.erasure_count - state.receipt_count
+  open = state.open_count()
   out.push(
     "{time_text(report.as_of)}: {merges}, {issued}, {open} still open, {report.late.size} late"
   )
@@ -180,7 +180,7 @@ pub fn forecast_lines(state: Manifest, steps: [Step], days: Int) -> List<Text> {
   merges = steps.size.with_noun("merge", "merges")
   cost = steps.sum(step => step.merge.cost)
   finished = state.cleared.size + steps.sum(step => step.finished)
-  open = (state.erasure_count - state.receipt_count).with_noun("open erasure", "open erasures")
+  open = state.open_count().with_noun("open erasure", "open erasures")
   out.push(
     "the next {days.with_noun("day", "days")}: {merges}, about {cost} bytes, finishing {finished} of {open}"
   )

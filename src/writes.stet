@@ -30,12 +30,8 @@ pub fn put(edit db: Store, records: [Record], edit warnings: List<Text>) {
   wanted = erasures_of(db, records)
   if not wanted.is_empty() or db.is_log_full() { make_way(edit db, records, wanted, edit warnings) }
 
-  var encoded = List<u8>()
-  for record in records {
-    Entry { key: record.key, body: :value(record.value) }.encode_to(edit encoded)
-  }
-
-  db.append_to_log(encoded)
+  written = records.map(record => Entry { key: record.key, body: :value(record.value) })
+  db.append_to_log(entries.encode(written))
 }
 
 // Runs maintenance, which has to finish `wanted`, the open erasures of these records' keys.
