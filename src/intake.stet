@@ -1,4 +1,5 @@
 // Checks a request, finds the records that it matches, and enters it.
+import ./entries { Erasure }
 import ./policy { Instant, day }
 import ./prefixes
 import ./progress { Progress }
@@ -84,21 +85,27 @@ pub fn matches(db: Store, draft: Draft, now: Instant) -> List<List<u8>> {
   keys.sort()
   keys.dedup()
 
-  own_key = copy draft.reference.bytes
-  if earlier is none and (keys.has(own_key) or open.has(own_key) or reads.can_see(db, own_key)) {
-    fail Refusal.reference_is_key
-  }
-
-  if earlier is none and draft.are_prefixes and prefixes.can_see_under(db, own_key) {
-    fail Refusal.reference_is_prefix
-  }
-
+  if earlier is none { check_new_reference(db, draft, keys, open) }
   for at, word in draft.words {
     next = keys.partition_point(key => key < word)
     if next == keys.size or not draft.names(word, keys[next]) { fail Refusal.no_match(at + 1) }
   }
 
   keys
+}
+
+// A reference is kept for good, so a new one mustn't be a key that the request matched, one that's
+// being erased or one that's in a file. With prefixes, it mustn't be the start of a key either.
+fn check_new_reference(db: Store, draft: Draft, matched: [List<u8>], open: Map<List<u8>, Erasure>) {
+  word = copy draft.reference.bytes
+  if matched.has(word) or open.has(word) or reads.can_see(db, :key(word)) {
+    fail Refusal.reference_is_key
+  }
+
+  if not draft.are_prefixes { return }
+  if open.any((key, _) => key.starts_with(word)) or reads.can_see(db, :prefix(word)) {
+    fail Refusal.reference_is_prefix
+  }
 }
 
 // Enters all of a request or none of it. Returns its progress, and whether it's short of time.

@@ -25,28 +25,6 @@ pub fn keys_under(db: Store, prefixes: [List<u8>]) -> List<List<u8>> {
   keys
 }
 
-// Whether the manifest, or a part of a file that can be read, has a key with this prefix. It reads
-// at most one block of a file, however many keys there are.
-pub fn can_see_under(db: Store, prefix: [u8]) -> Bool {
-  if keys_in_manifest(db).any(key => key.starts_with(prefix)) { return true }
-  for runs in db.manifest.tree.levels[1..] {
-    run = runs.get(tree.position(runs, prefix)) else continue
-    if has_key_under(db, run, prefix) catch _ { false } { return true }
-  }
-
-  log = db.read_log() catch _ { return false }
-  entries_in(log.payloads).any(entry => entry.key.starts_with(prefix))
-}
-
-fn has_key_under(db: Store, run: Run, prefix: [u8]) -> Bool {
-  if run.first.starts_with(prefix) or run.last.starts_with(prefix) { return true }
-  if data_file.indexed_keys(db.folder, run).any(key => key.starts_with(prefix)) { return true }
-
-  // No block ends with such a key, so any that there are must be in one block.
-  block = data_file.read_range(db.folder, run, prefix, prefix)
-  entries_in(block).any(entry => entry.key.starts_with(prefix))
-}
-
 // The keys that may be in no other file: those being erased, and the ends of the log's range.
 fn keys_in_manifest(db: Store) -> List<List<u8>> {
   var keys = db.manifest.open_erasures().keys()

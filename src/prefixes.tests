@@ -1,6 +1,7 @@
 import io
 import system { FakeDisk }
 import ./lines { Record }
+import ./reads
 import ./samples { new_store }
 import ./writes
 
@@ -45,7 +46,7 @@ test "it finds just the keys with a prefix, wherever they are" (
   }
 
   for prefix in wanted {
-    expect can_see_under(db, prefix) == stored.any(key => key.starts_with(prefix))
+    expect reads.can_see(db, :prefix(prefix)) == stored.any(key => key.starts_with(prefix))
   }
 }
 
@@ -74,10 +75,14 @@ test "a prefix is seen past damage, unless that hides every key that has it" {
   samples.put(edit db, [Record { key: "b1", value: "" }, Record { key: "c1", value: "" }])
   for key in ["a1", "c2", "c3", "e1"] { put_block(edit db, key) }
   samples.merge(edit db, 0, 0)
-  expect can_see_under(db, "b")
+  expect reads.can_see(db, :prefix("b"))
 
   var contents = io.read("db/000002.data")
   contents[16_384 + 8000] ^= 1
   io.save("db/000002.data", contents)
-  expect ["a", "b", "c", "d", "e"].filter(prefix => can_see_under(db, prefix)) == ["a", "c", "e"]
+  expect ["a", "b", "c", "d", "e"].filter(prefix => reads.can_see(db, :prefix(prefix)))
+    == ["a", "c", "e"]
+
+  // The damaged block ends with c2, and only a prefix is looked for in the index.
+  expect reads.can_see(db, :prefix("c2")) and not reads.can_see(db, :key("c2"))
 }

@@ -76,19 +76,45 @@ fn first_files(runs: [Run], size: Size) -> [Run] {
   runs
 }
 
-// Whether a file's range, or a file that can be read, has this key in an entry of any age. Unlike a
-// search, it doesn't suspect a file that can't be read.
-pub fn can_see(db: Store, key: [u8]) -> Bool {
+pub type Pattern = key([u8]) | prefix([u8])
+
+pub fn Pattern.matches(self, key: [u8]) -> Bool {
+  match self {
+    :key(whole) => key == whole
+    :prefix(prefix) => key.starts_with(prefix)
+  }
+}
+
+fn Pattern.least_key(self) -> [u8] {
+  match self {
+    :key(word) | :prefix(word) => word
+  }
+}
+
+// Whether a file's range, or a part of a file that can be read, has a matching key in an entry of
+// any age. Unlike a search, it doesn't suspect a file that can't be read.
+pub fn can_see(db: Store, pattern: Pattern) -> Bool {
   for level, runs in db.manifest.tree.levels {
-    at = tree.covering(runs, key) else continue
-    if key == runs[at].first[..] or key == runs[at].last[..] { return true }
-    if level == 0 { continue }
-    blocks = data_file.read_range(db.folder, runs[at], key, key) catch _ { continue }
-    if data_file.entries_in(blocks).any(entry => entry.key == key) { return true }
+    run = runs.get(tree.position(runs, pattern.least_key())) else continue
+    if pattern.matches(run.first) or pattern.matches(run.last) { return true }
+    if level == 0 or pattern.least_key() < run.first[..] { continue }
+    if can_see_in(db, run, pattern) catch _ { false } { return true }
   }
 
   log = db.read_log() catch _ { return false }
-  data_file.entries_in(log.payloads).any(entry => entry.key == key)
+  data_file.entries_in(log.payloads).any(entry => pattern.matches(entry.key))
+}
+
+// This reads at most one block. A prefix's keys may span several, but then the index has one of
+// them.
+fn can_see_in(db: Store, run: Run, pattern: Pattern) -> Bool {
+  if pattern is :prefix(_)
+      and data_file.indexed_keys(db.folder, run).any(key => pattern.matches(key)) {
+    return true
+  }
+
+  block = data_file.read_range(db.folder, run, pattern.least_key(), pattern.least_key())
+  data_file.entries_in(block).any(entry => pattern.matches(entry.key))
 }
 
 // Whether these bytes are entries, and none of them has this key.
