@@ -423,7 +423,7 @@ fn maintain(path: Path, options: Maintain) -> Exit {
   }
 
   for fault in report.faults { _ = complain(:failure, fault) }
-  var said = copy report.faults
+  var said = List<Text>()
   warn(report.setbacks, edit said)
   if not report.late.is_empty() {
     :late

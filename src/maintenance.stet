@@ -25,9 +25,10 @@ pub data Report {
   merges: List<Merge> = [],
   receipts: List<Receipt> = [],
   late: List<Late> = [],
-  postponed: Size = 0,  // the merges that the budget didn't allow
-  faults: List<Text> = [],
-  // Why any merge failed, even if the run got by without it, unless it only lacked space.
+  postponed: Size = 0,      // the merges that the budget didn't allow
+  faults: List<Text> = [],  // what kept the run from doing all of its work
+  // Why merges failed that the run got by without, unless they only lacked space. No fault has any
+  // of these in it.
   setbacks: List<Text> = [],
 }
 
@@ -63,6 +64,7 @@ pub fn run(edit db: Store, options: Options) -> Report {
   }
 
   claim result.faults.is_empty() or met_a_fault()
+  claim every setback in result.setbacks { not result.faults.any(fault => fault.contains(setback)) }
   claim db.manifest.policy == old db.manifest.policy
 
   claim every receipts.issue(_) returned issued { result.receipts == issued.receipts }
@@ -75,6 +77,7 @@ pub fn run(edit db: Store, options: Options) -> Report {
   sweep(db, edit report)
   unmerged = merge_all(edit db, options, edit report)
   withheld = issue_receipts(edit db, edit report)
+  report.drop_setbacks_that_became_faults()
 
   report.late = delays.due_by(db.manifest, report.as_of).map(waiting => {
     why = if waiting.holder is some(holder) {
@@ -278,3 +281,7 @@ fn sweep(db: Store, edit report: Report) {
 }
 
 fn Report.note(edit self, fault: Str) { _ = @faults.push_unique(fault) }
+
+fn Report.drop_setbacks_that_became_faults(edit self) {
+  @setbacks.retain(setback => not @faults.any(fault => fault.contains(setback)))
+}
