@@ -117,7 +117,34 @@ spec fn is_left_by_last_merge(state: Manifest) -> Bool {
   }
 }
 
-// Returns the reason for each merge that's still needed, by the number of its run.
+// What a run goes by when it chooses its next merge.
+data Agenda {
+  goal: Goal,
+  bytes_per_save: Size,
+  bytes_left: Int?,                 // of the budget, if there is one
+  needed: List<Merge> = [],         // the latest plan
+  failed: Map<Size, Text> = Map(),  // why merges failed in this round, by the numbers of their runs
+}
+
+// Whether no merge is left to choose, though each run that's running out of time has one planned.
+spec fn Agenda.is_exhausted(self, state: Manifest) -> Bool {
+  (every merge in @needed { @failed.has(merge.number) or @bytes_left is not none })
+    and every runs in state.tree.levels {
+      every run in runs {
+        not planner.is_running_out(state.policy, run, @goal.now)
+          or any merge in @needed { merge.number == run.number }
+      }
+    }
+}
+
+// Whether it has a budget just if it had one earlier, and has only noted failures that happened.
+spec fn Agenda.follows(self, earlier: Agenda) -> Bool {
+  (@bytes_left is none) == (earlier.bytes_left is none)
+    and every number, _ in @failed { earlier.failed.has(number) or has_failed(number) }
+}
+
+// Merges in rounds, for as long as a merge that failed is worth another try. Returns the reason for
+// each merge that's still needed, by the number of its run.
 fn merge_all(edit db: Store, options: Options, edit report: Report) -> Map<Size, Text> {
   proved require not db.is_in_doubt
   claim is_explained(db.manifest, report.as_of, result)
@@ -152,58 +179,119 @@ fn merge_all(edit db: Store, options: Options, edit report: Report) -> Map<Size,
   claim db.is_in_doubt or are_merges_saved()
   claim before Store.commit(_, saved) { is_left_by_last_merge(saved) }
 
-  var next = copy db.manifest, unsaved = List<Merge>()
-  var failed = Map<Size, Text>()
-  var is_worth_retrying = false
-  var left: Int? = options.budget
-  var goal = Goal { now: report.as_of, ahead: options.ahead, wanted: options.wanted }
+  goal = Goal { now: report.as_of, ahead: options.ahead, wanted: options.wanted }
+  var agenda = Agenda { goal, bytes_per_save: options.bytes_per_save, bytes_left: options.budget }
   loop {
-    invariant (left is none) == (options.budget is none)
-    invariant every number, _ in failed { has_failed(number) }
-    invariant next.is_well_formed() and next.policy == db.manifest.policy
-    invariant is_left_by_last_merge(next)
-    invariant if unsaved.is_empty() { next == db.manifest and are_merges_saved() }
-    invariant is_worth_retrying or not unsaved.is_empty() or every number, _ in failed {
+    invariant not db.is_in_doubt and db.manifest.policy == old db.manifest.policy
+    invariant agenda.failed.is_empty() and (agenda.bytes_left is none) == (options.budget is none)
+    invariant report.faults == old report.faults or met_a_fault()
+
+    is_worth_retrying = merge_round(edit db, edit agenda, edit report) catch e {
+      report.as_of = agenda.goal.now
+      report.note("{e}")
+      undone = planner.plan(db.manifest.policy, db.manifest.tree, agenda.goal)
+      return Map.of(undone, each => (each.number, "{e}"))
+    }
+
+    report.as_of = agenda.goal.now
+    if not is_worth_retrying { return explain(agenda, edit report) }
+    agenda.failed.clear()
+  }
+}
+
+// Makes and saves batches of merges, until each one that's needed has failed or is over the budget.
+// It only fails if a save does. Returns whether a save came after a failure, and so may have freed
+// the space that was lacking.
+fn merge_round(edit db: Store, edit agenda: Agenda, edit report: Report) -> Bool {
+  proved require not db.is_in_doubt
+  claim db.is_in_doubt == fails and db.manifest.policy == old db.manifest.policy
+  claim agenda.follows(old agenda)
+  claim (succeeds and report.faults == old report.faults) or met_a_fault()
+  claim last policy.now returned time and agenda.goal.now == time
+  claim if succeeds { agenda.is_exhausted(db.manifest) and are_merges_saved() }
+  claim if succeeds and not result {
+    every number, _ in agenda.failed {
+      after make returned _ { has_failed(number) }
+    }
+  }
+
+  claim before Store.sweep(_) { are_merges_saved() }
+  claim before Store.commit(_, saved) {
+    merging.merge_down returned _ and is_left_by_last_merge(saved)
+  }
+
+  var next = copy db.manifest, is_worth_retrying = false
+  loop {
+    invariant not db.is_in_doubt and db.manifest.policy == old db.manifest.policy
+    invariant next == db.manifest and are_merges_saved()
+    invariant agenda.follows(old agenda)
+    invariant report.faults == old report.faults or met_a_fault()
+    invariant is_worth_retrying or every number, _ in agenda.failed {
       after make returned _ { has_failed(number) }
     }
 
-    // A long run has to see what comes due meanwhile.
-    goal.now = policy.now()
-    report.as_of = goal.now
-    needed = planner.plan(next.policy, next.tree, goal)
-    if needed.first_where(each => not failed.has(each.number) and fits(each, left)) is some(merge) {
-      {
-        make(db, edit next, merge)
-        unsaved.push(merge)
-        left = left.map(bytes => bytes - merge.cost)
-        if unsaved.sum(each => each.cost) < options.bytes_per_save { continue }
-      } catch e {
-        failed[merge.number] = "{e}"
-        if e is not io.Error { reason: :full, .. } { _ = report.setbacks.push_unique("{e}") }
-      }
-    } else if unsaved.is_empty() {
-      if not is_worth_retrying { return explain(needed, failed, left, edit report) }
-      failed.clear()
-      is_worth_retrying = false
-      continue
-    }
-
-    if not unsaved.is_empty() {
-      db.commit(take next) catch e {
-        report.note("{e}")
-        undone = planner.plan(db.manifest.policy, db.manifest.tree, goal)
-        return Map.of(undone, each => (each.number, "{e}"))
-      }
-
+    batch = make_batch(db, edit next, edit agenda, edit report)
+    if batch.is_idle() { return is_worth_retrying }
+    if not batch.merges.is_empty() {
+      db.commit(take next)
       next = copy db.manifest
-      report.merges.append(replace(edit unsaved, []))
-
-      // These may have freed the space that a merge lacked.
-      is_worth_retrying = not failed.is_empty()
+      report.merges.append(batch.merges)
+      is_worth_retrying = not agenda.failed.is_empty()
     }
 
     sweep(db, edit report)
   }
+}
+
+// Merges that share a save of the manifest.
+data Batch { merges: List<Merge> = [], ends_in_failure: Bool = false }
+
+// Whether there was no merge to try.
+fn Batch.is_idle(self) -> Bool { @merges.is_empty() and not @ends_in_failure }
+
+// Makes merges in `next` until they're enough for a save, or one fails, or there are no more.
+fn make_batch(db: Store, edit next: Manifest, edit agenda: Agenda, edit report: Report) -> Batch {
+  proved require next.is_well_formed()
+  claim next.policy == old next.policy and report.faults == old report.faults
+  claim agenda.follows(old agenda)
+  claim last policy.now returned time and agenda.goal.now == time
+  claim if result.is_idle() { agenda.is_exhausted(next) and make never called }
+  claim if result.merges.is_empty() {
+    next == old next and make never returned _
+  } else {
+    merging.merge_down returned _ and is_left_by_last_merge(next)
+  }
+
+  var merges = List<Merge>()
+  while agenda.choose(next) is some(merge) {
+    invariant next.is_well_formed() and next.policy == old next.policy
+    invariant agenda.follows(old agenda)
+    invariant if merges.is_empty() {
+      next == old next and make never called
+    } else {
+      merging.merge_down returned _ and is_left_by_last_merge(next)
+    }
+
+    make(db, edit next, merge) catch e {
+      agenda.failed[merge.number] = "{e}"
+      if e is not io.Error { reason: :full, .. } { _ = report.setbacks.push_unique("{e}") }
+      return Batch { merges, ends_in_failure: true }
+    }
+
+    merges.push(merge)
+    agenda.bytes_left = agenda.bytes_left.map(bytes => bytes - merge.cost)
+    if merges.sum(each => each.cost) >= agenda.bytes_per_save { break }
+  }
+
+  Batch { merges }
+}
+
+// Plans afresh, since a long run has to see what comes due meanwhile. Returns the best merge that
+// hasn't failed and that fits the budget.
+fn Agenda.choose(edit self, state: Manifest) -> Merge? {
+  @goal.now = policy.now()
+  @needed = planner.plan(state.policy, state.tree, @goal)
+  @needed.first_where(merge => not @failed.has(merge.number) and fits(merge, @bytes_left))
 }
 
 fn make(db: Store, edit next: Manifest, merge: Merge) {
@@ -220,27 +308,25 @@ fn make(db: Store, edit next: Manifest, merge: Merge) {
 
 fn fits(merge: Merge, left: Int?) -> Bool { left is not some(bytes) or merge.cost <= bytes }
 
-fn explain(
-  needed: [Merge],
-  failed: Map<Size, Text>,
-  left: Int?,
-  edit report: Report,
-) -> Map<Size, Text> {
-  proved require every merge in needed { failed.has(merge.number) or left is not none }
-  claim every merge in needed { result.has(merge.number) }
-  claim if left is none {
-    every number, _ in result { failed.has(number) }
+fn explain(agenda: Agenda, edit report: Report) -> Map<Size, Text> {
+  proved require every merge in agenda.needed {
+    agenda.failed.has(merge.number) or agenda.bytes_left is not none
   }
 
-  claim if left is none and report.faults.is_empty() { result.is_empty() }
-  claim if failed.is_empty() { report.faults == old report.faults }
+  claim every merge in agenda.needed { result.has(merge.number) }
+  claim if agenda.bytes_left is none {
+    every number, _ in result { agenda.failed.has(number) }
+  }
+
+  claim if agenda.bytes_left is none and report.faults.is_empty() { result.is_empty() }
+  claim if agenda.failed.is_empty() { report.faults == old report.faults }
 
   var reasons = Map<Size, Text>()
-  for merge in needed {
-    if failed.get(merge.number) is some(fault) {
+  for merge in agenda.needed {
+    if agenda.failed.get(merge.number) is some(fault) {
       report.note(fault)
       reasons[merge.number] = fault
-    } else if left is some(bytes) {
+    } else if agenda.bytes_left is some(bytes) {
       report.postponed += 1
       name = tree.run_name(merge.level, merge.number)
       reasons[merge.number] =
