@@ -5,8 +5,7 @@ import io
 import printf
 import system
 import time
-import ./data_file
-import ./delays
+import ./audit
 import ./forecast
 import ./intake { Draft }
 import ./lines { Record }
@@ -17,7 +16,7 @@ import ./planner
 import ./policy { Policy }
 import ./progress
 import ./reads
-import ./receipts { Readable, Standing }
+import ./receipts
 import ./reports
 import ./requests { Reference }
 import ./store { Store }
@@ -413,15 +412,7 @@ fn maintain(path: Path, options: Maintain) -> Exit {
   scope = maintenance.Options { ahead: options.ahead, budget: options.budget }
   (report, state) = change(path, (edit db) => (maintenance.run(edit db, scope), db.manifest))
   for line in reports.maintenance_lines(state, report) { Console.print(line) }
-  misdated = report.receipts.count(receipt => receipt.issued < receipt.erasure.requested)
-  if misdated > 0 {
-    what = misdated.with_noun(
-      "receipt is dated before its erasure was",
-      "receipts are dated before their erasures were",
-    )
-    print_message("warning: the clock was wrong: {what} requested")
-  }
-
+  if reports.clock_warning(report.receipts) is some(warning) { print_message("warning: {warning}") }
   for fault in report.faults { _ = complain(:failure, fault) }
   var said = List<Text>()
   warn(report.setbacks, edit said)
@@ -435,45 +426,19 @@ fn maintain(path: Path, options: Maintain) -> Exit {
 }
 
 fn list_receipts(path: Path, numbers: [Int], listing: Listing) -> Exit {
-  (state, readable, folder) = inspect(path, db => {
-    unrecognized = if db.manifest.open_count() > 0 { db.unrecognized() } else { Map<Text, Text>() }
-    found = reports.Findings {
-      leftovers: db.leftovers(),
-      unrecognized: unrecognized.keys(),
-      objections: receipts.objections(db, unrecognized),
-    }
-
-    (db.manifest, if listing.open { Readable {} } else { receipts.read_all(db) }, found)
-  })
-
-  if numbers.first_where(number => not (1 <= number <= state.erasure_count)) is some(unknown) {
-    return complain(:no_record, "there's no erasure {unknown}")
-  }
-
-  var members: Set<Size>? = none
-  if listing.request is some(reference) {
-    request = state.find_request(reference) else return complain(:no_record, "no such request")
-    members = Set.of(request.numbers())
-  }
-
-  open = delays.due_by(state, Int.max_value())
-  standings = if listing.open {
-    open.map(waiting => Standing.waiting(waiting))
-  } else {
-    receipts.standings(state.erasure_count, open, readable.receipts)
-  }
-
+  selection = audit.Selection { numbers, only_open: listing.open, request: listing.request }
+  survey = inspect(path, db => audit.survey(db, selection))
+  standings = survey.standings() catch unknown { return complain(:no_record, "{unknown}") }
   now = policy.now()
-  chosen = Set.of(numbers)
-  var has_lost = false
   for standing in standings {
-    if not (chosen.is_empty() or chosen.has(standing.number())) { continue }
-    if members is some(own) and not own.has(standing.number()) { continue }
-    Console.print(reports.standing_line(state.policy, standing, folder, now))
-    if standing is :lost(_) { has_lost = true }
+    Console.print(reports.standing_line(survey.state.policy, standing, survey.findings, now))
   }
 
-  if has_lost { complain(:failure, readable.fault) } else { :success }
+  if standings.any(standing => standing is :lost(_)) {
+    return complain(:failure, survey.readable.fault)
+  }
+
+  :success
 }
 
 fn measured_manifest(path: Path) -> Manifest {
@@ -496,28 +461,9 @@ fn list_files(path: Path) -> Exit {
 }
 
 fn verify(path: Path) -> Exit {
-  faults = inspect(path, db => faults_in(db))
+  faults = inspect(path, db => audit.faults_in(db))
   for fault in faults { _ = complain(:failure, fault) }
   if not faults.is_empty() { return :failure }
   Console.print("every file is intact")
   :success
-}
-
-fn faults_in(db: Store) -> List<Text> {
-  var faults = List<Text>()
-  _ = db.read_log() catch e { faults.push("{e}") }
-  for runs in db.manifest.tree.levels[1..] {
-    for run in runs {
-      _ = data_file.read_all(db.folder, run) catch e { faults.push("{e}") }
-    }
-  }
-
-  readable = receipts.read_all(db) catch e { Readable { fault: "{e}" } }
-  open = delays.due_by(db.manifest, Int.max_value())
-  standings = receipts.standings(db.manifest.erasure_count, open, readable.receipts)
-  if standings.any(standing => standing is :lost(_)) or receipts.is_foreign(db) {
-    faults.push(readable.fault)
-  }
-
-  faults
 }

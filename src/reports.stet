@@ -1,6 +1,7 @@
 // What the commands print about erasures. None of it has a key or a value in it.
 import printf
 import time
+import ./audit { Findings }
 import ./delays { Waiting }
 import ./entries { Erasure }
 import ./forecast { Step }
@@ -23,10 +24,13 @@ fn dates(promise: Policy, erasure: Erasure) -> Text {
   "requested {time_text(erasure.requested)}, due by {time_text(promise.deadline(erasure.requested))}"
 }
 
+// No record is gone before its erasure is requested, so one of the two times has to be wrong.
+fn is_misdated(requested: Instant, issued: Instant) -> Bool { issued < requested }
+
 // Judges by the times of the earliest and the latest receipt.
 fn verdict(promise: Policy, requested: Instant, earliest: Instant, latest: Instant) -> Str {
   if latest > promise.deadline(requested) { return "after its deadline" }
-  if earliest < requested { "but the clock was wrong" } else { "on time" }
+  if is_misdated(requested, earliest) { "but the clock was wrong" } else { "on time" }
 }
 
 fn receipt_line(promise: Policy, receipt: Receipt) -> Text {
@@ -47,12 +51,14 @@ fn receipt_line(promise: Policy, receipt: Receipt) -> Text {
   "receipt {erasure.number}: {dates(promise, erasure)}, gone {time_text(issued)}, {ending}"
 }
 
-pub data Findings {
-  // These data files delay every erasure.
-  unrecognized: List<Text>,
-  // These still delay the erasures whose markers have been merged away.
-  leftovers: List<Text>,
-  objections: Map<Int, Text>,
+pub fn clock_warning(issued: [Receipt]) -> Text? {
+  count = issued.count(receipt => is_misdated(receipt.erasure.requested, receipt.issued))
+  if count == 0 { return none }
+  what = count.with_noun(
+    "receipt is dated before its erasure was",
+    "receipts are dated before their erasures were",
+  )
+  "the clock was wrong: {what} requested"
 }
 
 fn waiting_line(promise: Policy, waiting: Waiting, folder: Findings, now: Int) -> Text {
