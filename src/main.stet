@@ -2,7 +2,6 @@
 // stalled pipe can't hold the lock while a deadline passes.
 import cli
 import io
-import printf
 import system
 import time
 import ./audit
@@ -11,6 +10,7 @@ import ./intake { Draft }
 import ./lines { Record }
 import ./maintenance
 import ./manifest { Manifest }
+import ./messages { Warnings }
 import ./moving
 import ./planner
 import ./policy { Policy }
@@ -96,16 +96,31 @@ table Exit  | code: u8 {
   late      | 4
 }
 
+// Ends a command with its own exit code. Any other failure exits with 3.
+data Complaint { exit: Exit, message: Text }
+
+Complaint is Shown {
+  fn text(self) -> Text { @message }
+}
+
+fn Complaint.new(exit: Exit, message: Str) -> Complaint { Complaint { exit, message } }
+
 pub fn main() -> u8 {
   system.private_file_modes()
   options = cli.read<Options>("erasure") catch e { return cli.report(without_key(e)) }
-  exit = run(options.folder.path(), options.command) catch e {
-    return complain(:failure, "{e}").code
+  var warnings = Warnings()
+  exit = run(options.folder.path(), options.command, edit warnings) catch e {
+    warnings.print_with_failure("{e}")
+    Complaint(complaint) = e else return Exit.failure.code
+    complaint.exit
   }
+
+  warnings.print_held()
 
   // This fails if anything that was printed has been lost.
   io.with_stdout(_ => {}) catch e {
-    return complain(if exit is :late { :late } else { :failure }, "{e}").code
+    messages.print("{e}")
+    return if exit is :late { Exit.late.code } else { Exit.failure.code }
   }
 
   exit.code
@@ -121,18 +136,19 @@ fn without_key(take mistake: cli.Error) -> cli.Error {
   }
 }
 
-fn run(path: Path, command: Command) -> Exit {
+fn run(path: Path, command: Command, edit warnings: Warnings) -> Exit {
   match command {
     :init(options) => init(path, options)
-    :put(key, value) => put(path, Record { key: bytes_of(key), value: bytes_of(value) })
+    :put(key, value) =>
+      put(path, Record { key: bytes_of(key), value: bytes_of(value) }, edit warnings)
     :get(key) => get(path, bytes_of(key))
-    :rename(from, to) => rename(path, bytes_of(from), bytes_of(to))
-    :load => load(path)
+    :rename(from, to) => rename(path, bytes_of(from), bytes_of(to), edit warnings)
+    :load => load(path, edit warnings)
     :scan(range) => scan(path, range)
     :erase(keys) => erase(path, keys)
     :request(reference, words, options) => take_request(path, reference, words, options)
     :requests(references) => list_requests(path, references)
-    :maintain(options) => maintain(path, options)
+    :maintain(options) => maintain(path, options, edit warnings)
     :receipts(numbers, listing) => list_receipts(path, numbers, listing)
     :forecast(options) => print_forecast(path, options.days)
     :files => list_files(path)
@@ -142,33 +158,13 @@ fn run(path: Path, command: Command) -> Exit {
 
 fn bytes_of(argument: Str) -> List<u8> { system.raw_name_bytes(argument) }
 
-// A message never has a key in it, since it may end up in a log that no erasure reaches. It may
-// have the name of someone else's file, which mustn't be able to start a line of that log.
-fn print_message(message: Str) {
-  io.print_error("erasure: {printf.replace_control_chars(message)}")
-}
-
-fn complain(exit: Exit, message: Str) -> Exit {
-  print_message(message)
-  exit
-}
-
-// Prints each warning that isn't part of one of the command's messages in `said`.
-fn warn(warnings: [Text], edit said: List<Text>) {
-  for warning in warnings {
-    if said.any(message => message.contains(warning)) { continue }
-    print_message("warning: {warning}")
-    said.push(warning)
-  }
-}
-
 fn init(path: Path, options: Init) -> Exit {
   Init { days, margin_hours, levels, fanout, file_size } = options
   promise = Policy { days, margin_hours, depth: levels, fanout, file_size }
   store.create(path, promise)
   if promise.margin() < margin_hours {
-    print_message(
-      "warning: the margin is cut to the promise's {promise.margin()} hours, so run maintain more often than that"
+    messages.warn(
+      "the margin is cut to the promise's {promise.margin()} hours, so run maintain more often than that"
     )
   }
 
@@ -185,52 +181,22 @@ fn change<T: Owned, E>(path: Path, work: fn(edit Store) -> T fails E) -> T {
   work(edit db)
 }
 
-// Makes a change and then prints its warnings, even if it failed.
-fn change_and_warn<E: Shown>(
-  path: Path,
-  edit said: List<Text>,
-  work: fn(edit Store, edit List<Text>) fails E,
-) {
-  var warnings = List<Text>()
-  change(path, (edit db) => work(edit db, edit warnings)) catch e {
-    said.push("{e}")
-    warn(warnings, edit said)
-    fail e
-  }
-
-  warn(warnings, edit said)
-}
-
-// Returns the size of the erasures that are still open.
-fn store_records(path: Path, records: [Record], edit said: List<Text>) -> Size {
-  var open_size: Size = 0
-  change_and_warn(path, edit said, (edit db, edit warnings) => {
-    writes.put(edit db, records, edit warnings)
-    open_size = db.manifest.erasures_size()
-  })
-
-  open_size
-}
-
-fn put(path: Path, record: Record) -> Exit {
-  var said = List<Text>()
-  _ = store_records(path, [record], edit said)
+fn put(path: Path, record: Record, edit warnings: Warnings) -> Exit {
+  change(path, (edit db) => writes.put(edit db, [record], edit warnings))
   :success
 }
 
 fn get(path: Path, key: [u8]) -> Exit {
   found = reads.get(store.open_to_read(path), key)
-  value = found else return complain(:no_record, "no such record")
+  value = found else fail Complaint(:no_record, "no such record")
   io.with_stdout(add => add(concat([value, "\n"])))
   :success
 }
 
-fn rename(path: Path, from: List<u8>, to: List<u8>) -> Exit {
-  var said = List<Text>()
-  change_and_warn(
+fn rename(path: Path, from: List<u8>, to: List<u8>, edit warnings: Warnings) -> Exit {
+  change(
     path,
-    edit said,
-    (edit db, edit warnings) => writes.rename(edit db, from, to, edit warnings),
+    (edit db) => writes.rename(edit db, from, to, edit warnings),
   ) catch writes.NotRenamed(why) {
     exit: Exit = match why {
       :old_is_absent | :old_is_being_erased => :no_record
@@ -238,7 +204,7 @@ fn rename(path: Path, from: List<u8>, to: List<u8>) -> Exit {
       else => :failure
     }
 
-    return complain(exit, "{why}. Nothing was renamed")
+    fail Complaint(exit, "{why}. Nothing was renamed")
   }
 
   :success
@@ -248,31 +214,43 @@ const batch_bytes = 1 << 21
 
 // Stores the input a batch at a time, so that it needn't fit in memory. Each batch reads and saves
 // the open erasures, so it's never smaller than they are.
-fn load(path: Path) -> Exit {
-  var input = io.stdin(), stored = 0, said = List<Text>(), batch_size = batch_bytes
+fn load(path: Path, edit warnings: Warnings) -> Exit {
+  var input = io.stdin(), stored = 0, batch_size = batch_bytes, has_bad_line = false
   {
     loop {
       (batch, stop) = read_batch(edit input, batch_size)
-      open_size = store_records(path, batch, edit said)
+      open_size = {
+        var db = store.open_to_change(path)
+        writes.put(edit db, batch, edit warnings)
+        db.manifest.erasures_size()
+      }
+
+      warnings.print_held()
       stored += batch.size
 
       // Every read takes in the whole log, so a last write of nothing merges a large batch away.
       if stop is not :batch_full and batch_size > batch_bytes {
-        _ = store_records(path, [], edit said)
+        {
+          var db = store.open_to_change(path)
+          writes.put(edit db, [], edit warnings)
+        }
+
+        warnings.print_held()
       }
 
       batch_size = max(batch_bytes, open_size)
-      match stop {
-        :batch_full => {}
-        :end_of_input => break
-        :bad_line => return complain(
-          :bad_input,
-          "line {stored + 1} isn't a key, a tab and a value. Those before it were stored",
-        )
-      }
+      has_bad_line = stop is :bad_line
+      if stop is not :batch_full { break }
     }
   } catch e {
-    return complain(:failure, "{e} (after {stored.with_noun("line", "lines")} stored)")
+    fail Complaint(:failure, "{e} (after {stored.with_noun("line", "lines")} stored)")
+  }
+
+  if has_bad_line {
+    fail Complaint(
+      :bad_input,
+      "line {stored + 1} isn't a key, a tab and a value. Those before it were stored",
+    )
   }
 
   Console.print("stored {stored.with_noun("record", "records")}")
@@ -310,8 +288,8 @@ fn scan(path: Path, range: Scan) -> Exit {
   :success
 }
 
-// The keys on the command line, or else on standard input. Returns none after it has complained.
-fn read_keys(arguments: [Text]) -> List<List<u8>>? {
+// The keys on the command line, or else on standard input.
+fn read_keys(arguments: [Text]) -> List<List<u8>> {
   var keys = arguments.map(key => bytes_of(key))
   if arguments.is_empty() {
     input = io.read_stdin()
@@ -319,17 +297,15 @@ fn read_keys(arguments: [Text]) -> List<List<u8>>? {
 
     // A pipe ends the same way if its writer dies, and the start of one key may be another.
     if not input.is_empty() and not input.ends_with("\n") {
-      print_message(
-        "line {whole.size + 1} has no line feed, so it may have been cut short. Nothing was erased"
+      fail Complaint(
+        :bad_input,
+        "line {whole.size + 1} has no line feed, so it may have been cut short. Nothing was erased",
       )
-      return none
     }
 
     for line in whole {
-      key = lines.parse_field(line) else {
-        print_message("line {keys.size + 1} isn't a key. Nothing was erased")
-        return none
-      }
+      key = lines.parse_field(line)
+        else fail Complaint(:bad_input, "line {keys.size + 1} isn't a key. Nothing was erased")
 
       keys.push(key)
     }
@@ -339,7 +315,7 @@ fn read_keys(arguments: [Text]) -> List<List<u8>>? {
 }
 
 fn erase(path: Path, arguments: [Text]) -> Exit {
-  keys = read_keys(arguments) else return :bad_input
+  keys = read_keys(arguments)
   (erasures, promise) = change(path, (edit db) => (writes.erase(edit db, keys), db.manifest.policy))
   for erasure in erasures { Console.print(reports.acknowledgment(promise, erasure)) }
   if erasures.has(none) { :no_record } else { :success }
@@ -350,14 +326,14 @@ fn take_request(path: Path, reference: Reference, arguments: [Text], options: In
     store.open_to_change never called and Store.commit never called
   }
 
-  words = read_keys(arguments) else return :bad_input
+  words = read_keys(arguments)
   received = options.received.map(date => policy.Instant(date.start_of_day().seconds()))
   draft = Draft { reference, words, are_prefixes: options.prefixes, received }
   {
     if options.dry_run { print_matches(path, draft) } else { enter_request(path, draft) }
   } catch intake.Refusal(refusal) {
     exit: Exit = if refusal is :no_match(_) { :no_record } else { :bad_input }
-    return complain(exit, "{refusal}. Nothing was erased")
+    fail Complaint(exit, "{refusal}. Nothing was erased")
   }
 
   :success
@@ -375,28 +351,26 @@ fn enter_request(path: Path, draft: Draft) {
     change(path, (edit db) => (intake.enter(edit db, draft), db.manifest.policy))
   Console.print(reports.request_line(promise, entered))
   if is_short_of_time {
-    print_message("warning: less than the margin is left, so run maintain now")
+    messages.warn("less than the margin is left, so run maintain now")
   }
 }
 
 fn list_requests(path: Path, references: [Text]) -> Exit {
   (state, readable) = inspect(path, db => (db.manifest, receipts.read_all(db)))
   if references.any(reference => state.find_request(reference) is none) {
-    return complain(:no_record, "no such request")
+    fail Complaint(:no_record, "no such request")
   }
 
   named = Set.of(references)
   chosen = state.requests.filter(request => named.is_empty() or named.has(request.reference))
   listed = progress.of(state, chosen, readable.receipts, policy.now())
   for each in listed { Console.print(reports.request_line(state.policy, each)) }
-  if listed.any(each => each.state is :unproven) {
-    complain(:failure, readable.fault)
-  } else {
-    :success
-  }
+  if listed.any(each => each.state is :unproven) { fail Complaint(:failure, readable.fault) }
+
+  :success
 }
 
-fn maintain(path: Path, options: Maintain) -> Exit {
+fn maintain(path: Path, options: Maintain, edit warnings: Warnings) -> Exit {
   // It prints the whole report, and its exit code never hides a late erasure or a fault.
   claim if succeeds {
     last reports.maintenance_lines returned printed
@@ -412,10 +386,9 @@ fn maintain(path: Path, options: Maintain) -> Exit {
   scope = maintenance.Options { ahead: options.ahead, budget: options.budget }
   (report, state) = change(path, (edit db) => (maintenance.run(edit db, scope), db.manifest))
   for line in reports.maintenance_lines(state, report) { Console.print(line) }
-  if reports.clock_warning(report.receipts) is some(warning) { print_message("warning: {warning}") }
-  for fault in report.faults { _ = complain(:failure, fault) }
-  var said = List<Text>()
-  warn(report.setbacks, edit said)
+  if reports.clock_warning(report.receipts) is some(warning) { messages.warn(warning) }
+  for fault in report.faults { messages.print(fault) }
+  warnings.hold(report.setbacks)
   if not report.late.is_empty() {
     :late
   } else if report.faults.is_empty() {
@@ -428,14 +401,14 @@ fn maintain(path: Path, options: Maintain) -> Exit {
 fn list_receipts(path: Path, numbers: [Int], listing: Listing) -> Exit {
   selection = audit.Selection { numbers, only_open: listing.open, request: listing.request }
   survey = inspect(path, db => audit.survey(db, selection))
-  standings = survey.standings() catch unknown { return complain(:no_record, "{unknown}") }
+  standings = survey.standings() catch unknown { fail Complaint(:no_record, "{unknown}") }
   now = policy.now()
   for standing in standings {
     Console.print(reports.standing_line(survey.state.policy, standing, survey.findings, now))
   }
 
   if standings.any(standing => standing is :lost(_)) {
-    return complain(:failure, survey.readable.fault)
+    fail Complaint(:failure, survey.readable.fault)
   }
 
   :success
@@ -462,7 +435,7 @@ fn list_files(path: Path) -> Exit {
 
 fn verify(path: Path) -> Exit {
   faults = inspect(path, db => audit.faults_in(db))
-  for fault in faults { _ = complain(:failure, fault) }
+  for fault in faults { messages.print(fault) }
   if not faults.is_empty() { return :failure }
   Console.print("every file is intact")
   :success

@@ -1,6 +1,7 @@
 import io
 import system { FakeDisk }
 import ./lines { Record }
+import ./messages { Warnings }
 import ./policy { Policy }
 import ./reads
 import ./receipts
@@ -146,9 +147,9 @@ fn take_step(edit db: Store, edit values: [List<u8>?], step: Step, value: Str) {
     :rename(from, to) => {
       if from == to or values[from] is none { return }
       _ = writes.erase(edit db, [awkward_keys[to]])
-      var warnings = List<Text>()
+      var warnings = Warnings()
       writes.rename(edit db, awkward_keys[from], awkward_keys[to], edit warnings)
-      expect warnings.is_empty()
+      expect warnings.held.is_empty()
       values[to] = values[from].take()
     }
     :erase(key) => {

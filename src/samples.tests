@@ -3,6 +3,7 @@ import system { FakeDisk }
 import ./entries { Erasure }
 import ./lines { Record }
 import ./merging
+import ./messages { Warnings }
 import ./policy { Instant, Policy }
 import ./store { Store }
 import ./tree { Marker, Run }
@@ -40,9 +41,9 @@ pub fn copies(text: Str) -> Int { Fs.files.count((_, contents) => contents.conta
 
 // Stores records, which has to draw no warning.
 pub fn put(edit db: Store, records: [Record]) {
-  var warnings = List<Text>()
+  var warnings = Warnings()
   writes.put(edit db, records, edit warnings)
-  expect warnings.is_empty()
+  expect warnings.held.is_empty()
 }
 
 // Makes one merge, and commits it.

@@ -4,6 +4,7 @@ import ./entries { Entry, Erasure }
 import ./lines { Record }
 import ./maintenance { Report }
 import ./manifest { Manifest }
+import ./messages { Warnings }
 import ./moving
 import ./policy
 import ./reads
@@ -19,7 +20,7 @@ pub Blocked is Shown {
 // Stores all of the records or none. A receipt says that a key is gone, so any open erasure of
 // these keys is finished first. A full log is merged first too, but the write goes ahead if that
 // fails. What went wrong is added to `warnings`, however the write ends.
-pub fn put(edit db: Store, records: [Record], edit warnings: List<Text>) {
+pub fn put(edit db: Store, records: [Record], edit warnings: Warnings) {
   claim if succeeds { Store.append_to_log returned _ }
 
   // A value that's written over an open erasure's marker would hide the marker from its merges.
@@ -35,11 +36,11 @@ pub fn put(edit db: Store, records: [Record], edit warnings: List<Text>) {
 }
 
 // Runs maintenance, which has to finish `wanted`, the open erasures of these records' keys.
-fn make_way(edit db: Store, records: [Record], wanted: Set<Int>, edit warnings: List<Text>) {
+fn make_way(edit db: Store, records: [Record], wanted: Set<Int>, edit warnings: Warnings) {
   // This keeps the saves to a small share of what a long load writes.
   options = maintenance.Options { wanted, bytes_per_save: 4 * db.manifest.erasures_size() }
   Report { faults, setbacks, .. } = maintenance.run(edit db, options)
-  warnings += faults + setbacks
+  warnings.hold(faults + setbacks)
   if db.is_in_doubt { fail Blocked { why: faults.join("; ") } }
   if erasures_of(db, records).keys().min() is some(number) {
     fail Blocked { why: "erasure {number} has to finish first: {faults.join("; ")}" }
@@ -81,7 +82,7 @@ pub NotRenamed is Shown {
 
 // Moves a record to a key that has none, whole or not at all. Any open erasure of that key is
 // finished first. What went wrong on the way is added to `warnings`.
-pub fn rename(edit db: Store, from: List<u8>, to: List<u8>, edit warnings: List<Text>) {
+pub fn rename(edit db: Store, from: List<u8>, to: List<u8>, edit warnings: Warnings) {
   claim moving.move.calls.size <= 1 and succeeds == (moving.move returned _)
 
   // It moves the value that it read under the old key, and never one that was being erased.
@@ -126,7 +127,7 @@ pub fn rename(edit db: Store, from: List<u8>, to: List<u8>, edit warnings: List<
     }
   }
 
-  _ = db.sweep() catch e { warnings.push("{e}") }
+  _ = db.sweep() catch e { warnings.hold(["{e}"]) }
 }
 
 // Begins all of the erasures or none, and returns each key's. A key that's already being erased
