@@ -8,6 +8,7 @@ import ./audit
 import ./forecast
 import ./intake { Draft }
 import ./lines { Record }
+import ./loading
 import ./maintenance
 import ./manifest { Manifest }
 import ./messages { Warnings }
@@ -171,18 +172,8 @@ fn init(path: Path, options: Init) -> Exit {
   :success
 }
 
-// These two keep the store open for just as long as the work takes.
-fn inspect<T: Owned, E>(path: Path, work: fn(Store) -> T fails E) -> T {
-  work(store.open_to_read(path))
-}
-
-fn change<T: Owned, E>(path: Path, work: fn(edit Store) -> T fails E) -> T {
-  var db = store.open_to_change(path)
-  work(edit db)
-}
-
 fn put(path: Path, record: Record, edit warnings: Warnings) -> Exit {
-  change(path, (edit db) => writes.put(edit db, [record], edit warnings))
+  store.change(path, (edit db) => writes.put(edit db, [record], edit warnings))
   :success
 }
 
@@ -194,7 +185,7 @@ fn get(path: Path, key: [u8]) -> Exit {
 }
 
 fn rename(path: Path, from: List<u8>, to: List<u8>, edit warnings: Warnings) -> Exit {
-  change(
+  store.change(
     path,
     (edit db) => writes.rename(edit db, from, to, edit warnings),
   ) catch writes.NotRenamed(why) {
@@ -210,64 +201,13 @@ fn rename(path: Path, from: List<u8>, to: List<u8>, edit warnings: Warnings) -> 
   :success
 }
 
-const batch_bytes = 1 << 21
-
-// Stores the input a batch at a time, so that it needn't fit in memory. Each batch reads and saves
-// the open erasures, so it's never smaller than they are.
 fn load(path: Path, edit warnings: Warnings) -> Exit {
-  var input = io.stdin(), stored = 0, batch_size = batch_bytes, has_bad_line = false
-  {
-    loop {
-      (batch, stop) = read_batch(edit input, batch_size)
-      open_size = {
-        var db = store.open_to_change(path)
-        writes.put(edit db, batch, edit warnings)
-        db.manifest.erasures_size()
-      }
-
-      warnings.print_held()
-      stored += batch.size
-
-      // Every read takes in the whole log, so a last write of nothing merges a large batch away.
-      if stop is not :batch_full and batch_size > batch_bytes {
-        {
-          var db = store.open_to_change(path)
-          writes.put(edit db, [], edit warnings)
-        }
-
-        warnings.print_held()
-      }
-
-      batch_size = max(batch_bytes, open_size)
-      has_bad_line = stop is :bad_line
-      if stop is not :batch_full { break }
-    }
-  } catch e {
-    fail Complaint(:failure, "{e} (after {stored.with_noun("line", "lines")} stored)")
-  }
-
-  if has_bad_line {
-    fail Complaint(
-      :bad_input,
-      "line {stored + 1} isn't a key, a tab and a value. Those before it were stored",
-    )
+  stored = loading.store_input(path, edit warnings) catch e {
+    fail Complaint(if e is :bad_line(_) { :bad_input } else { :failure }, "{e}")
   }
 
   Console.print("stored {stored.with_noun("record", "records")}")
   :success
-}
-
-type Stop = batch_full | end_of_input | bad_line
-
-fn read_batch(edit input: io.Reader, full_size: Int) -> (List<Record>, Stop) {
-  var batch = List<Record>(), size = 0
-  while size < full_size {
-    line = input.read_line() else return (batch, :end_of_input)
-    batch.push(lines.parse_record(line) else return (batch, :bad_line))
-    size += line.size
-  }
-
-  (batch, :batch_full)
 }
 
 fn scan(path: Path, range: Scan) -> Exit {
@@ -316,7 +256,8 @@ fn read_keys(arguments: [Text]) -> List<List<u8>> {
 
 fn erase(path: Path, arguments: [Text]) -> Exit {
   keys = read_keys(arguments)
-  (erasures, promise) = change(path, (edit db) => (writes.erase(edit db, keys), db.manifest.policy))
+  (erasures, promise) =
+    store.change(path, (edit db) => (writes.erase(edit db, keys), db.manifest.policy))
   for erasure in erasures { Console.print(reports.acknowledgment(promise, erasure)) }
   if erasures.has(none) { :no_record } else { :success }
 }
@@ -341,14 +282,14 @@ fn take_request(path: Path, reference: Reference, arguments: [Text], options: In
 
 fn print_matches(path: Path, draft: Draft) {
   var out = List<u8>()
-  keys = inspect(path, db => intake.matches(db, draft, policy.now()))
+  keys = store.inspect(path, db => intake.matches(db, draft, policy.now()))
   for key in keys { lines.add_key_line(edit out, key) }
   io.with_stdout(add => add(out))
 }
 
 fn enter_request(path: Path, draft: Draft) {
   ((entered, is_short_of_time), promise) =
-    change(path, (edit db) => (intake.enter(edit db, draft), db.manifest.policy))
+    store.change(path, (edit db) => (intake.enter(edit db, draft), db.manifest.policy))
   Console.print(reports.request_line(promise, entered))
   if is_short_of_time {
     messages.warn("less than the margin is left, so run maintain now")
@@ -356,7 +297,7 @@ fn enter_request(path: Path, draft: Draft) {
 }
 
 fn list_requests(path: Path, references: [Text]) -> Exit {
-  (state, readable) = inspect(path, db => (db.manifest, receipts.read_all(db)))
+  (state, readable) = store.inspect(path, db => (db.manifest, receipts.read_all(db)))
   if references.any(reference => state.find_request(reference) is none) {
     fail Complaint(:no_record, "no such request")
   }
@@ -384,7 +325,7 @@ fn maintain(path: Path, options: Maintain, edit warnings: Warnings) -> Exit {
   }
 
   scope = maintenance.Options { ahead: options.ahead, budget: options.budget }
-  (report, state) = change(path, (edit db) => (maintenance.run(edit db, scope), db.manifest))
+  (report, state) = store.change(path, (edit db) => (maintenance.run(edit db, scope), db.manifest))
   for line in reports.maintenance_lines(state, report) { Console.print(line) }
   if reports.clock_warning(report.receipts) is some(warning) { messages.warn(warning) }
   for fault in report.faults { messages.print(fault) }
@@ -400,7 +341,7 @@ fn maintain(path: Path, options: Maintain, edit warnings: Warnings) -> Exit {
 
 fn list_receipts(path: Path, numbers: [Int], listing: Listing) -> Exit {
   selection = audit.Selection { numbers, only_open: listing.open, request: listing.request }
-  survey = inspect(path, db => audit.survey(db, selection))
+  survey = store.inspect(path, db => audit.survey(db, selection))
   standings = survey.standings() catch unknown { fail Complaint(:no_record, "{unknown}") }
   now = policy.now()
   for standing in standings {
@@ -434,7 +375,7 @@ fn list_files(path: Path) -> Exit {
 }
 
 fn verify(path: Path) -> Exit {
-  faults = inspect(path, db => audit.faults_in(db))
+  faults = store.inspect(path, db => audit.faults_in(db))
   for fault in faults { messages.print(fault) }
   if not faults.is_empty() { return :failure }
   Console.print("every file is intact")

@@ -100,6 +100,16 @@ pub fn open_to_change(path: Path) -> Store {
   Store { manifest: read_manifest(folder), folder, lock }
 }
 
+// These two keep the store open for just as long as the work takes.
+pub fn inspect<T: Owned, E>(path: Path, work: fn(Store) -> T fails E) -> T {
+  work(open_to_read(path))
+}
+
+pub fn change<T: Owned, E>(path: Path, work: fn(edit Store) -> T fails E) -> T {
+  var db = open_to_change(path)
+  work(edit db)
+}
+
 fn lock_ahead_of_readers(folder: io.Folder) -> io.Lock {
   loop {
     gate = open_manifest(folder)

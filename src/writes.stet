@@ -35,6 +35,11 @@ pub fn put(edit db: Store, records: [Record], edit warnings: Warnings) {
   db.append_to_log(entries.encode(written))
 }
 
+// Makes the merges that would otherwise wait for the next write.
+pub fn merge_log_if_full(edit db: Store, edit warnings: Warnings) {
+  if db.is_log_full() { make_way(edit db, [], Set(), edit warnings) }
+}
+
 // Runs maintenance, which has to finish `wanted`, the open erasures of these records' keys.
 fn make_way(edit db: Store, records: [Record], wanted: Set<Int>, edit warnings: Warnings) {
   // This keeps the saves to a small share of what a long load writes.
