@@ -159,6 +159,12 @@ fn run(path: Path, command: Command, edit warnings: Warnings) -> Exit {
 
 fn bytes_of(argument: Str) -> List<u8> { system.raw_name_bytes(argument) }
 
+fn print_lines(printed: [Text]) {
+  claim every line in printed { Console.print(line) called }
+
+  for line in printed { Console.print(line) }
+}
+
 fn init(path: Path, options: Init) -> Exit {
   Init { days, margin_hours, levels, fanout, file_size } = options
   promise = Policy { days, margin_hours, depth: levels, fanout, file_size }
@@ -326,7 +332,7 @@ fn maintain(path: Path, options: Maintain, edit warnings: Warnings) -> Exit {
 
   scope = maintenance.Options { ahead: options.ahead, budget: options.budget }
   (report, state) = store.change(path, (edit db) => (maintenance.run(edit db, scope), db.manifest))
-  for line in reports.maintenance_lines(state, report) { Console.print(line) }
+  print_lines(reports.maintenance_lines(state, report))
   if reports.clock_warning(report.receipts) is some(warning) { messages.warn(warning) }
   for fault in report.faults { messages.print(fault) }
   warnings.hold(report.setbacks)
@@ -365,12 +371,12 @@ fn print_forecast(path: Path, days_ahead: planner.DaysAhead?) -> Exit {
   state = measured_manifest(path)
   days = days_ahead else state.policy.days
   steps = forecast.steps(state, policy.now(), days)
-  for line in reports.forecast_lines(state, steps, days) { Console.print(line) }
+  print_lines(reports.forecast_lines(state, steps, days))
   :success
 }
 
 fn list_files(path: Path) -> Exit {
-  for line in reports.level_lines(measured_manifest(path)) { Console.print(line) }
+  print_lines(reports.level_lines(measured_manifest(path)))
   :success
 }
 
