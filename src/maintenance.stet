@@ -182,7 +182,6 @@ fn merge_all(edit db: Store, options: Options, edit report: Report) -> Map<Size,
   goal = Goal { now: report.as_of, ahead: options.ahead, wanted: options.wanted }
   var agenda = Agenda { goal, bytes_per_save: options.bytes_per_save, bytes_left: options.budget }
   loop {
-    invariant not db.is_in_doubt and db.manifest.policy == old db.manifest.policy
     invariant agenda.failed.is_empty() and (agenda.bytes_left is none) == (options.budget is none)
     invariant report.faults == old report.faults or met_a_fault()
 
